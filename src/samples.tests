@@ -1,0 +1,34 @@
+// Small seasons for the tests.
+import time
+import ./season { Day, DayCount, Item, Laundry, Pieces, Season, Stay }
+
+// Sheets of 1 kg cost 10.00 to buy, 4.00 a week to rent, 1.00 to wash slowly and 2.00 by express.
+// The season opens on a Saturday. The van runs, and the laundries are open, every day.
+pub fn plain_season(day_count: DayCount, owned: Pieces, take stays: List<Stay>) -> Season {
+  every_day = List.filled(day_count, true)
+  sheet = Item {
+    name: "sheet",
+    grams: 1000,
+    owned,
+    buy_price: 1000,
+    weekly_rent: 400,
+    wash_prices: [100, 200],
+  }
+
+  Season {
+    opens: time.Date.of(2027, 6, 5) else panic("that's a date"),
+    day_count,
+    bag_grams: 4000,
+    van_runs: every_day,
+    items: [sheet],
+    laundries: [
+      Laundry { name: "slow", turnaround: 4, daily_grams: 100_000, is_open: every_day },
+      Laundry { name: "express", turnaround: 1, daily_grams: 100_000, is_open: every_day },
+    ],
+    stays,
+  }
+}
+
+pub fn stay(arrive: Day, depart: Day, sheets: Pieces) -> Stay {
+  Stay { villa: "Azul", arrive, depart, needs: [sheets] }
+}

@@ -1,0 +1,53 @@
+// What the planner knows about a season. Days count from the day that it opens, and items and
+// laundries are known by their positions in its lists.
+import time
+
+// The brief gives no limits. These are far beyond any agency's needs, and keep the sums exact.
+pub const max_days = 731
+pub const max_pieces = 1_000_000_000
+
+pub type Day = Int where 0 <= it < max_days
+pub type DayCount = Int where 1 <= it <= max_days
+pub type Pieces = Int where 0 <= it <= max_pieces
+pub type PriceCents = Int where 0 <= it <= 1_000_000
+pub type PieceGrams = Int where 1 <= it <= 100_000
+pub type Grams = Int where 0 <= it <= 1_000_000_000
+
+// A kind of linen, such as a double sheet. Prices are for one piece.
+pub data Item {
+  name: Text,
+  grams: PieceGrams,
+  owned: Pieces,
+  buy_price: PriceCents,
+  weekly_rent: PriceCents?,        // This is none if the item can't be rented.
+  wash_prices: List<PriceCents?>,  // There's one for each laundry, or none if it won't take it.
+}
+
+pub data Laundry {
+  name: Text,
+  turnaround: DayCount,  // This counts the days that it's open, after the day of the drop-off.
+  daily_grams: Grams,
+  is_open: List<Bool>,  // There's one for each day.
+}
+
+// A booking. Its linen goes on the beds on the day of arrival, and comes off on departure.
+pub data Stay {
+  villa: Text,
+  arrive: Day,
+  depart: Day,
+  needs: List<Pieces>,  // There's one for each item.
+} where arrive < depart
+
+pub data Season {
+  opens: time.Date,
+  day_count: DayCount,
+  bag_grams: Grams,
+  van_runs: List<Bool>,  // There's one for each day.
+  items: List<Item>,
+  laundries: List<Laundry>,
+  stays: List<Stay>,
+}
+
+pub fn Season.date(self, day: Day) -> time.Date {
+  @opens.plus_days(day) else panic("every day of a season has a date")
+}

@@ -1,0 +1,48 @@
+// When linen can go to each laundry, and when it's back.
+import ./season { Day, Laundry, Season }
+
+// The van drops a load at a laundry on the morning of `sent`, and brings it back on that of `back`.
+pub data Trip { laundry: Size, sent: Day, back: Day } where sent < back
+
+// Whether the van can drop off or fetch a load that day.
+fn can_call(season: Season, laundry: Laundry, day: Day) -> Bool {
+  season.van_runs[day] and laundry.is_open[day]
+}
+
+// Whether the van and the laundry can really make this trip.
+pub fn is_possible(season: Season, trip: Trip) -> Bool {
+  laundry = season.laundries.get(trip.laundry) else return false
+  trip.back < season.day_count
+    and season.van_runs[trip.sent]
+    and laundry.is_open[trip.sent]
+    and season.van_runs[trip.back]
+    and laundry.is_open[trip.back]
+    and laundry.is_open[trip.sent + 1..trip.back + 1].count(open => open) >= laundry.turnaround
+}
+
+// Returns the first day on which a load can be fetched, or none if the season closes before that.
+fn first_day_back(season: Season, laundry: Laundry, sent: Day) -> Day? {
+  var days_worked = 0
+  for day in sent + 1..season.day_count {
+    if laundry.is_open[day] { days_worked += 1 }
+    if days_worked >= laundry.turnaround and can_call(season, laundry, day) { return day }
+  }
+
+  none
+}
+
+// Returns a trip for each day on which each laundry can be sent a load, in order of that day.
+pub fn trips(season: Season) -> List<Trip> {
+  claim every trip in result { is_possible(season, trip) }
+
+  var found = List<Trip>()
+  for sent in 0..season.day_count {
+    for index, laundry in season.laundries {
+      if not can_call(season, laundry, sent) { continue }
+      back = first_day_back(season, laundry, sent) else continue
+      found.push(Trip { laundry: index, sent, back })
+    }
+  }
+
+  found
+}
