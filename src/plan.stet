@@ -1,0 +1,15 @@
+// A plan says what's done with each item of linen over a season.
+import ./season { Day, Pieces }
+import ./timetable { Trip }
+
+// The pieces that are on a villa's beds for one stay.
+pub data Fitting { arrive: Day, depart: Day, own: Pieces, rented: Pieces } where arrive < depart
+
+// The pieces that go on one trip to a laundry.
+pub data Wash { trip: Trip, pieces: Pieces }
+
+pub data ItemPlan {
+  bought: Pieces,
+  fittings: List<Fitting>,  // There's one for each of the season's stays.
+  washes: List<Wash>,
+}
