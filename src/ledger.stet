@@ -35,14 +35,7 @@ pub fn moves(plan: ItemPlan, day: Day) -> Moves {
 
 // Returns the counts for each day, or fails on the first day that the plan can't be carried out.
 pub fn follow(plan: ItemPlan, owned: Pieces, day_count: DayCount) -> List<Counts> {
-  claim if succeeds {
-    result.size == day_count
-      and every day, counts in result { is_true_count(counts, plan, owned + plan.bought, day) }
-  }
-
-  claim if succeeds {
-    every day in 0..day_count { is_in_turn(plan, owned + plan.bought, day) }
-  }
+  claim if succeeds { is_true_record(result, plan, owned, day_count) }
 
   stock = owned + plan.bought
   var days = List<Counts>()
@@ -72,8 +65,15 @@ pub fn follow(plan: ItemPlan, owned: Pieces, day_count: DayCount) -> List<Counts
   days
 }
 
+pub spec fn is_true_record(days: [Counts], plan: ItemPlan, owned: Int, day_count: Int) -> Bool {
+  stock = owned + plan.bought
+  days.size == day_count
+    and (every day, counts in days { is_true_count(counts, plan, stock, day) })
+    and (every day in 0..day_count { is_in_turn(plan, stock, day) })
+}
+
 // The counts add up to the stock held, and each is what the plan's dates say that it is.
-pub spec fn is_true_count(counts: Counts, plan: ItemPlan, stock: Int, day: Int) -> Bool {
+spec fn is_true_count(counts: Counts, plan: ItemPlan, stock: Int, day: Int) -> Bool {
   counts.clean + counts.in_use + counts.dirty + counts.at_laundry == counts.held
     and counts.held == stock + counts.rented
     and counts.clean >= 0
@@ -89,7 +89,7 @@ pub spec fn is_true_count(counts: Counts, plan: ItemPlan, stock: Int, day: Int) 
 
 // No piece goes on a bed again until it's back from washing, or in the van until the day after it
 // came off a bed.
-pub spec fn is_in_turn(plan: ItemPlan, stock: Int, day: Int) -> Bool {
+spec fn is_in_turn(plan: ItemPlan, stock: Int, day: Int) -> Bool {
   made_by(plan.fittings, day) <= stock + back_by(plan.washes, day)
     and sent_by(plan.washes, day) <= stripped_by(plan.fittings, day - 1)
 }

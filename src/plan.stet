@@ -13,3 +13,11 @@ pub data ItemPlan {
   fittings: List<Fitting>,  // There's one for each of the season's stays.
   washes: List<Wash>,
 }
+
+pub fn ItemPlan.pieces_sent(self, laundry: Size, day: Day) -> Int {
+  @washes.sum(wash => if wash.trip.laundry == laundry and wash.trip.sent == day {
+    wash.pieces
+  } else {
+    0
+  })
+}
