@@ -1,0 +1,127 @@
+// Finds the cheapest plan for one item, as a minimum-cost flow.
+//
+// Each day has a shelf and a dirty pile. A stay takes pieces from the shelf of its first day, and
+// adds as many to the pile of the morning after its last, so the flow has to carry them from piles
+// back to shelves. It can do that in three ways:
+// - by a trip to a laundry
+// - from the stay's own pile straight back to its own shelf, which stands for renting
+// - through the stock, from the season's end to its start, as each piece owned or bought does once.
+import graph
+import ./cost
+import ./plan { Fitting, ItemPlan, Wash }
+import ./season { Day, Item, Pieces, Season, max_pieces }
+import ./timetable { Trip }
+
+// The flow's costs are in ticks. A cent has more ticks than a season has days, so a tick for each
+// day in the dirty pile only settles ties between plans that cost the same.
+pub const ticks_per_cent = 1000
+
+type Circuit {
+  day_count: Int,
+  ends: List<(Int, Int)> = [],
+  capacities: List<u32> = [],
+  costs: List<u32> = [],
+}
+
+const source = 0
+const sink = 1
+const stock = 2
+
+fn shelf(day: Int) -> Int { 3 + 2 * day }
+fn pile(morning: Int) -> Int { 4 + 2 * morning }
+
+// Returns the new edge's number.
+fn Circuit.connect(edit self, from: Int, to: Int, most: Int = max_pieces, ticks: Int = 0) -> Size {
+  @ends.push((from, to))
+  @capacities.push(u32(most))
+  @costs.push(u32(ticks))
+  @ends.size - 1
+}
+
+// Returns the number of pieces on each edge.
+fn Circuit.solve(self, demand: Pieces) -> List<u32> {
+  network = graph.Network.from_edges(pile(@day_count) + 1, @ends) else panic("the nodes exist")
+  network.min_cost_flow(source, sink, @capacities, @costs, demand).edge_flows
+}
+
+// Stays with the same dates are alike to the flow, so they share their edges.
+fn needs_by_dates(season: Season, index: Size) -> Map<(Day, Day), Int> {
+  var needs = Map<(Day, Day), Int>()
+  for stay in season.stays {
+    needs.get_or_insert((stay.arrive, stay.depart), 0) += stay.needs[index]
+  }
+
+  needs
+}
+
+// Gives the rented pieces to the first stays with those dates, so that few villas get any.
+fn fittings(season: Season, index: Size, take to_rent: Map<(Day, Day), Int>) -> List<Fitting> {
+  var result = List<Fitting>()
+  for stay in season.stays {
+    edit left = to_rent.get_or_insert((stay.arrive, stay.depart), 0)
+    rented = min(left, stay.needs[index])
+    left -= rented
+    result.push(Fitting {
+      arrive: stay.arrive,
+      depart: stay.depart,
+      own: stay.needs[index] - rented,
+      rented,
+    })
+  }
+
+  result
+}
+
+// Returns the cheapest plan for an item, if `room` says how many grams of it each trip can take.
+// Of those that cost the same, it's the one that washes soonest.
+pub fn cheapest(season: Season, index: Size, trips: [Trip], room: [Int]) -> ItemPlan {
+  require room.size == trips.size
+
+  item = season.items[index]
+  var circuit = Circuit { day_count: season.day_count }
+  for day in 0..season.day_count {
+    _ = circuit.connect(shelf(day), shelf(day + 1))
+    _ = circuit.connect(pile(day), pile(day + 1), ticks: 1)
+  }
+
+  closing_ticks = cost.closing_price(item) * ticks_per_cent
+  _ = circuit.connect(pile(season.day_count), stock, ticks: closing_ticks)
+  _ = circuit.connect(shelf(season.day_count), stock)
+  _ = circuit.connect(stock, shelf(0), item.owned)
+  purchase = circuit.connect(stock, shelf(0), ticks: item.buy_price * ticks_per_cent)
+
+  // Nothing that's dearer than one more piece is worth an edge, which keeps the costs in a u32.
+  new_piece_ticks = closing_ticks + item.buy_price * ticks_per_cent
+
+  var demand = 0, rentals = List<((Day, Day), Size)>()
+  for (arrive, depart), need in needs_by_dates(season, index) {
+    demand += need
+    _ = circuit.connect(shelf(arrive), sink, need)
+    _ = circuit.connect(source, pile(depart + 1), need)
+    ticks = (cost.rent_price(item, arrive, depart) else continue) * ticks_per_cent
+    if ticks > new_piece_ticks { continue }
+    edge = circuit.connect(pile(depart + 1), shelf(arrive), need, ticks)
+    rentals.push(((arrive, depart), edge))
+  }
+
+  var washes = List<(Trip, Size)>()
+  for at, trip in trips {
+    ticks = (item.wash_prices[trip.laundry] else continue) * ticks_per_cent
+    if ticks > new_piece_ticks { continue }
+    edge = circuit.connect(pile(trip.sent), shelf(trip.back), room[at] / item.grams, ticks)
+    washes.push((trip, edge))
+  }
+
+  flows = circuit.solve(demand)
+  ItemPlan {
+    bought: flows[purchase],
+    fittings: fittings(
+      season,
+      index,
+      Map.of(rentals, ((dates, edge)) => (dates, Int(flows[edge]))),
+    ),
+    washes: washes
+      .map(((trip, edge)) => Wash { trip, pieces: flows[edge] })
+      .filter(wash => wash.pieces > 0),
+  }
+}

@@ -1,0 +1,54 @@
+import ./audit
+import ./model { Tiny }
+import ./samples { plain_season, stay }
+import ./timetable
+
+// Plans the first item with the laundries to itself, and has the plan approved.
+fn plan_alone(season: Season) -> ItemPlan {
+  trips = timetable.trips(season)
+  room = trips.map(trip => Int(season.laundries[trip.laundry].daily_grams))
+  audit.approve(season, [cheapest(season, 0, trips, room)]).plans[0]
+}
+
+// Each wash as its laundry, the day that it's sent, and its pieces.
+fn ItemPlan.sends(self) -> List<(Int, Int, Int)> {
+  @washes.map(wash => (Int(wash.trip.laundry), Int(wash.trip.sent), Int(wash.pieces)))
+}
+
+test "the slow laundry is used when there's time, and as soon as it can be" {
+  plan = plan_alone(plain_season(12, owned: 3, stays: [stay(0, 1, 3), stay(9, 11, 3)]))
+  expect plan.sends() == [(0, 2, 3)] and plan.bought == 0
+}
+
+test "express is used for just the pieces that can't wait" {
+  plan = plan_alone(plain_season(8, owned: 4, stays: [stay(0, 1, 3), stay(3, 7, 3)]))
+  expect plan.sends() == [(0, 2, 1), (1, 2, 2)] and plan.bought == 0
+}
+
+test "one peak is met by renting, and a shortage that lasts is met by buying" {
+  once = plan_alone(plain_season(8, owned: 1, stays: [stay(0, 7, 3)]))
+  expect once.bought == 0 and once.fittings[0].rented == 2
+
+  stays = List.filled_by(6, week => stay(7 * week, 7 * week + 2, 3))
+  weekly = plan_alone(plain_season(42, owned: 1, stays))
+  expect weekly.bought == 2 and weekly.fittings.all(fitting => fitting.rented == 0)
+}
+
+test "a load that's over a day's capacity is spread over several days" {
+  var season = plain_season(12, owned: 5, stays: [stay(0, 1, 5), stay(9, 11, 5)])
+  season.laundries[0].daily_grams = 2999
+  expect plan_alone(season).sends() == [(0, 2, 2), (0, 3, 2), (0, 4, 1)]
+}
+
+test "the highest prices and the longest stay don't overflow" {
+  var season = plain_season(731, owned: 0, stays: [stay(0, 730, max_pieces)])
+  season.items[0].buy_price = 1_000_000
+  season.items[0].weekly_rent = 1_000_000
+  season.items[0].wash_prices = [1_000_000, 1_000_000]
+  expect plan_alone(season).bought == max_pieces
+}
+
+test "no plan for one item is cheaper" (tiny: Tiny) {
+  season = tiny.season(1)
+  expect cost.of_item(season.items[0], plan_alone(season)).total() == model.lowest_cost(season)
+}

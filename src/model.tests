@@ -1,0 +1,130 @@
+// Tiny seasons, and their lowest cost as found by trying everything. This is written from the rules
+// in NOTES.md, and calls none of the program's code.
+import time
+import ./season { Item, Laundry, Season, Stay }
+
+type Few = Int where 0 <= it <= 2
+type Short = Int where 1 <= it <= 2
+type Capacity = Int where 0 <= it <= 3
+type Cheap = Int where 0 <= it <= 6
+type TinyDay = Int where 0 <= it < day_count
+
+pub data TinyItem {
+  grams: Short,
+  owned: Few,
+  buy: Cheap,
+  rent: Cheap?,
+  slow: Cheap,
+  express: Cheap?,
+}
+
+pub data TinyLaundry { turnaround: Short, capacity: Capacity, closed_on: TinyDay }
+pub data TinyStay { delay: Few, nights: Short, needs: [Few; 2] }
+
+pub data Tiny {
+  items: [TinyItem; 2],
+  laundries: [TinyLaundry; 2],
+  stays: [TinyStay; 3],
+  no_van_on: TinyDay,
+}
+
+const day_count = 12
+
+// Returns the season with its first item or with both.
+pub fn Tiny.season(self, item_count: Short) -> Season {
+  Season {
+    opens: time.Date.of(2027, 6, 5) else panic("that's a date"),
+    day_count,
+    bag_grams: 3,
+    van_runs: List.filled_by(day_count, day => day != @no_van_on),
+    items: @items[..item_count].map(item => Item {
+      name: "sheet",
+      grams: item.grams,
+      owned: item.owned,
+      buy_price: 1 + 2 * item.buy,
+      weekly_rent: item.rent.map(rent => 2 * rent),
+      wash_prices: [item.slow / 2, item.express.map(price => price)],
+    }),
+    laundries: @laundries.map(laundry => Laundry {
+      name: "laundry",
+      turnaround: laundry.turnaround,
+      daily_grams: laundry.capacity,
+      is_open: List.filled_by(day_count, day => day != laundry.closed_on),
+    }),
+    // The stays are spread out, so that there's often just enough time to wash between them.
+    stays: List.filled_by(@stays.size, at => Stay {
+      villa: "Azul",
+      arrive: 3 * at + @stays[at].delay,
+      depart: 3 * at + @stays[at].delay + @stays[at].nights,
+      needs: @stays[at].needs[..item_count].map(need => need),
+    }),
+  }
+}
+
+// One piece that one stay needs.
+data Use { item: Int, arrive: Int, depart: Int }
+
+pub fn lowest_cost(season: Season) -> Int {
+  var needed = List<Use>()
+  for stay in season.stays.sorted_by(stay => stay.arrive) {
+    for item, count in stay.needs {
+      for _ in 0..count {
+        needed.push(Use { item, arrive: stay.arrive, depart: stay.depart })
+      }
+    }
+  }
+
+  lowest_from(season, needed, [], List.filled(season.items.size, 0), Map())
+}
+
+// Each use gets a rented piece, an unused one, or one that an earlier use soiled and that's washed
+// in between. An unused piece is charged at once for the wash that follows its last use.
+fn lowest_from(
+  season: Season,
+  needed: [Use],
+  soiled: [Use],
+  taken: [Int],
+  grams: Map<(Int, Int), Int>,
+) -> Int {
+  use = needed.first() else return 0
+  item = season.items[use.item]
+  rest = needed[1..]
+
+  var more_taken = copy taken
+  more_taken[use.item] += 1
+  last_wash = min(item.wash_prices[0] else 999, item.wash_prices[1] else 999)
+  price = if taken[use.item] < item.owned { 0 } else { item.buy_price }
+  var best = price + last_wash + lowest_from(season, rest, soiled + [use], more_taken, grams)
+  if item.weekly_rent is some(rent) {
+    best = min(best, rent + lowest_from(season, rest, soiled, taken, grams))
+  }
+
+  for at, earlier in soiled {
+    if earlier.item != use.item or soiled[..at].has(earlier) { continue }
+    for index, laundry in season.laundries {
+      wash = item.wash_prices[index] else continue
+      for sent in earlier.depart + 1..use.arrive {
+        if not is_back_in_time(season, laundry, sent, use.arrive) { continue }
+        var more_grams = copy grams
+        more_grams.get_or_insert((index, sent), 0) += item.grams
+        if (more_grams.get((index, sent)) else 0) > laundry.daily_grams { continue }
+        still_soiled = soiled[..at] + soiled[at + 1..] + [use]
+        best = min(best, wash + lowest_from(season, rest, still_soiled, taken, more_grams))
+      }
+    }
+  }
+
+  best
+}
+
+fn is_back_in_time(season: Season, laundry: Laundry, sent: Int, deadline: Int) -> Bool {
+  if not (season.van_runs[sent] and laundry.is_open[sent]) { return false }
+  var work_left: Int = laundry.turnaround
+  for day in sent + 1..=deadline {
+    if not laundry.is_open[day] { continue }
+    work_left -= 1
+    if work_left <= 0 and season.van_runs[day] { return true }
+  }
+
+  false
+}
