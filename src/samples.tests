@@ -32,3 +32,32 @@ pub fn plain_season(day_count: DayCount, owned: Pieces, take stays: List<Stay>) 
 pub fn stay(arrive: Day, depart: Day, sheets: Pieces) -> Stay {
   Stay { villa: "Azul", arrive, depart, needs: [sheets] }
 }
+
+// This has every field that an agency's file can have. The season opens on a Saturday.
+pub const small_agency = """
+  \{
+    "opens": "2027-06-05",
+    "closes": "2027-06-21",
+    "bag_kg": 4.5,
+    "van": \{
+      "weekdays": ["mon", "wed", "fri", "sat"],
+      "extra_dates": ["2027-06-13"],
+      "off_dates": ["2027-06-09"]
+    },
+    "items": \{
+      "sheet": \{"grams": 800, "owned": 8, "buy": 12.50, "rent_per_week": 3.00},
+      "towel": \{"grams": 500, "owned": 6, "buy": 6.00}
+    },
+    "laundries": \{
+      "Slow": \{
+        "turnaround_days": 3,
+        "kg_per_day": 20,
+        "closed_weekdays": ["sun"],
+        "closed_dates": ["2027-06-16"],
+        "prices": \{"sheet": 0.90, "towel": 0.50}
+      },
+      "Express": \{"turnaround_days": 1, "kg_per_day": 2.5, "prices": \{"sheet": 2.00}}
+    },
+    "villas": \{"Azul": \{"sheet": 4, "towel": 6}, "Brisa": \{"sheet": 6}}
+  }
+  """

@@ -1,0 +1,137 @@
+// Reads the agency's file, which has all that the planner needs apart from the bookings.
+import json { Json }
+import scan
+import time
+import ./season { DayCount, Grams, Item, Laundry, PieceGrams, Pieces, PriceCents, Season, max_days }
+
+// A mistake in an input file, in words for the person who wrote it.
+pub data Mistake { message: Text }
+
+// `season` has no stays yet. A villa has the number of pieces that it needs of each item.
+pub data Agency { season: Season, villas: Map<Text, List<Pieces>> }
+
+type Euros = Decimal(2)
+type Price = Euros where 0 <= it <= 10_000
+type BuyPrice = Euros where 0.01 <= it <= 10_000
+type Thousandths = Decimal(3)
+type Kilograms = Thousandths where 0 <= it <= 1_000_000
+type Weekday = mon | tue | wed | thu | fri | sat | sun
+
+data AgencyFile {
+  opens: time.Date,
+  closes: time.Date,
+  bag_kg: Kilograms,
+  van: VanEntry,
+  items: Map<Text, ItemEntry>,
+  laundries: Map<Text, LaundryEntry>,
+  villas: Map<Text, Map<Text, Pieces>>,
+}
+
+data VanEntry {
+  weekdays: List<Weekday>,
+  extra_dates: List<time.Date> = [],
+  off_dates: List<time.Date> = [],
+}
+
+data ItemEntry { grams: PieceGrams, owned: Pieces, buy: BuyPrice, rent_per_week: Price? }
+
+data LaundryEntry {
+  turnaround_days: DayCount,
+  kg_per_day: Kilograms,
+  closed_weekdays: List<Weekday> = [],
+  closed_dates: List<time.Date> = [],
+  prices: Map<Text, Price>,
+}
+
+AgencyFile is Json
+
+fn weekday(date: time.Date) -> Weekday { Weekday.all[date.weekday() - 1] }
+
+fn VanEntry.runs_on(self, date: time.Date) -> Bool {
+  (@weekdays.has(weekday(date)) or @extra_dates.has(date)) and not @off_dates.has(date)
+}
+
+fn LaundryEntry.is_open_on(self, date: time.Date) -> Bool {
+  not @closed_weekdays.has(weekday(date)) and not @closed_dates.has(date)
+}
+
+// Names are printed in the report, where a control character could garble it.
+fn check_names(names: [Text], section: Str) {
+  for name in names {
+    if name.is_blank() or name.chars.any(char => char.is_unsafe_to_print()) {
+      fail Mistake { message: "a name in \"{section}\" is blank or has a control character" }
+    }
+  }
+}
+
+fn AgencyFile.check_items_exist(self, names: [Text], owner: Str) {
+  for name in names {
+    if not @items.has(name) {
+      fail Mistake { message: "\"{owner}\" lists \"{name}\", which isn't one of the items" }
+    }
+  }
+}
+
+fn AgencyFile.item(self, name: Str, entry: ItemEntry) -> Item {
+  if entry.grams > @bag_kg.units {
+    fail Mistake { message: "one \"{name}\" weighs more than a bag can hold" }
+  }
+
+  wash_prices: List<PriceCents?> =
+    @laundries.map((_, laundry) => laundry.prices.get(name).map(price => PriceCents(price.units)))
+  if wash_prices.all(price => price is none) {
+    fail Mistake { message: "no laundry has a price for \"{name}\"" }
+  }
+
+  Item {
+    name,
+    grams: entry.grams,
+    owned: entry.owned,
+    buy_price: entry.buy.units,
+    weekly_rent: entry.rent_per_week.map(price => PriceCents(price.units)),
+    wash_prices,
+  }
+}
+
+// An error's own text is meant for a log, and leaves out the names of items and villas.
+fn json_mistake(text: Str, error: json.Error) -> Mistake {
+  message = if error.path.is_empty() { "{error.reason}" } else { "{error.path}: {error.reason}" }
+  at = error.offset else return Mistake { message }
+  line = "line {scan.position(text, at).line}"
+  Mistake { message: if message.contains(line) { message } else { "{line}: {message}" } }
+}
+
+pub fn read(text: Str) -> Agency {
+  file = json.decode_strict<AgencyFile>(text) catch e { fail json_mistake(text, e) }
+  day_count = DayCount.of(time.days_between(file.opens, file.closes) + 1)
+    else fail Mistake { message: "from \"opens\" to \"closes\" must be 1 to {max_days} days" }
+
+  check_names(file.items.keys(), "items")
+  check_names(file.laundries.keys(), "laundries")
+  check_names(file.villas.keys(), "villas")
+  for name, laundry in file.laundries { file.check_items_exist(laundry.prices.keys(), name) }
+
+  var villas = Map<Text, List<Pieces>>()
+  for name, linen in file.villas {
+    file.check_items_exist(linen.keys(), name)
+    villas[name] = file.items.map((item, _) => linen.get(item) else 0)
+  }
+
+  dates = file.opens.through(file.closes)
+  season = Season {
+    opens: file.opens,
+    day_count,
+    bag_grams: file.bag_kg.units,
+    van_runs: dates.map(date => file.van.runs_on(date)),
+    items: file.items.map((name, entry) => file.item(name, entry)),
+    laundries: file.laundries.map((name, entry) => Laundry {
+      name,
+      turnaround: entry.turnaround_days,
+      daily_grams: entry.kg_per_day.units,
+      is_open: dates.map(date => entry.is_open_on(date)),
+    }),
+    stays: [],
+  }
+
+  Agency { season, villas }
+}

@@ -1,0 +1,71 @@
+import ./samples { small_agency }
+
+fn calendar(days: [Bool]) -> Text {
+  days.map(is_on => if is_on { "x" } else { "." }).join("")
+}
+
+// Returns the message for the sample with one change.
+fn mistake(from: Str, to: Str) -> Text {
+  _ = read(small_agency.replace(from, to)) catch e { return e.message }
+  "no mistake"
+}
+
+test "prices become cents, weights become grams, and what's left out is none" {
+  agency = read(small_agency)
+  expect agency.season.items == [
+    Item {
+      name: "sheet",
+      grams: 800,
+      owned: 8,
+      buy_price: 1250,
+      weekly_rent: 300,
+      wash_prices: [90, 200],
+    },
+    Item {
+      name: "towel",
+      grams: 500,
+      owned: 6,
+      buy_price: 600,
+      weekly_rent: none,
+      wash_prices: [50, none],
+    },
+  ]
+  expect agency.season.bag_grams == 4500
+  expect agency.season.laundries.map(laundry => Int(laundry.daily_grams)) == [20_000, 2500]
+  expect agency.season.laundries.map(laundry => Int(laundry.turnaround)) == [3, 1]
+  expect agency.villas.values() == [[4, 6], [6, 0]]
+}
+
+test "weekdays and dates make each calendar" {
+  season = read(small_agency).season
+  expect calendar(season.van_runs) == "x.x...xxxx.x.xx.x"
+  expect calendar(season.laundries[0].is_open) == "x.xxxxxx.xx.xxx.x"
+  expect calendar(season.laundries[1].is_open) == "xxxxxxxxxxxxxxxxx"
+}
+
+test "a day off wins over an extra day" {
+  season = read(small_agency.replace("2027-06-09", "2027-06-13")).season
+  expect not season.van_runs[8]
+}
+
+test "entries that don't agree with each other are refused" {
+  expect mistake("2027-06-21", each("2027-06-04", "2029-06-05"))
+    == `from "opens" to "closes" must be 1 to 731 days`
+  expect mistake(`{"sheet": 6}`, `{"shet": 6}`)
+    == `"Brisa" lists "shet", which isn't one of the items`
+  expect mistake(`{"sheet": 2.00}`, `{"mat": 2}`)
+    == `"Express" lists "mat", which isn't one of the items`
+  expect mistake(`, "towel": 0.50`, "") == `no laundry has a price for "towel"`
+  expect mistake("4.5", "0.799") == `one "sheet" weighs more than a bag can hold`
+  expect mistake("Brisa", each(" ", `a\nb`))
+    == `a name in "villas" is blank or has a control character`
+}
+
+test "a bad value, a misspelled field or a repeated name is refused, and named" {
+  expect mistake("12.50", each("0", "-1", "12.505", "10000.01")).contains("buy")
+  expect mistake(`"turnaround_days": 1`, `"turnaround_days": 0`).contains("turnaround_days")
+  expect mistake("closed_dates", "closed_days").contains("closed_days")
+  expect mistake(`"wed"`, `"wednesday"`).contains("weekdays")
+  expect mistake("Brisa", "Azul") == "line 24: villas.Azul: appears twice"
+  expect mistake("4.5,", "4.5") == "must be JSON, but has a syntax error at line 5, column 3"
+}
