@@ -1,0 +1,75 @@
+// Reads the bookings, from a CSV file with the columns villa, arrive and depart.
+import csv
+import time
+import ./agency { Agency, Mistake }
+import ./season { Season, Stay, max_pieces }
+
+data Row { villa: Text, arrive: time.Date, depart: time.Date }
+
+Row is csv.Csv
+
+data Booking { line: Int, stay: Stay }
+
+fn mistake(line: Int, problem: Str) -> Mistake { Mistake { message: "line {line}: {problem}" } }
+
+fn to_stay(agency: Agency, row: Row, line: Int) -> Stay {
+  needs = agency.villas.get(row.villa)
+    else fail mistake(line, "the agency has no villa called \"{row.villa}\"")
+  arrive = time.days_between(agency.season.opens, row.arrive)
+  depart = time.days_between(agency.season.opens, row.depart)
+  if depart <= arrive { fail mistake(line, "the departure isn't after the arrival") }
+  if arrive < 0 or depart >= agency.season.day_count {
+    fail mistake(line, "the stay isn't wholly inside the season")
+  }
+
+  Stay { villa: row.villa, arrive, depart, needs }
+}
+
+fn read_rows(agency: Agency, text: Str) -> List<Booking> {
+  // A spreadsheet in Spain saves its CSV with semicolons.
+  var reader = csv.named_reader(text, csv.guess_separator(text)), bookings = List<Booking>()
+  reader.rename_columns(name => name.trim().lower_ascii())
+  for column in ["villa", "arrive", "depart"] {
+    if not reader.names.has(column) { fail Mistake { message: "there's no column \"{column}\"" } }
+  }
+
+  while reader.next() {
+    if reader.row.all(cell => cell.is_blank()) { continue }
+    row = reader.decode<Row>(csv.RecordOptions { trim_cells: true })
+    bookings.push(Booking { line: reader.line, stay: to_stay(agency, row, reader.line) })
+  }
+
+  bookings
+}
+
+// A booking that's listed twice would have the agency buy linen for beds that don't exist.
+fn check_no_overlap(by_arrival: [Booking]) {
+  var latest = Map<Text, Booking>()
+  for booking in by_arrival {
+    if latest.get(booking.stay.villa) is some(earlier)
+        and booking.stay.arrive < earlier.stay.depart {
+      fail mistake(booking.line, "the stay overlaps the one on line {earlier.line}")
+    }
+
+    latest[booking.stay.villa] = booking
+  }
+}
+
+// Returns the agency's season with its stays, in order of arrival and then of villa.
+pub fn read(agency: Agency, text: Str) -> Season {
+  var bookings = read_rows(agency, text) catch e {
+    fail match e {
+      Mistake(found) => found
+      csv.ParseError(error) => Mistake { message: "{error}" }
+      csv.RecordError(error) => Mistake { message: "{error}" }
+    }
+  }
+
+  bookings.sort_by(booking => (booking.stay.arrive, booking.stay.villa[..]))
+  check_no_overlap(bookings)
+  if bookings.sum(booking => booking.stay.needs.sum()) > max_pieces {
+    fail Mistake { message: "the stays need more than {max_pieces.with_commas()} pieces in all" }
+  }
+
+  Season { ..agency.season, stays: bookings.map(booking => booking.stay) }
+}
