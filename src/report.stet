@@ -1,0 +1,121 @@
+// Writes a plan out for the people who run the linen room.
+import unicode
+import zone
+import ./audit { Approved }
+import ./bags
+import ./cost
+import ./season { Day, Season }
+
+type Euros = Decimal(2)
+type Kilograms = Decimal(3)
+
+fn euros(cents: Int) -> Text { "€{Euros.units(cents).text().with_commas()}" }
+
+fn kilograms(grams: Int) -> Text {
+  "{Kilograms.units(grams).text().without_trailing_zeros()} kg"
+}
+
+fn date(season: Season, day: Day) -> Text {
+  zone.format("%a %Y-%m-%d", season.date(day).start_of_day())
+}
+
+fn section(title: Str, body: Str) -> Text {
+  "{title}\n{if body.is_empty() { "Nothing.\n" } else { body }}"
+}
+
+// Returns no text if there are no rows. The first `left` columns are words, and the rest numbers.
+fn columns(headings: List<Text>, left: Size, rows: List<List<Text>>) -> Text {
+  if rows.is_empty() { return "" }
+  alignments =
+    List<unicode.Align>.filled_by(headings.size, at => if at < left { :left } else { :right })
+  unicode.format_table([headings] + rows, alignments)
+}
+
+fn heading(season: Season) -> Text {
+  span = "{date(season, 0)} to {date(season, season.day_count - 1)}"
+  "Linen plan for {season.stays.size.with_noun("stay")}, {span}\n"
+}
+
+fn purchase(approved: Approved) -> Text {
+  var rows = List<List<Text>>()
+  for index, item in approved.season.items {
+    plan = approved.plans[index]
+    price = euros(cost.of_item(item, plan).purchase)
+    rows.push([item.name, "{item.owned}", "{plan.bought}", "{item.owned + plan.bought}", price])
+  }
+
+  section("BUY BEFORE THE SEASON", columns(["Item", "Owned", "Buy", "Stock", "Cost"], 1, rows))
+}
+
+fn rentals(approved: Approved) -> Text {
+  season = approved.season
+  var rows = List<List<Text>>()
+  for at, stay in season.stays {
+    for index, item in season.items {
+      rented = approved.plans[index].fittings[at].rented
+      if rented == 0 { continue }
+      rows.push([
+        date(season, stay.arrive),
+        date(season, stay.depart),
+        stay.villa,
+        item.name,
+        "{rented}",
+      ])
+    }
+  }
+
+  section("RENT", columns(["From", "Until", "Villa", "Item", "Pieces"], 4, rows))
+}
+
+// Describes what goes to one laundry on one day. It returns no text if nothing does.
+fn load(approved: Approved, laundry: Size, day: Day) -> Text {
+  season = approved.season
+  var rows = List<List<Text>>(), bag_count = 0, back = day
+  for index, item in season.items {
+    for wash in approved.plans[index].washes {
+      if (wash.trip.laundry, wash.trip.sent) != (laundry, day) { continue }
+      batches = bags.pack(wash.pieces, item.grams, season.bag_grams)
+      bag_count += batches.sum(batch => batch.bags)
+      back = max(back, wash.trip.back)
+      packing = batches.map(batch => "{batch.bags.with_noun("bag")} of {batch.pieces_each}")
+      rows.push(["", "{wash.pieces}", item.name, packing.join(", ")])
+    }
+  }
+
+  if rows.is_empty() { return "" }
+  weight = kilograms(audit.grams_sent(season, approved.plans, laundry, day))
+  "{date(season, day)} to {season.laundries[laundry].name}: {bag_count.with_noun("bag")}, {weight}, back {date(season, back)}\n"
+    + unicode.format_table(rows, [:left, :right])
+}
+
+fn loads(approved: Approved) -> Text {
+  var body = ""
+  for day in 0..approved.season.day_count {
+    for laundry in 0..approved.season.laundries.size { body += load(approved, laundry, day) }
+  }
+
+  section("BAGS TO SEND", body)
+}
+
+fn costs(approved: Approved) -> Text {
+  sum = cost.of_season(approved.season, approved.plans)
+  rows: List<List<Text>> = [
+    ["Buying", euros(sum.purchase)],
+    ["Renting", euros(sum.rental)],
+    ["Washing", euros(sum.washing)],
+    ["Washing what's dirty at the close", euros(sum.closing_wash)],
+    ["Total", euros(sum.total())],
+  ]
+
+  section("COST", unicode.format_table(rows, [:left, :right]))
+}
+
+pub fn text(approved: Approved) -> Text {
+  [
+    heading(approved.season),
+    costs(approved),
+    purchase(approved),
+    rentals(approved),
+    loads(approved),
+  ].join("\n")
+}

@@ -1,0 +1,30 @@
+Linen plan for 5 stays, Sat 2027-06-05 to Mon 2027-06-21
+
+COST
+Buying                             €36.00
+Renting                            €24.00
+Washing                            €14.60
+Washing what's dirty at the close  €13.20
+Total                              €87.80
+
+BUY BEFORE THE SEASON
+Item   Owned  Buy  Stock    Cost
+sheet      8    0      8   €0.00
+towel      6    6     12  €36.00
+
+RENT
+From            Until           Villa  Item   Pieces
+Sat 2027-06-05  Mon 2027-06-07  Azul   sheet       2
+Sat 2027-06-12  Mon 2027-06-14  Azul   sheet       4
+Mon 2027-06-14  Sat 2027-06-19  Brisa  sheet       2
+
+BAGS TO SEND
+Fri 2027-06-11 to Slow: 2 bags, 3.8 kg, back Fri 2027-06-18
+  1  sheet  1 bag of 1
+  6  towel  1 bag of 6
+Fri 2027-06-11 to Express: 1 bag, 0.8 kg, back Sat 2027-06-12
+  1  sheet  1 bag of 1
+Sun 2027-06-13 to Express: 1 bag, 2.4 kg, back Mon 2027-06-14
+  3  sheet  1 bag of 3
+Mon 2027-06-14 to Slow: 1 bag, 2.4 kg, back Fri 2027-06-18
+  3  sheet  1 bag of 3
