@@ -5,6 +5,9 @@ import ./audit { Approved }
 import ./bags
 import ./cost
 import ./season { Day, Season }
+import ./tightness
+
+const tight_days_shown = 10
 
 type Euros = Decimal(2)
 type Kilograms = Decimal(3)
@@ -45,6 +48,23 @@ fn purchase(approved: Approved) -> Text {
   }
 
   section("BUY BEFORE THE SEASON", columns(["Item", "Owned", "Buy", "Stock", "Cost"], 1, rows))
+}
+
+fn tightest_dates(approved: Approved) -> Text {
+  headings: List<Text> = [
+    "Date", "Tightest item", "Needed", "Rented", "Back that morning", "Left clean",
+  ]
+  days = tightness.tightest_days(approved)
+  rows: List<List<Text>> = days.first_items(tight_days_shown).map(pinch => [
+    date(approved.season, pinch.day),
+    approved.season.items[pinch.item].name,
+    "{pinch.needed}",
+    "{pinch.rented}",
+    "{pinch.just_back}",
+    "{pinch.left_clean}",
+  ])
+
+  section("TIGHTEST DATES", columns(headings, 2, rows))
 }
 
 fn rentals(approved: Approved) -> Text {
@@ -115,6 +135,7 @@ pub fn text(approved: Approved) -> Text {
     heading(approved.season),
     costs(approved),
     purchase(approved),
+    tightest_dates(approved),
     rentals(approved),
     loads(approved),
   ].join("\n")

@@ -12,6 +12,13 @@ Item   Owned  Buy  Stock    Cost
 sheet      8    0      8   €0.00
 towel      6    6     12  €36.00
 
+TIGHTEST DATES
+Date            Tightest item  Needed  Rented  Back that morning  Left clean
+Sat 2027-06-12  sheet               4       4                  1           1
+Mon 2027-06-14  sheet               6       2                  3           0
+Sat 2027-06-05  sheet              10       2                  0           0
+Sat 2027-06-19  towel               6       0                  0           0
+
 RENT
 From            Until           Villa  Item   Pieces
 Sat 2027-06-05  Mon 2027-06-07  Azul   sheet       2
