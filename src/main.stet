@@ -1,4 +1,4 @@
-// linen AGENCY BOOKINGS
+// linen [--counts] AGENCY BOOKINGS
 //
 // Exits with 1 for a mistake in a file, with 2 for a wrong command line or a file that can't be
 // read, and with 3 if output was lost.
@@ -7,6 +7,7 @@ import io
 import system
 import ./agency
 import ./bookings
+import ./daily_counts
 import ./planner
 import ./report
 import ./season { Season }
@@ -15,6 +16,7 @@ import ./season { Season }
 data Options {
   agency: cli.File,    // a JSON file of the season's dates, items, villas, laundries and van days
   bookings: cli.File,  // a CSV file with the columns villa, arrive and depart
+  counts: Bool,        // print each day's counts as CSV, in place of the plan
 }
 
 Options is cli.Cli { agency as "AGENCY", bookings as "BOOKINGS" }
@@ -37,7 +39,8 @@ fn read_season(options: Options) -> Season {
 }
 
 fn run(options: Options) {
-  output = report.text(planner.plan_season(read_season(options)))
+  approved = planner.plan_season(read_season(options))
+  output = if options.counts { daily_counts.as_csv(approved) } else { report.text(approved) }
   io.with_stdout(add => add(output)) catch e {
     fail Failure { exit_code: 3, message: "the output is incomplete: {e.text()}" }
   }

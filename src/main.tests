@@ -25,6 +25,18 @@ test "a small season's whole report" with scenarios {
   })
 }
 
+test "the daily counts have a row for each day and item" with scenarios {
+  with_tool(() => {
+    output = run_command("--counts agency.json bookings.csv").stdout
+    rows = output.lines()
+    expect rows.size == 1 + 17 * 2
+    expect rows[0] == "date,item,clean,in_use,dirty,at_laundry,held,rented"
+    expect rows[1] == "2027-06-05,sheet,0,10,0,0,10,2"
+    expect rows[15] == "2027-06-12,sheet,1,4,6,1,12,4"
+    expect rows[16] == "2027-06-12,towel,0,6,0,6,12,0"
+  })
+}
+
 test "a season with no bookings costs nothing" with scenarios {
   with_tool(() => {
     write_file("bookings.csv", "villa,arrive,depart\n")
