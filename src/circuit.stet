@@ -75,13 +75,36 @@ fn fittings(season: Season, index: Size, take to_rent: Map<(Day, Day), Int>) -> 
 // Returns the cheapest plan for an item, if `room` says how many grams of it each trip can take.
 // Of those that cost the same, it's the one that washes soonest.
 pub fn cheapest(season: Season, index: Size, trips: [Trip], room: [Int]) -> ItemPlan {
-  require room.size == trips.size
+  plan_by_flow(season, index, trips, room, List.filled(trips.size, 0), dirty_day_ticks: 1)
+}
+
+// Returns the cheapest plan if each trip also charged a toll, in ticks for each piece. It settles
+// no ties, since a tick for that could outweigh a difference in tolls.
+pub fn cheapest_with_tolls(
+  season: Season,
+  index: Size,
+  trips: [Trip],
+  room: [Int],
+  tolls: [Int],
+) -> ItemPlan {
+  plan_by_flow(season, index, trips, room, tolls, dirty_day_ticks: 0)
+}
+
+fn plan_by_flow(
+  season: Season,
+  index: Size,
+  trips: [Trip],
+  room: [Int],
+  tolls: [Int],
+  dirty_day_ticks: Int,
+) -> ItemPlan {
+  require room.size == trips.size, tolls.size == trips.size
 
   item = season.items[index]
   var circuit = Circuit { day_count: season.day_count }
   for day in 0..season.day_count {
     _ = circuit.connect(shelf(day), shelf(day + 1))
-    _ = circuit.connect(pile(day), pile(day + 1), ticks: 1)
+    _ = circuit.connect(pile(day), pile(day + 1), ticks: dirty_day_ticks)
   }
 
   closing_ticks = cost.closing_price(item) * ticks_per_cent
@@ -106,7 +129,7 @@ pub fn cheapest(season: Season, index: Size, trips: [Trip], room: [Int]) -> Item
 
   var washes = List<(Trip, Size)>()
   for at, trip in trips {
-    ticks = (item.wash_prices[trip.laundry] else continue) * ticks_per_cent
+    ticks = (item.wash_prices[trip.laundry] else continue) * ticks_per_cent + tolls[at]
     if ticks > new_piece_ticks { continue }
     edge = circuit.connect(pile(trip.sent), shelf(trip.back), room[at] / item.grams, ticks)
     washes.push((trip, edge))

@@ -1,32 +1,59 @@
 // Plans all of a season's items together. They only compete for the laundries' capacity.
 import ./audit { Approved }
 import ./circuit
+import ./cost
+import ./market { Market }
 import ./plan { ItemPlan }
 import ./season { Season }
 import ./timetable { Trip }
 
-fn capacities(season: Season, trips: [Trip]) -> List<Int> {
-  trips.map(trip => season.laundries[trip.laundry].daily_grams)
-}
+// No plan for the season costs fewer cents than `floor`.
+pub data Outcome { approved: Approved, floor: Int }
 
-// The grams of an item that a plan sends on each trip.
-fn load(season: Season, trips: [Trip], item: Size, plan: ItemPlan) -> List<Int> {
-  trips.map(trip => season.items[item].grams * plan.pieces_sent(trip.laundry, trip.sent))
-}
+// The search is limited by rounds and not by time, so that the same files always give the same
+// plan.
+const max_attempts = 8
+const rounds_per_attempt = 25
 
-// Gives each item in turn its cheapest plan, with the capacity that the earlier ones left.
-fn plan_in_turn(season: Season, trips: [Trip]) -> List<ItemPlan> {
-  var free = capacities(season, trips), plans = List<ItemPlan>()
-  for item in 0..season.items.size {
-    plan = circuit.cheapest(season, item, trips, free)
-    for at, grams in load(season, trips, item, plan) { free[at] -= grams }
-    plans.push(plan)
+fn is_close_enough(total: Int, floor: Int) -> Bool { total - floor <= total / 1000 }
+
+// Gives each item in turn its cheapest plan, within its share and whatever no other item holds.
+// Light items go last, since they can fill the gaps. A second pass hands out what the first left.
+fn plan_by_shares(season: Season, trips: [Trip], market: Market) -> List<ItemPlan> {
+  var free = timetable.capacities(season, trips)
+  var held = market.shares(free)
+  for share in held {
+    for at, grams in share { free[at] -= grams }
+  }
+
+  items = List.filled_by(season.items.size, item => item)
+  heaviest_first = items.sorted_by(item => -season.items[item].grams)
+  var plans = List.filled(items.size, ItemPlan { bought: 0, fittings: [], washes: [] })
+  for _ in 0..2 {
+    for item in heaviest_first {
+      for at, grams in held[item] { free[at] += grams }
+      plans[item] = circuit.cheapest(season, item, trips, free)
+      held[item] = plans[item].load(trips, season.items[item].grams)
+      for at, grams in held[item] { free[at] -= grams }
+    }
   }
 
   plans
 }
 
-pub fn plan_season(season: Season) -> Approved {
-  plans = plan_in_turn(season, timetable.trips(season))
-  audit.approve(season, plans) catch e { panic("the planner broke a rule: {e}") }
+pub fn plan_season(season: Season) -> Outcome {
+  trips = timetable.trips(season)
+  var market = Market.open(season, trips)
+  var best = plan_by_shares(season, trips, market)
+  for _ in 0..max_attempts {
+    best_cost = cost.of_season(season, best).total()
+    if is_close_enough(best_cost, market.floor()) { break }
+
+    for _ in 0..rounds_per_attempt { market.trade(season, trips, best_cost) }
+    plans = plan_by_shares(season, trips, market)
+    if cost.of_season(season, plans).total() < best_cost { best = plans }
+  }
+
+  approved = audit.approve(season, best) catch e { panic("the planner broke a rule: {e}") }
+  Outcome { approved, floor: market.floor() }
 }

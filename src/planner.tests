@@ -1,15 +1,70 @@
-import ./cost
 import ./model { Tiny }
+import ./samples { plain_season, stay }
+import ./season { Item, max_pieces }
 
-fn total(approved: Approved) -> Int { cost.of_season(approved.season, approved.plans).total() }
+fn Outcome.total(self) -> Int { cost.of_season(@approved.season, @approved.plans).total() }
 
-test "every season gets an approved plan, at a cost that's possible" (tiny: Tiny) {
+test "every season gets an approved plan, and no plan is under the floor" (tiny: Tiny) {
   season = tiny.season(2)
-  expect total(plan_season(season)) >= model.lowest_cost(season)
+  outcome = plan_season(season)
+  expect outcome.floor <= model.lowest_cost(season) <= outcome.total()
 }
 
 test "where the laundries have room for everything, no plan is cheaper" (tiny: Tiny) {
   var season = tiny.season(2)
   for edit laundry in season.laundries { laundry.daily_grams = 100 }
-  expect total(plan_season(season)) == model.lowest_cost(season)
+  outcome = plan_season(season)
+  expect outcome.total() == model.lowest_cost(season) and outcome.floor == outcome.total()
+}
+
+// Two items are each needed twice. Only one express load, of 10 kg, can be back in between.
+fn contested(pieces: Int) -> Season {
+  var season = plain_season(5, owned: pieces, stays: [stay(0, 1, pieces), stay(3, 4, pieces)])
+  season.laundries[1].daily_grams = 10_000
+  season.items.push(season.items[0])
+  for edit booked in season.stays { booked.needs.push(pieces) }
+  season
+}
+
+test "scarce capacity goes to the item that saves the most, wherever it's listed" {
+  var season = contested(10)
+  dear = each(0, 1)
+  season.items[dear].weekly_rent = 900
+  outcome = plan_season(season)
+  expect outcome.approved.plans[dear].pieces_sent(laundry: 1, day: 2) == 10
+
+  // That's 10 express washes, 10 rentals of the other item, and 20 washes at the close.
+  expect outcome.total() == 10 * 200 + 10 * 400 + 20 * 100
+  expect outcome.total() - outcome.floor <= 8
+}
+
+test "what counts is the saving for each kilogram, and not for each piece" {
+  var season = contested(20)
+  season.items[0].weekly_rent = 500
+  season.items[1].grams = 500
+  expect plan_season(season).approved.plans[1].pieces_sent(laundry: 1, day: 2) == 20
+}
+
+test "the largest counts, prices and weights don't overflow" {
+  var season = contested(max_pieces / 4)
+  season.laundries[1].daily_grams = each(1, 100_000_000, 1_000_000_000)
+  grams = each(1, 100_000)
+  for edit item in season.items {
+    item = Item {
+      ..item,
+      grams,
+      buy_price: 1_000_000,
+      weekly_rent: none,
+      wash_prices: [999_999, 1_000_000],
+    }
+  }
+
+  outcome = plan_season(season)
+  expect outcome.floor <= outcome.total()
+}
+
+test "an agency with no items needs no plan" {
+  var season = plain_season(3, owned: 0, stays: [])
+  season.items.clear()
+  expect plan_season(season).total() == 0
 }

@@ -117,7 +117,7 @@ fn loads(approved: Approved) -> Text {
   section("BAGS TO SEND", body)
 }
 
-fn costs(approved: Approved) -> Text {
+fn costs(approved: Approved, floor: Int) -> Text {
   sum = cost.of_season(approved.season, approved.plans)
   rows: List<List<Text>> = [
     ["Buying", euros(sum.purchase)],
@@ -127,13 +127,19 @@ fn costs(approved: Approved) -> Text {
     ["Total", euros(sum.total())],
   ]
 
-  section("COST", unicode.format_table(rows, [:left, :right]))
+  verdict = if floor == sum.total() {
+    "No plan is cheaper."
+  } else {
+    "No plan can cost less than {euros(floor)}."
+  }
+
+  section("COST", "{unicode.format_table(rows, [:left, :right])}{verdict}\n")
 }
 
-pub fn text(approved: Approved) -> Text {
+pub fn text(approved: Approved, floor: Int) -> Text {
   [
     heading(approved.season),
-    costs(approved),
+    costs(approved, floor),
     purchase(approved),
     tightest_dates(approved),
     rentals(approved),

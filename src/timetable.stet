@@ -46,3 +46,8 @@ pub fn trips(season: Season) -> List<Trip> {
 
   found
 }
+
+// The grams that each of these trips can take.
+pub fn capacities(season: Season, timetable: [Trip]) -> List<Int> {
+  timetable.map(trip => season.laundries[trip.laundry].daily_grams)
+}

@@ -6,6 +6,7 @@ Renting                            €24.00
 Washing                            €14.60
 Washing what's dirty at the close  €13.20
 Total                              €87.80
+No plan is cheaper.
 
 BUY BEFORE THE SEASON
 Item   Owned  Buy  Stock    Cost
