@@ -67,24 +67,30 @@ fn tightest_dates(approved: Approved) -> Text {
   section("TIGHTEST DATES", columns(headings, 2, rows))
 }
 
-fn rentals(approved: Approved) -> Text {
+// Describes what's rented for the stays with these dates. It returns no text if nothing is.
+fn rental_order(approved: Approved, arrive: Day, depart: Day) -> Text {
   season = approved.season
   var rows = List<List<Text>>()
-  for at, stay in season.stays {
-    for index, item in season.items {
-      rented = approved.plans[index].fittings[at].rented
-      if rented == 0 { continue }
-      rows.push([
-        date(season, stay.arrive),
-        date(season, stay.depart),
-        stay.villa,
-        item.name,
-        "{rented}",
-      ])
+  for index, item in season.items {
+    var pieces = 0, villas = List<Text>()
+    for at, fitting in approved.plans[index].fittings {
+      if fitting.rented == 0 or (fitting.arrive, fitting.depart) != (arrive, depart) { continue }
+      pieces += fitting.rented
+      villas.push("{fitting.rented} for {season.stays[at].villa}")
     }
+
+    if pieces > 0 { rows.push(["", "{pieces}", item.name, villas.join(", ")]) }
   }
 
-  section("RENT", columns(["From", "Until", "Villa", "Item", "Pieces"], 4, rows))
+  if rows.is_empty() { return "" }
+  "{date(season, arrive)} to {date(season, depart)}\n{unicode.format_table(rows, [:left, :right])}"
+}
+
+fn rentals(approved: Approved) -> Text {
+  var dates = approved.season.stays.map(stay => (stay.arrive, stay.depart))
+  dates.sort()
+  dates.dedup()
+  section("RENT", dates.map(((arrive, depart)) => rental_order(approved, arrive, depart)).join(""))
 }
 
 // Describes what goes to one laundry on one day. It returns no text if nothing does.

@@ -21,10 +21,12 @@ Sat 2027-06-05  sheet              10       2                  0           0
 Sat 2027-06-19  towel               6       0                  0           0
 
 RENT
-From            Until           Villa  Item   Pieces
-Sat 2027-06-05  Mon 2027-06-07  Azul   sheet       2
-Sat 2027-06-12  Mon 2027-06-14  Azul   sheet       4
-Mon 2027-06-14  Sat 2027-06-19  Brisa  sheet       2
+Sat 2027-06-05 to Mon 2027-06-07
+  2  sheet  2 for Azul
+Sat 2027-06-12 to Mon 2027-06-14
+  4  sheet  4 for Azul
+Mon 2027-06-14 to Sat 2027-06-19
+  2  sheet  2 for Brisa
 
 BAGS TO SEND
 Fri 2027-06-11 to Slow: 2 bags, 3.8 kg, back Fri 2027-06-18
