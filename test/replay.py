@@ -1,0 +1,208 @@
+#!/usr/bin/env python3
+"""Does what the built program's printed report says, a day at a time, and checks every rule.
+
+It works from the input files and the report's text alone, so it also covers the code that reads
+and prints, which the proofs don't. Given VILLAS ITEMS DAYS, it tries just a season of that size.
+"""
+import csv
+import json
+import os
+import random
+import re
+import subprocess
+import sys
+from collections import Counter, defaultdict
+from datetime import date, timedelta
+from decimal import Decimal
+
+DAY = timedelta(days=1)
+WEEKDAYS = ["mon", "tue", "wed", "thu", "fri", "sat", "sun"]
+DATE = r"\w{3} (\d{4}-\d\d-\d\d)"
+
+
+def run(*arguments):
+    return subprocess.check_output([os.environ["PROGRAM"], *arguments], encoding="utf-8")
+
+
+def euros(text):
+    return Decimal(re.search(r"€([\d,.]*\d)", text)[1].replace(",", ""))
+
+
+def cells(line):
+    return re.split(r"  +", line.strip())
+
+
+def groups(lines):
+    """Returns each heading with the cells of the indented rows below it."""
+    found = []
+    for line in lines:
+        if line.startswith(" "):
+            found[-1][1].append(cells(line))
+        elif line != "Nothing.":
+            found.append((line, []))
+    return found
+
+
+def van_runs(van, day):
+    is_usual = WEEKDAYS[day.weekday()] in van["weekdays"] or str(day) in van.get("extra_dates", [])
+    return is_usual and str(day) not in van.get("off_dates", [])
+
+
+def is_open(laundry, day):
+    return (WEEKDAYS[day.weekday()] not in laundry.get("closed_weekdays", [])
+            and str(day) not in laundry.get("closed_dates", []))
+
+
+def read_rentals(agency, lines):
+    """Returns the pieces that are rented for each villa, stay and item, and their price."""
+    rented, price = Counter(), 0
+    for heading, rows in groups(lines):
+        arrive, depart = map(date.fromisoformat, re.findall(DATE, heading))
+        weeks = ((depart - arrive).days + 6) // 7
+        for total, item, villas in rows:
+            parts = [part.split(" for ") for part in villas.split(", ")]
+            assert sum(int(pieces) for pieces, _ in parts) == int(total)
+            for pieces, villa in parts:
+                rented[villa, arrive, depart, item] += int(pieces)
+            price += int(total) * weeks * agency["items"][item]["rent_per_week"]
+    return rented, price
+
+
+def read_loads(agency, lines, moves):
+    """Checks each load's days, weight and bags, adds it to the moves, and returns the price."""
+    price, seen = 0, set()
+    for heading, rows in groups(lines):
+        match = re.fullmatch(rf"{DATE} to (.+): ([\d,]+) bags?, ([\d.]+) kg, back {DATE}", heading)
+        sent, back = date.fromisoformat(match[1]), date.fromisoformat(match[5])
+        assert (sent, match[2]) not in seen, heading
+        seen.add((sent, match[2]))
+        laundry = agency["laundries"][match[2]]
+        assert agency["opens"] <= str(sent) and str(back) <= agency["closes"], heading
+        assert all(van_runs(agency["van"], day) and is_open(laundry, day) for day in (sent, back))
+        worked = sum(is_open(laundry, sent + (n + 1) * DAY) for n in range((back - sent).days))
+        assert worked >= laundry["turnaround_days"], heading
+
+        grams = bag_count = 0
+        for pieces, item, packing in rows:
+            weight = agency["items"][item]["grams"]
+            bags = re.findall(r"(\d+) bags? of (\d+)", packing.replace(",", ""))
+            assert sum(int(count) * int(each) for count, each in bags) == int(pieces), heading
+            assert all(int(each) * weight <= agency["bag_kg"] * 1000 for _, each in bags), heading
+            bag_count += sum(int(count) for count, _ in bags)
+            grams += int(pieces) * weight
+            price += int(pieces) * laundry["prices"][item]
+            moves[sent, item]["sent"] += int(pieces)
+            moves[back, item]["back"] += int(pieces)
+        assert bag_count == int(match[3].replace(",", "")), heading
+        assert grams == Decimal(match[4]) * 1000 <= laundry["kg_per_day"] * 1000, heading
+    return price
+
+
+def add_stays(agency, bookings, rented, moves):
+    for booking in bookings:
+        arrive, depart = date.fromisoformat(booking["arrive"]), date.fromisoformat(booking["depart"])
+        for item, need in agency["villas"][booking["villa"]].items():
+            hired = rented.pop((booking["villa"], arrive, depart, item), 0)
+            assert hired <= need
+            moves[arrive, item].update(own_on=need - hired, rented_on=hired)
+            moves[depart, item].update(own_off=need - hired, rented_off=hired)
+    assert not rented, "these are rented for no booking"
+
+
+def follow(agency, item, stock, moves):
+    """Returns the item's clean, in-use, dirty, at-laundry, held and rented counts for each day."""
+    clean, own, dirty, away, rented, counts = stock, 0, 0, 0, 0, {}
+    day = date.fromisoformat(agency["opens"])
+    while str(day) <= agency["closes"]:
+        moved = moves[day, item]
+        assert moved["sent"] <= dirty, f"{day}: {item} is sent before it's dirty"
+        assert moved["own_on"] <= clean + moved["back"], f"{day}: {item} is used before it's back"
+        clean += moved["back"] - moved["own_on"]
+        own += moved["own_on"] - moved["own_off"]
+        dirty += moved["own_off"] - moved["sent"]
+        away += moved["sent"] - moved["back"]
+        rented += moved["rented_on"] - moved["rented_off"]
+        counts[str(day), item] = [clean, own + rented, dirty, away, stock + rented, rented]
+        day += DAY
+    return counts
+
+
+def replay(agency_path, bookings_path, widest_gap):
+    with open(agency_path, encoding="utf-8") as file:
+        agency = json.load(file, parse_float=Decimal)
+    with open(bookings_path, encoding="utf-8") as file:
+        bookings = list(csv.DictReader(file))
+    parts = [part.splitlines() for part in run(agency_path, bookings_path).split("\n\n")]
+    report = {part[0]: part[1:] for part in parts}
+
+    moves = defaultdict(Counter)
+    rented, renting = read_rentals(agency, report["RENT"])
+    washing = read_loads(agency, report["BAGS TO SEND"], moves)
+    add_stays(agency, bookings, rented, moves)
+
+    buying, closing, counts = 0, 0, {}
+    purchases = {row[0]: int(row[2]) for row in map(cells, report["BUY BEFORE THE SEASON"][1:])}
+    for name, item in agency["items"].items():
+        counts.update(follow(agency, name, item["owned"] + purchases[name], moves))
+        buying += purchases[name] * item["buy"]
+        price_lists = [laundry["prices"] for laundry in agency["laundries"].values()]
+        cheapest = min(prices[name] for prices in price_lists if name in prices)
+        closing += counts[agency["closes"], name][2] * cheapest
+
+    printed = list(csv.reader(run("--counts", agency_path, bookings_path).splitlines()))[1:]
+    assert {(day, item): list(map(int, row)) for day, item, *row in printed} == counts
+
+    assert len(report["TIGHTEST DATES"]) == 11
+    for when, item, *numbers in map(cells, report["TIGHTEST DATES"][1:]):
+        moved = moves[date.fromisoformat(when[4:]), item]
+        needed, left = moved["own_on"] + moved["rented_on"], counts[when[4:], item][0]
+        assert list(map(int, numbers)) == [needed, moved["rented_on"], moved["back"], left]
+
+    *lines, verdict = report["COST"]
+    total = buying + renting + washing + closing
+    assert list(map(euros, lines)) == [buying, renting, washing, closing, total]
+    floor = total if verdict == "No plan is cheaper." else euros(verdict)
+    print(f"{len(bookings)} stays cost {total}, and the floor is {floor}")
+    assert 0 <= (total - floor) / total <= widest_gap
+
+
+def write_busy_season(villa_count, item_count, day_count):
+    """Writes a season whose laundries can't keep up. Most villas change over on Saturdays."""
+    draw, opens = random.Random(1), date(2027, 4, 3)
+    items = {}
+    for number in range(item_count):
+        buy = draw.randint(3, 20)
+        items[f"item {number}"] = {
+            "grams": draw.randint(100, 900), "owned": villa_count * draw.randint(2, 8), "buy": buy,
+            **({"rent_per_week": buy * draw.randint(20, 40) / 100} if number % 4 else {})}
+    villas = {f"villa {number}": {item: draw.randint(0, 8) for item in items}
+              for number in range(villa_count)}
+    weekly_kg = sum(items[item]["grams"] * need
+                    for linen in villas.values() for item, need in linen.items()) // 1000
+
+    def laundry(days, percent_of_week, price_factor):
+        return {"turnaround_days": days, "kg_per_day": weekly_kg * percent_of_week // 100,
+                "closed_weekdays": ["sun"], "closed_dates": ["2027-06-24"],
+                "prices": {name: item["buy"] * draw.randint(5, 8) * price_factor / 100
+                           for name, item in items.items()}}
+
+    with open("agency.json", "w") as file:
+        json.dump({"opens": str(opens), "closes": str(opens + (day_count - 1) * DAY), "bag_kg": 15,
+                   "van": {"weekdays": ["mon", "tue", "thu", "fri", "sat"]},
+                   "items": items, "villas": villas,
+                   "laundries": {"Slow": laundry(4, 10, 1), "Express": laundry(1, 4, 2)}}, file)
+    with open("bookings.csv", "w") as file:
+        file.write("villa,arrive,depart\n")
+        for villa in villas:
+            day, lengths = 0, [7, 7, 7, 14] if draw.random() < 0.8 else range(1, 15)
+            while (end := day + draw.choice(lengths)) < day_count:
+                if draw.random() > 1.4 * abs(day / day_count - 0.5):
+                    file.write(f"{villa},{opens + day * DAY},{opens + end * DAY}\n")
+                day = end
+
+
+if len(sys.argv) == 1:
+    example = os.path.join(os.path.dirname(os.path.abspath(__file__)), "..", "example")
+    replay(f"{example}/agency.json", f"{example}/bookings.csv", widest_gap=0.001)
+write_busy_season(*(list(map(int, sys.argv[1:])) or [100, 6, 183]))
+replay("agency.json", "bookings.csv", widest_gap=0.02)
