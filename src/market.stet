@@ -2,8 +2,11 @@
 //
 // In each round, every item is planned as if it had the laundries to itself, but paid a toll by
 // weight on each trip. Tolls then rise on the trips that were overloaded, and fall on the others
-// (this is Lagrangian relaxation, by the volume algorithm). The items' average loads approach the
-// best way to share each trip, and each round also gives a cost that no plan can beat.
+// (this is Lagrangian relaxation). The items' average loads approach the best way to share each
+// trip, and each round also gives a cost that no plan can beat.
+//
+// The factors that set the steps and the averages were found by trial. They affect how cheap the
+// plan is and how high the floor is, but not whether either is valid.
 import parallel
 import ./circuit { ticks_per_cent }
 import ./cost
@@ -11,23 +14,29 @@ import ./season { Season }
 import ./timetable { Trip }
 
 pub type Market {
-  average_loads: List<List<F64>>,  // For each item, its grams on each trip.
-  best: Round,                     // This is the round that had the highest floor.
-  step_scale: F64 = 0.1,
+  tolls: List<Toll>,  // There's one for each trip.
+  usual_rate: F64,    // What a kilogram of clean linen costs without tolls, in ticks.
+  latest: Round,
   rounds: Int = 1,
+  average_loads: List<List<F64>>,
+  highest_floor: i128,
 }
 
-// `tolls` are in ticks for each kilogram, and `floor` is in thousandths of a tick.
-data Round { tolls: List<Int>, loads: List<List<Int>>, floor: i128 }
+// `rate` is in ticks for each kilogram. The others are running averages of the trip's overload in
+// grams, and of its square.
+data Toll { rate: F64 = 0.0, mean: F64 = 0.0, mean_square: F64 = 0.0 }
+
+// `loads` has each item's grams on each trip, and `floor` is in thousandths of a tick.
+data Round { loads: List<List<Int>>, floor: i128 }
 
 const floor_units_per_cent = ticks_per_cent * 1000
 
 // At this toll, no item is worth washing, even at one gram and the highest prices.
-const max_toll = 2_000_000_000_000
+const max_rate = 2.0e12
 
 // A plan within the capacities would pay at most the tolls on full loads. So the least that the
 // items can pay in costs and tolls, less those, is no more than that plan's cost.
-fn play_round(season: Season, trips: [Trip], take tolls: List<Int>) -> Round {
+fn play_round(season: Season, trips: [Trip], tolls: [Int]) -> Round {
   capacities = timetable.capacities(season, trips)
   answers = parallel.filled_by(season.items.size, index => {
     item = season.items[index]
@@ -42,68 +51,94 @@ fn play_round(season: Season, trips: [Trip], take tolls: List<Int>) -> Round {
   var floor: i128 = 0
   for (_, ticks) in answers { floor += ticks * 1000 }
   for at, toll in tolls { floor -= i128(toll) * capacities[at] }
-  Round { tolls, loads: answers.map(answer => answer.0), floor }
+  Round { loads: answers.map(answer => answer.0), floor }
+}
+
+fn grams_needed(season: Season) -> Int {
+  var grams = 0
+  for stay in season.stays {
+    for item, pieces in stay.needs { grams += pieces * season.items[item].grams }
+  }
+
+  grams
 }
 
 // Plays the first round, which has no tolls.
 pub fn Market.open(season: Season, trips: [Trip]) -> Market {
-  best = play_round(season, trips, List.filled(trips.size, 0))
-  Market { average_loads: best.loads.map(load => load.map(grams => F64(grams))), best }
+  first = play_round(season, trips, List.filled(trips.size, 0))
+  Market {
+    tolls: List.filled(trips.size, Toll {}),
+    // It's at least a cent, or the tolls would never start to move where washing is free.
+    usual_rate: max(F64(first.floor) / F64(max(grams_needed(season), 1)), F64(ticks_per_cent)),
+    average_loads: first.loads.map(load => load.map(grams => F64(grams))),
+    highest_floor: first.floor,
+    latest: first,
+  }
 }
 
 // No plan costs fewer cents than this.
 pub fn Market.floor(self) -> Int {
-  Int((@best.floor + floor_units_per_cent - 1) / floor_units_per_cent)
+  Int((@highest_floor + floor_units_per_cent - 1) / floor_units_per_cent)
 }
 
-// Moves the best round's tolls in proportion to each trip's average overload. The step is longer
-// while there's a wide gap between the floor and the cost of the best plan that's known.
-fn Market.next_tolls(self, capacities: [Int], best_cost: Int) -> List<Int> {
-  var overloads = List<F64>(), sum_of_squares = 1.0
-  for at, capacity in capacities {
-    var overload = -F64(capacity)
-    for load in @average_loads { overload += load[at] }
-    if @best.tolls[at] == 0 and overload < 0.0 { overload = 0.0 }  // That toll can't fall.
-    overloads.push(overload)
-    sum_of_squares += overload * overload
+// A toll moves fastest while its trip's overload keeps the same sign, and slows as the rounds go
+// by. Each has a step of its own, since one step for all stalls on a long season.
+fn Toll.adjust(edit self, overload: F64, usual_rate: F64, rounds: Int) {
+  @mean += 0.1 * (overload - @mean)
+  @mean_square += max(0.1, 1.0 / F64(rounds)) * (overload * overload - @mean_square)
+  trend = @mean / (@mean_square.sqrt() + 1.0)
+  step = (@rate + 2.0 * usual_rate) * 0.6 * F64(0.975).powi(rounds)
+  @rate = (@rate + step * trend).clamp(0.0, max_rate)
+}
+
+// Plays one more round.
+pub fn Market.trade(edit self, season: Season, trips: [Trip]) {
+  for at, capacity in timetable.capacities(season, trips) {
+    overload = @latest.loads.sum(load => load[at]) - capacity
+    @tolls[at].adjust(F64(overload), @usual_rate, @rounds)
   }
 
-  gap = F64(best_cost - @floor()) * F64(floor_units_per_cent)
-  step = @step_scale * gap / sum_of_squares
-  List.filled_by(
-    capacities.size,
-    at => (F64(@best.tolls[at]) + step * overloads[at]).to_int_clamped(0, max_toll),
-  )
-}
-
-// Plays one more round. The factors here were found by trial, and only affect how soon it settles.
-pub fn Market.trade(edit self, season: Season, trips: [Trip], best_cost: Int) {
-  round = play_round(season, trips, @next_tolls(timetable.capacities(season, trips), best_cost))
+  rates = @tolls.map(toll => toll.rate.to_int() else panic("a toll is at most max_rate"))
+  @latest = play_round(season, trips, rates)
   @rounds += 1
+  @highest_floor = max(@highest_floor, @latest.floor)
 
   weight = 3.0 / F64(@rounds + 2)  // Later rounds count for more.
-  for item, load in round.loads {
+  for item, load in @latest.loads {
     edit average = @average_loads[item]
     for at, grams in load { average[at] += weight * (F64(grams) - average[at]) }
   }
-
-  if round.floor > @best.floor {
-    @best = round
-    @step_scale = min(@step_scale * 1.2, 2.0)
-  } else {
-    @step_scale = max(@step_scale * 0.85, 0.001)
-  }
 }
 
-// Returns each item's grams on each trip: its average load, scaled down if the trip is overloaded.
-pub fn Market.shares(self, capacities: [Int]) -> List<List<Int>> {
-  var shares = List.filled(@average_loads.size, List<Int>())
-  for at, capacity in capacities {
-    wanted = @average_loads.map(load => load[at].to_int() else panic("a load is within capacity"))
-    total = wanted.sum()
-    for item, grams in wanted {
-      shares[item].push(if total <= capacity { grams } else { grams * capacity / total })
+// Divides a trip's capacity among items that want these grams, in whole pieces. If they want too
+// much, each is scaled down alike, and what rounding leaves goes to those nearest to another piece.
+fn apportion(capacity: Int, wanted: [Int], piece_grams: [Int]) -> List<Int> {
+  total = wanted.sum()
+  exact = wanted.map(grams => if total <= capacity { grams } else { grams * capacity / total })
+  items = List.filled_by(wanted.size, item => item)
+  var shares = items.map(item => exact[item] - exact[item] % piece_grams[item])
+  var left = capacity - shares.sum()
+  for item in items.sorted_by(at => F64(shares[at] - exact[at]) / F64(piece_grams[at])) {
+    if shares[item] < exact[item] and piece_grams[item] <= left {
+      shares[item] += piece_grams[item]
+      left -= piece_grams[item]
     }
+  }
+
+  shares
+}
+
+expect apportion(100, wanted: [4, 100], piece_grams: [10, 10]) == [0, 100]
+expect apportion(100, wanted: [90, 60], piece_grams: [20, 10]) == [60, 40]
+expect apportion(100, wanted: [25, 0], piece_grams: [10, 10]) == [30, 0]
+
+// Returns each item's grams on each trip, which follow its average load but fit the capacity.
+pub fn Market.shares(self, season: Season, trips: [Trip]) -> List<List<Int>> {
+  piece_grams = season.items.map(item => Int(item.grams))
+  var shares = List.filled(season.items.size, List<Int>())
+  for at, capacity in timetable.capacities(season, trips) {
+    wanted = @average_loads.map(load => load[at].to_int() else panic("a load is within capacity"))
+    for item, grams in apportion(capacity, wanted, piece_grams) { shares[item].push(grams) }
   }
 
   shares

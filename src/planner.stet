@@ -21,7 +21,7 @@ fn is_close_enough(total: Int, floor: Int) -> Bool { total - floor <= total / 10
 // Light items go last, since they can fill the gaps. A second pass hands out what the first left.
 fn plan_by_shares(season: Season, trips: [Trip], market: Market) -> List<ItemPlan> {
   var free = timetable.capacities(season, trips)
-  var held = market.shares(free)
+  var held = market.shares(season, trips)
   for share in held {
     for at, grams in share { free[at] -= grams }
   }
@@ -49,7 +49,7 @@ pub fn plan_season(season: Season) -> Outcome {
     best_cost = cost.of_season(season, best).total()
     if is_close_enough(best_cost, market.floor()) { break }
 
-    for _ in 0..rounds_per_attempt { market.trade(season, trips, best_cost) }
+    for _ in 0..rounds_per_attempt { market.trade(season, trips) }
     plans = plan_by_shares(season, trips, market)
     if cost.of_season(season, plans).total() < best_cost { best = plans }
   }
