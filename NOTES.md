@@ -8,6 +8,7 @@ The brief is silent on these, so each has a working answer that the owner may wa
 - **How does renting work?** Pieces are rented for one stay, at a price for each week or part of one. The rental firm delivers them on the day of arrival and takes them away unwashed on the day of departure, without our van, and never runs out. They count as stock held, and as in use, meanwhile.
 - **What about linen that's dirty when the season closes?** It's charged at the item's cheapest laundry price, so that a plan can't look cheaper by leaving the washing undone.
 - **What does buying cost?** The whole price given is charged to this season, and any number can be bought before it opens. So there is always a plan.
+- **Is linen changed during a stay?** No. To change it in a long stay, list that as two bookings that meet on the day of the change.
 
 ## Rules that must always hold
 1. No linen appears or vanishes: clean, in-use, dirty and at-laundry counts add up to the stock held, item by item, every day.
@@ -15,4 +16,19 @@ The brief is silent on these, so each has a working answer that the owner may wa
 3. Every booking gets all the linen that its villa needs, for the whole stay.
 4. No laundry is sent more in a day than it takes, or given less time than it needs, and nothing is dropped off or fetched when it's closed or the van isn't running.
 5. The bags hold exactly what the plan sends, and none is too heavy.
-6. The cost that I'm shown is what the plan costs, and I'm not told to spend more than I need to by any margin that the report hides.
+6. The cost that I'm shown is what the plan costs, and no plan is cheaper than the report says is possible.
+
+## Other rules
+- All the linen that's owned is clean and on the shelf when the season opens.
+- A turnaround counts the laundry's open days after the drop-off. The load comes back on the first day from then on when the van runs and the laundry is open.
+- A load is only sent if it's back by the day that the season closes.
+- The van carries any weight at no cost, and calls at every laundry. An off date wins over an extra date. Van and closing dates outside the season are ignored.
+- Linen is sent as early as it can be without costing more, given the capacity that its item has.
+- A bag holds one kind of item. All of an item's bags in a load are full, apart from the last.
+- No spare linen is held back, so a cheap plan often empties the shelf. To keep a reserve, give a lower `owned`.
+- The ten tightest dates are listed, of those on which beds are made. An item's slack is its clean pieces left, less those rented that day, for each piece needed. A date is ranked by its item with the least slack, then by the larger need, and then by the earlier date.
+- Among stays with the same dates, rented pieces go to the villas whose names sort first.
+- The search stops when the plan is within 0.1% of the cost that no plan can beat, or after a fixed number of rounds. The same files always give the same plan.
+- A booking is refused if its villa is unknown, it has no night, it overlaps another for that villa, or it isn't wholly inside the season.
+- An item is refused if no laundry has a price for it, it's free to buy, or one piece outweighs a bag. So is a field that's unknown or repeated, and a name that's blank or has a control character.
+- So that sums stay exact, there are limits: 731 days in a season or a turnaround, €10,000 for a price, 100 kg for a piece, 1,000 tonnes for a bag or a day's capacity, and a billion pieces owned of an item or needed over all stays.
