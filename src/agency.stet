@@ -1,4 +1,6 @@
 // Reads the agency's file, which has all that the planner needs apart from the bookings.
+must only panic explicitly
+
 import json { Json }
 import scan
 import time
@@ -9,6 +11,7 @@ pub data Mistake { message: Text }
 
 // `season` has no stays yet. A villa has the number of pieces that it needs of each item.
 pub data Agency { season: Season, villas: Map<Text, List<Pieces>> }
+  where villas.all((_, needs) => needs.size == season.items.size)
 
 type Euros = Decimal(2)
 type Price = Euros where 0 <= it <= 10_000
@@ -73,6 +76,10 @@ fn AgencyFile.check_items_exist(self, names: [Text], owner: Str) {
 }
 
 fn AgencyFile.item(self, name: Str, entry: ItemEntry) -> Item {
+  claim if succeeds {
+    result.wash_prices.size == @laundries.size and result.grams <= @bag_kg.units
+  }
+
   if entry.grams > @bag_kg.units {
     fail Mistake { message: "one \"{name}\" weighs more than a bag can hold" }
   }
@@ -113,11 +120,14 @@ pub fn read(text: Str) -> Agency {
 
   var villas = Map<Text, List<Pieces>>()
   for name, linen in file.villas {
+    invariant every _, needs in villas { needs.size == file.items.size }
+
     file.check_items_exist(linen.keys(), name)
     villas[name] = file.items.map((item, _) => linen.get(item) else 0)
   }
 
   dates = file.opens.through(file.closes)
+  prove dates.size == day_count
   season = Season {
     opens: file.opens,
     day_count,

@@ -1,5 +1,5 @@
 import ./plan { Fitting, Wash }
-import ./samples { plain_season, stay }
+import ./samples { plain_season, stay, with_item }
 import ./timetable { Trip }
 
 fn two_stays() -> Season {
@@ -44,22 +44,21 @@ test "a plan that rents what isn't for rent is refused" {
 }
 
 test "a plan whose trip can't be made is refused" {
-  var season = two_stays()
-  match each(0..5) {
+  var season = two_stays(), plan = sound_plan()
+  match each(0..6) {
     0 => season.van_runs[each(2, 6)] = false
     1 => season.laundries[0].is_open[each(2..=6)] = false
     2 => season.laundries[0].turnaround = 5
     3 => season.items[0].wash_prices[0] = none
-    else => season.day_count = 6
+    4 => plan.washes[0].trip.back = season.day_count
+    else => plan.washes[0].trip.laundry = season.laundries.size
   }
 
-  expect approve(season, [sound_plan()]) fails Breach.impossible_trip
+  expect approve(season, [plan]) fails Breach.impossible_trip
 }
 
 test "a laundry's capacity is shared by all items, and by all of a day's loads" {
-  var season = two_stays(), split = sound_plan()
-  season.items.push(season.items[0])
-  for edit booked in season.stays { booked.needs.push(booked.needs[0]) }
+  var season = with_item(two_stays(), two_stays().items[0]), split = sound_plan()
   split.washes[0].pieces = 2
   split.washes.push(Wash { trip: Trip { laundry: 0, sent: 2, back: 6 }, pieces: 1 })
 

@@ -1,8 +1,10 @@
 // Reads the bookings, from a CSV file with the columns villa, arrive and depart.
+must only panic explicitly
+
 import csv
 import time
 import ./agency { Agency, Mistake }
-import ./season { Season, Stay, max_pieces }
+import ./season { Pieces, Season, Stay, max_pieces }
 
 data Row { villa: Text, arrive: time.Date, depart: time.Date }
 
@@ -25,7 +27,15 @@ fn to_stay(agency: Agency, row: Row, line: Int) -> Stay {
   Stay { villa: row.villa, arrive, depart, needs }
 }
 
+spec fn belongs(stay: Stay, season: Season) -> Bool {
+  stay.needs.size == season.items.size and stay.depart < season.day_count
+}
+
 fn read_rows(agency: Agency, text: Str) -> List<Booking> {
+  claim if succeeds {
+    every booking in result { belongs(booking.stay, agency.season) }
+  }
+
   // A spreadsheet in Spain saves its CSV with semicolons.
   var reader = csv.named_reader(text, csv.guess_separator(text)), bookings = List<Booking>()
   reader.rename_columns(name => name.trim().lower_ascii())
@@ -55,6 +65,17 @@ fn check_no_overlap(by_arrival: [Booking]) {
   }
 }
 
+fn check_total(bookings: [Booking]) {
+  var total: Pieces = 0
+  for booking in bookings {
+    for need in booking.stay.needs {
+      total = Pieces.of(total + need) else fail Mistake {
+        message: "the stays need more than {max_pieces.with_commas()} pieces in all",
+      }
+    }
+  }
+}
+
 // Returns the agency's season with its stays, in order of arrival and then of villa.
 pub fn read(agency: Agency, text: Str) -> Season {
   var bookings = read_rows(agency, text) catch e {
@@ -67,9 +88,6 @@ pub fn read(agency: Agency, text: Str) -> Season {
 
   bookings.sort_by(booking => (booking.stay.arrive, booking.stay.villa[..]))
   check_no_overlap(bookings)
-  if bookings.sum(booking => booking.stay.needs.sum()) > max_pieces {
-    fail Mistake { message: "the stays need more than {max_pieces.with_commas()} pieces in all" }
-  }
-
+  check_total(bookings)
   Season { ..agency.season, stays: bookings.map(booking => booking.stay) }
 }

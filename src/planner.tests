@@ -1,5 +1,5 @@
 import ./model { Tiny }
-import ./samples { plain_season, stay }
+import ./samples { plain_season, stay, with_item }
 import ./season { Item, max_pieces }
 
 fn Outcome.total(self) -> Int { cost.of_season(@approved.season, @approved.plans).total() }
@@ -21,9 +21,7 @@ test "where the laundries have room for everything, no plan is cheaper" (tiny: T
 fn contested(pieces: Int) -> Season {
   var season = plain_season(5, owned: pieces, stays: [stay(0, 1, pieces), stay(3, 4, pieces)])
   season.laundries[1].daily_grams = 10_000
-  season.items.push(season.items[0])
-  for edit booked in season.stays { booked.needs.push(pieces) }
-  season
+  with_item(season, season.items[0])
 }
 
 test "scarce capacity goes to the item that saves the most, wherever it's listed" {
@@ -48,6 +46,7 @@ test "what counts is the saving for each kilogram, and not for each piece" {
 test "the largest counts, prices and weights don't overflow" {
   var season = contested(max_pieces / 4)
   season.laundries[1].daily_grams = each(1, 100_000_000, 1_000_000_000)
+  season.bag_grams = 100_000
   grams = each(1, 100_000)
   for edit item in season.items {
     item = Item {

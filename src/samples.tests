@@ -33,6 +33,15 @@ pub fn stay(arrive: Day, depart: Day, sheets: Pieces) -> Stay {
   Stay { villa: "Azul", arrive, depart, needs: [sheets] }
 }
 
+// Returns the season with one more item, of which each stay needs as many as of the first.
+pub fn with_item(season: Season, item: Item) -> Season {
+  Season {
+    ..season,
+    items: season.items + [item],
+    stays: season.stays.map(booked => Stay { ..booked, needs: booked.needs + [booked.needs[0]] }),
+  }
+}
+
 // This has every field that an agency's file can have. The season opens on a Saturday.
 pub const small_agency = """
   \{

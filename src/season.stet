@@ -47,6 +47,10 @@ pub data Season {
   laundries: List<Laundry>,
   stays: List<Stay>,
 }
+  where van_runs.size == day_count,
+    laundries.all(laundry => laundry.is_open.size == day_count),
+    items.all(item => item.wash_prices.size == laundries.size and item.grams <= bag_grams),
+    stays.all(stay => stay.needs.size == items.size and stay.depart < day_count)
 
 pub fn Season.date(self, day: Day) -> time.Date {
   @opens.plus_days(day) else panic("every day of a season has a date")
