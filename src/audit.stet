@@ -2,6 +2,7 @@
 // user is an `Approved`, which only this module can make.
 import ./ledger { Counts }
 import ./plan { ItemPlan }
+import ./rules
 import ./season { Day, Season }
 import ./timetable
 
@@ -14,20 +15,16 @@ pub type Approved {
   pub readonly plans: List<ItemPlan>,
   pub readonly counts: List<List<Counts>>,
 }
-  claim @plans.size == @season.items.size and @counts.size == @season.items.size
-  claim every item, plan in @plans { fits_every_stay(@season, item, plan) }
-  claim every item, plan in @plans { has_possible_trips(@season, item, plan) }
-  claim every laundry in 0..@season.laundries.size {
-    every day in 0..@season.day_count {
-      grams_sent(@season, @plans, laundry, day) <= @season.laundries[laundry].daily_grams
-    }
-  }
+  claim rules.is_workable(@season, @plans) and @counts.size == @plans.size
   claim every item, plan in @plans {
     ledger.is_true_record(@counts[item], plan, @season.items[item].owned, @season.day_count)
   }
 
 // Whether each stay has just what its villa needs, from arrival to departure.
 fn fits_every_stay(season: Season, item: Size, plan: ItemPlan) -> Bool {
+  require item < season.items.size
+  claim result == rules.covers_bookings(season, item, plan.fittings)
+
   if plan.fittings.size != season.stays.size { return false }
   for index, stay in season.stays {
     fitting = plan.fittings[index]
@@ -41,6 +38,9 @@ fn fits_every_stay(season: Season, item: Size, plan: ItemPlan) -> Bool {
 
 // Whether each wash is on a trip that can be made, to a laundry that takes the item.
 fn has_possible_trips(season: Season, item: Size, plan: ItemPlan) -> Bool {
+  require item < season.items.size
+  claim result == every wash in plan.washes { rules.can_wash(season, item, wash.trip) }
+
   plan.washes.all(
     wash => timetable.is_possible(season, wash.trip)
       and season.items[item].wash_prices[wash.trip.laundry] is not none
@@ -49,6 +49,9 @@ fn has_possible_trips(season: Season, item: Size, plan: ItemPlan) -> Bool {
 
 // The weight of all the items that go to one laundry on one day.
 pub fn grams_sent(season: Season, plans: [ItemPlan], laundry: Size, day: Day) -> Int {
+  require plans.size == season.items.size
+  claim result == rules.grams_sent(season, plans, laundry, day)
+
   var grams = 0
   for item, plan in plans {
     grams += season.items[item].grams * plan.pieces_sent(laundry, day)
@@ -57,12 +60,22 @@ pub fn grams_sent(season: Season, plans: [ItemPlan], laundry: Size, day: Day) ->
   grams
 }
 
-pub fn approve(season: Season, take plans: List<ItemPlan>) -> Approved {
-  if plans.size != season.items.size { fail Breach.wrong_linen }
-  for item, plan in plans {
-    if not fits_every_stay(season, item, plan) { fail Breach.wrong_linen }
-    if not has_possible_trips(season, item, plan) { fail Breach.impossible_trip }
+// Returns the item's counts for each day.
+fn check_item(season: Season, item: Size, plan: ItemPlan) -> List<Counts> {
+  require item < season.items.size
+  claim succeeds == rules.is_workable_alone(season, item, plan)
+  claim if succeeds {
+    ledger.is_true_record(result, plan, season.items[item].owned, season.day_count)
   }
+
+  if not fits_every_stay(season, item, plan) { fail Breach.wrong_linen }
+  if not has_possible_trips(season, item, plan) { fail Breach.impossible_trip }
+  ledger.follow(plan, season.items[item].owned, season.day_count)
+}
+
+fn check_capacity(season: Season, plans: [ItemPlan]) {
+  require plans.size == season.items.size
+  claim succeeds == rules.keeps_capacity(season, plans)
 
   for index, laundry in season.laundries {
     for day in 0..season.day_count {
@@ -71,11 +84,24 @@ pub fn approve(season: Season, take plans: List<ItemPlan>) -> Approved {
       }
     }
   }
+}
 
+pub fn approve(season: Season, take plans: List<ItemPlan>) -> Approved {
+  claim succeeds == rules.is_workable(season, old plans)
+  claim if succeeds { result.season == season and result.plans == old plans }
+
+  if plans.size != season.items.size { fail Breach.wrong_linen }
   var counts = List<List<Counts>>()
   for item, plan in plans {
-    counts.push(ledger.follow(plan, season.items[item].owned, season.day_count))
+    invariant counts.size == item
+    invariant every past in 0..item { rules.is_workable_alone(season, past, plans[past]) }
+    invariant every past in 0..item {
+      ledger.is_true_record(counts[past], plans[past], season.items[past].owned, season.day_count)
+    }
+
+    counts.push(check_item(season, item, plan))
   }
 
+  check_capacity(season, plans)
   Approved { season, plans, counts }
 }

@@ -1,6 +1,7 @@
 // Follows one item from shelf to bed to wash, a day at a time. The van comes in the morning, and
 // the beds are changed after it has gone.
 import ./plan { Fitting, ItemPlan, Wash }
+import ./rules { back_by, is_in_turn, made_by, sent_by, stripped_by }
 import ./season { Day, DayCount, Pieces }
 
 // Where the pieces are at the end of a day. Rented ones are part of both `in_use` and `held`.
@@ -36,6 +37,7 @@ pub fn moves(plan: ItemPlan, day: Day) -> Moves {
 // Returns the counts for each day, or fails on the first day that the plan can't be carried out.
 pub fn follow(plan: ItemPlan, owned: Pieces, day_count: DayCount) -> List<Counts> {
   claim if succeeds { is_true_record(result, plan, owned, day_count) }
+  claim succeeds == every day in 0..day_count { is_in_turn(plan, owned + plan.bought, day) }
 
   stock = owned + plan.bought
   var days = List<Counts>()
@@ -87,13 +89,6 @@ spec fn is_true_count(counts: Counts, plan: ItemPlan, stock: Int, day: Int) -> B
     and counts.dirty == stripped_by(plan.fittings, day) - sent_by(plan.washes, day)
 }
 
-// No piece goes on a bed again until it's back from washing, or in the van until the day after it
-// came off a bed.
-spec fn is_in_turn(plan: ItemPlan, stock: Int, day: Int) -> Bool {
-  made_by(plan.fittings, day) <= stock + back_by(plan.washes, day)
-    and sent_by(plan.washes, day) <= stripped_by(plan.fittings, day - 1)
-}
-
 spec fn own_on_beds(fittings: [Fitting], day: Int) -> Int {
   fittings.sum(stay => if stay.arrive <= day < stay.depart { stay.own } else { 0 })
 }
@@ -104,21 +99,4 @@ spec fn rented_on_beds(fittings: [Fitting], day: Int) -> Int {
 
 spec fn away(washes: [Wash], day: Int) -> Int {
   washes.sum(wash => if wash.trip.sent <= day < wash.trip.back { wash.pieces } else { 0 })
-}
-
-// How many times one of our own pieces has been put on a bed, up to and including this day.
-spec fn made_by(fittings: [Fitting], day: Int) -> Int {
-  fittings.sum(stay => if stay.arrive <= day { stay.own } else { 0 })
-}
-
-spec fn stripped_by(fittings: [Fitting], day: Int) -> Int {
-  fittings.sum(stay => if stay.depart <= day { stay.own } else { 0 })
-}
-
-spec fn sent_by(washes: [Wash], day: Int) -> Int {
-  washes.sum(wash => if wash.trip.sent <= day { wash.pieces } else { 0 })
-}
-
-spec fn back_by(washes: [Wash], day: Int) -> Int {
-  washes.sum(wash => if wash.trip.back <= day { wash.pieces } else { 0 })
 }

@@ -1,4 +1,5 @@
 // When linen can go to each laundry, and when it's back.
+import ./rules { can_be_made }
 import ./season { Day, Laundry, Season }
 
 // The van drops a load at a laundry on the morning of `sent`, and brings it back on that of `back`.
@@ -11,6 +12,8 @@ fn can_call(season: Season, laundry: Laundry, day: Day) -> Bool {
 
 // Whether the van and the laundry can really make this trip.
 pub fn is_possible(season: Season, trip: Trip) -> Bool {
+  claim result == can_be_made(season, trip.laundry, trip.sent, trip.back)
+
   laundry = season.laundries.get(trip.laundry) else return false
   trip.back < season.day_count
     and season.van_runs[trip.sent]
@@ -33,7 +36,7 @@ fn first_day_back(season: Season, laundry: Laundry, sent: Day) -> Day? {
 
 // Returns a trip for each day on which each laundry can be sent a load, in order of that day.
 pub fn trips(season: Season) -> List<Trip> {
-  claim every trip in result { is_possible(season, trip) }
+  claim every trip in result { can_be_made(season, trip.laundry, trip.sent, trip.back) }
 
   var found = List<Trip>()
   for sent in 0..season.day_count {
