@@ -105,3 +105,16 @@ pub fn approve(season: Season, take plans: List<ItemPlan>) -> Approved {
   check_capacity(season, plans)
   Approved { season, plans, counts }
 }
+
+// No guest has a bare bed: each night, the pieces in use are just what the occupied villas need.
+pub proof fn guests_have_linen(approved: Approved, item: Size, day: Day) {
+  require item < approved.season.items.size, day < approved.season.day_count
+  claim approved.counts[item][day].in_use
+    == approved.season.stays.sum(stay => if stay.arrive <= day < stay.depart {
+      stay.needs[item]
+    } else {
+      0
+    })
+
+  prove rules.is_workable_alone(approved.season, item, approved.plans[item])
+}

@@ -24,9 +24,20 @@ pub fn is_possible(season: Season, trip: Trip) -> Bool {
 }
 
 // Returns the first day on which a load can be fetched, or none if the season closes before that.
-fn first_day_back(season: Season, laundry: Laundry, sent: Day) -> Day? {
+// It's also none if no load can be dropped off on the day `sent`.
+pub fn first_day_back(season: Season, index: Size, sent: Day) -> Day? {
+  require index < season.laundries.size, sent < season.day_count
+  claim if result is some(back) { can_be_made(season, index, sent, back) }
+  claim every day in 0..(result else season.day_count) { not can_be_made(season, index, sent, day) }
+
+  laundry = season.laundries[index]
+  if not can_call(season, laundry, sent) { return none }
+
   var days_worked = 0
   for day in sent + 1..season.day_count {
+    invariant days_worked == laundry.is_open[sent + 1..day].count(open => open)
+    invariant every past in 0..day { not can_be_made(season, index, sent, past) }
+
     if laundry.is_open[day] { days_worked += 1 }
     if days_worked >= laundry.turnaround and can_call(season, laundry, day) { return day }
   }
@@ -40,10 +51,9 @@ pub fn trips(season: Season) -> List<Trip> {
 
   var found = List<Trip>()
   for sent in 0..season.day_count {
-    for index, laundry in season.laundries {
-      if not can_call(season, laundry, sent) { continue }
+    for laundry in 0..season.laundries.size {
       back = first_day_back(season, laundry, sent) else continue
-      found.push(Trip { laundry: index, sent, back })
+      found.push(Trip { laundry, sent, back })
     }
   }
 
