@@ -36,13 +36,14 @@ fn fits_every_stay(season: Season, item: Size, plan: ItemPlan) -> Bool {
   true
 }
 
-// Whether each wash is on a trip that can be made, to a laundry that takes the item.
+// Whether each wash is on one of the timetable's trips, to a laundry that takes the item.
 fn has_possible_trips(season: Season, item: Size, plan: ItemPlan) -> Bool {
   require item < season.items.size
   claim result == every wash in plan.washes { rules.can_wash(season, item, wash.trip) }
 
   plan.washes.all(
     wash => timetable.is_possible(season, wash.trip)
+      and timetable.first_day_back(season, wash.trip.laundry, wash.trip.sent) == wash.trip.back
       and season.items[item].wash_prices[wash.trip.laundry] is not none
   )
 }

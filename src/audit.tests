@@ -57,6 +57,12 @@ test "a plan whose trip can't be made is refused" {
   expect approve(season, [plan]) fails Breach.impossible_trip
 }
 
+test "a plan that leaves a load waiting at the laundry is refused" {
+  var season = two_stays()
+  season.laundries[0].turnaround = 3
+  expect approve(season, [sound_plan()]) fails Breach.impossible_trip
+}
+
 test "a laundry's capacity is shared by all items, and by all of a day's loads" {
   var season = with_item(two_stays(), two_stays().items[0]), split = sound_plan()
   split.washes[0].pieces = 2

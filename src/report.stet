@@ -2,8 +2,8 @@
 import unicode
 import zone
 import ./audit { Approved }
-import ./bags
 import ./cost
+import ./loads
 import ./season { Day, Season }
 import ./tightness
 
@@ -94,30 +94,26 @@ fn rentals(approved: Approved) -> Text {
 }
 
 // Describes what goes to one laundry on one day. It returns no text if nothing does.
-fn load(approved: Approved, laundry: Size, day: Day) -> Text {
+fn load_sheet(approved: Approved, laundry: Size, day: Day) -> Text {
   season = approved.season
-  var rows = List<List<Text>>(), bag_count = 0, back = day
-  for index, item in season.items {
-    for wash in approved.plans[index].washes {
-      if (wash.trip.laundry, wash.trip.sent) != (laundry, day) { continue }
-      batches = bags.pack(wash.pieces, item.grams, season.bag_grams)
-      bag_count += batches.sum(batch => batch.bags)
-      back = max(back, wash.trip.back)
-      packing = batches.map(batch => "{batch.bags.with_noun("bag")} of {batch.pieces_each}")
-      rows.push(["", "{wash.pieces}", item.name, packing.join(", ")])
-    }
+  load = loads.find(approved, laundry, day) else return ""
+  var rows = List<List<Text>>(), bag_count = 0
+  for item, lot in load.lots {
+    if lot.pieces == 0 { continue }
+    bag_count += lot.batches.sum(batch => batch.bags)
+    packing = lot.batches.map(batch => "{batch.bags.with_noun("bag")} of {batch.pieces_each}")
+    rows.push(["", "{lot.pieces}", season.items[item].name, packing.join(", ")])
   }
 
-  if rows.is_empty() { return "" }
-  weight = kilograms(audit.grams_sent(season, approved.plans, laundry, day))
-  "{date(season, day)} to {season.laundries[laundry].name}: {bag_count.with_noun("bag")}, {weight}, back {date(season, back)}\n"
+  amount = "{bag_count.with_noun("bag")}, {kilograms(load.grams)}"
+  "{date(season, day)} to {season.laundries[laundry].name}: {amount}, back {date(season, load.back)}\n"
     + unicode.format_table(rows, [:left, :right])
 }
 
-fn loads(approved: Approved) -> Text {
+fn bags_to_send(approved: Approved) -> Text {
   var body = ""
   for day in 0..approved.season.day_count {
-    for laundry in 0..approved.season.laundries.size { body += load(approved, laundry, day) }
+    for laundry in 0..approved.season.laundries.size { body += load_sheet(approved, laundry, day) }
   }
 
   section("BAGS TO SEND", body)
@@ -149,6 +145,6 @@ pub fn text(approved: Approved, floor: Int) -> Text {
     purchase(approved),
     tightest_dates(approved),
     rentals(approved),
-    loads(approved),
+    bags_to_send(approved),
   ].join("\n")
 }

@@ -71,10 +71,11 @@ pub spec fn can_be_made(season: Season, laundry: Int, sent: Int, back: Int) -> B
       >= season.laundries[laundry].turnaround
 }
 
-// The trip can be made, and its laundry takes the item.
+// The laundry takes the item, and the load comes back on the first day that it can.
 pub spec fn can_wash(season: Season, item: Int, trip: Trip) -> Bool {
   0 <= item < season.items.size
     and can_be_made(season, trip.laundry, trip.sent, trip.back)
+    and (every day in 0..trip.back { not can_be_made(season, trip.laundry, trip.sent, day) })
     and season.items[item].wash_prices[trip.laundry] is not none
 }
 
