@@ -1,7 +1,7 @@
 // The rules in NOTES.md, as the claims state them. These are written from the notes, and call none
 // of the program's code, so that a slip in the code can't change what it's judged by. Keep it so.
 import ./plan { Fitting, ItemPlan, Wash }
-import ./season { Season }
+import ./season { Item, PriceCents, Season }
 import ./timetable { Trip }
 
 // Whether these plans, one for each item, can be carried out together.
@@ -100,4 +100,53 @@ pub spec fn pieces_sent(washes: [Wash], laundry: Int, day: Int) -> Int {
   } else {
     0
   })
+}
+
+// Rule 6: what the plans cost, in cents.
+pub spec fn total_cost(season: Season, plans: [ItemPlan]) -> Int {
+  range_list(0, min(plans.size, season.items.size))
+    .sum(item => item_cost(season.items[item], plans[item]))
+}
+
+pub spec fn item_cost(item: Item, plan: ItemPlan) -> Int {
+  purchase_cost(item, plan)
+    + washing_cost(item, plan)
+    + rental_cost(item, plan)
+    + closing_cost(item, plan)
+}
+
+pub spec fn purchase_cost(item: Item, plan: ItemPlan) -> Int { item.buy_price * plan.bought }
+
+pub spec fn washing_cost(item: Item, plan: ItemPlan) -> Int {
+  plan.washes.sum(wash => wash.pieces * wash_price(item, wash.trip.laundry))
+}
+
+pub spec fn rental_cost(item: Item, plan: ItemPlan) -> Int {
+  plan.fittings.sum(stay => stay.rented * rent(item, stay.arrive, stay.depart))
+}
+
+// Each of our own pieces that's been on a bed and not sent to wash is charged at the lowest price.
+pub spec fn closing_cost(item: Item, plan: ItemPlan) -> Int {
+  left_dirty = plan.fittings.sum(stay => stay.own) - plan.washes.sum(wash => wash.pieces)
+  lowest_price(item.wash_prices) * left_dirty
+}
+
+// No workable plan pays a price that isn't given, so the zeros here and in `rent` never count.
+pub spec fn wash_price(item: Item, laundry: Int) -> Int {
+  if 0 <= laundry < item.wash_prices.size { item.wash_prices[laundry] else 0 } else { 0 }
+}
+
+// The first night begins a week, and so does every seventh after it.
+pub spec fn rent(item: Item, arrive: Int, depart: Int) -> Int {
+  (item.weekly_rent else 0) * (1 + (depart - arrive - 1) / 7)
+}
+
+pub spec fn lowest_price(prices: [PriceCents?]) -> Int {
+  claim every price in prices {
+    if price is some(cents) { result <= cents }
+  }
+
+  claim if prices.any(price => price is not none) { prices.any(price => price == result) }
+
+  prices.filter_map(price => price).min() else 0
 }
