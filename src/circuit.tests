@@ -1,5 +1,5 @@
 import ./audit
-import ./model { Tiny }
+import ./model { Extension, Tiny }
 import ./samples { plain_season, stay }
 import ./timetable
 
@@ -51,4 +51,18 @@ test "the highest prices and the longest stay don't overflow" {
 test "no plan for one item is cheaper" (tiny: Tiny) {
   season = tiny.season(1)
   expect cost.of_item(season.items[0], plan_alone(season)).total() == model.lowest_cost(season)
+}
+
+test "no plan for one item is cheaper, with stays of up to 15 nights" (
+  tiny: Tiny,
+  extensions: [Extension; 3],
+) {
+  season = model.with_long_stays(tiny.season(1), extensions)
+  expect cost.of_item(season.items[0], plan_alone(season)).total() == model.lowest_cost(season)
+}
+
+test "a stay is rented for while its weeks cost less than buying and washing a piece" {
+  nights = each(7, 8, 14, 15)
+  plan = plan_alone(plain_season(16, owned: 0, stays: [stay(0, nights, 1)]))
+  expect (plan.fittings[0].rented, plan.bought) == if nights <= 14 { (1, 0) } else { (0, 1) }
 }

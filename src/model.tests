@@ -61,6 +61,41 @@ pub fn Tiny.season(self, item_count: Short) -> Season {
   }
 }
 
+// Nights to add to a stay of one or two, which take it to each side of a week or a fortnight.
+pub table Extension | nights: Int {
+  short             | 0
+  week              | 6
+  fortnight         | 13
+}
+
+// Returns the season with each stay made longer, by idle days after its arrival. Nothing can be
+// washed on those, so the search has no more choices than before.
+pub fn with_long_stays(take season: Season, extensions: [Extension; 3]) -> Season {
+  for at, extension in extensions {
+    season = with_idle_days(season, season.stays[at].arrive + 1, extension.nights)
+  }
+
+  season
+}
+
+fn with_idle_days(season: Season, from: Int, count: Int) -> Season {
+  idle = List.filled(count, false)
+  Season {
+    ..season,
+    day_count: season.day_count + count,
+    van_runs: season.van_runs[..from] + idle + season.van_runs[from..],
+    laundries: season.laundries.map(laundry => Laundry {
+      ..laundry,
+      is_open: laundry.is_open[..from] + idle + laundry.is_open[from..],
+    }),
+    stays: season.stays.map(stay => Stay {
+      ..stay,
+      arrive: if stay.arrive < from { stay.arrive } else { stay.arrive + count },
+      depart: if stay.depart < from { stay.depart } else { stay.depart + count },
+    }),
+  }
+}
+
 // One piece that one stay needs.
 data Use { item: Int, arrive: Int, depart: Int }
 
@@ -95,7 +130,9 @@ fn lowest_from(
   last_wash = min(item.wash_prices[0] else 999, item.wash_prices[1] else 999)
   price = if taken[use.item] < item.owned { 0 } else { item.buy_price }
   var best = price + last_wash + lowest_from(season, rest, soiled + [use], more_taken, grams)
-  if item.weekly_rent is some(rent) {
+  if item.weekly_rent is some(weekly) {
+    var rent = 0
+    for _ in use.arrive..use.depart by 7 { rent += weekly }
     best = min(best, rent + lowest_from(season, rest, soiled, taken, grams))
   }
 

@@ -1,4 +1,4 @@
-import ./model { Tiny }
+import ./model { Extension, Tiny }
 import ./samples { plain_season, stay, with_item }
 import ./season { Item, max_pieces }
 
@@ -6,6 +6,15 @@ fn Outcome.total(self) -> Int { cost.of_season(@approved.season, @approved.plans
 
 test "every season gets an approved plan, and no plan is under the floor" (tiny: Tiny) {
   season = tiny.season(2)
+  outcome = plan_season(season)
+  expect outcome.floor <= model.lowest_cost(season) <= outcome.total()
+}
+
+test "no plan is under the floor, with stays of up to 15 nights" (
+  tiny: Tiny,
+  extensions: [Extension; 3],
+) {
+  season = model.with_long_stays(tiny.season(2), extensions)
   outcome = plan_season(season)
   expect outcome.floor <= model.lowest_cost(season) <= outcome.total()
 }
