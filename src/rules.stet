@@ -71,11 +71,16 @@ pub spec fn can_be_made(season: Season, laundry: Int, sent: Int, back: Int) -> B
       >= season.laundries[laundry].turnaround
 }
 
-// The laundry takes the item, and the load comes back on the first day that it can.
+// A load comes back on the first day that it can.
+pub spec fn is_timetabled(season: Season, trip: Trip) -> Bool {
+  can_be_made(season, trip.laundry, trip.sent, trip.back)
+    and every day in 0..trip.back { not can_be_made(season, trip.laundry, trip.sent, day) }
+}
+
+// The trip is on the timetable, and its laundry takes the item.
 pub spec fn can_wash(season: Season, item: Int, trip: Trip) -> Bool {
   0 <= item < season.items.size
-    and can_be_made(season, trip.laundry, trip.sent, trip.back)
-    and (every day in 0..trip.back { not can_be_made(season, trip.laundry, trip.sent, day) })
+    and is_timetabled(season, trip)
     and season.items[item].wash_prices[trip.laundry] is not none
 }
 
@@ -100,6 +105,13 @@ pub spec fn pieces_sent(washes: [Wash], laundry: Int, day: Int) -> Int {
   } else {
     0
   })
+}
+
+// Rule 6: no plan for the season costs fewer cents than this.
+pub spec fn is_floor(season: Season, cents: Int) -> Bool {
+  every plans: List<ItemPlan> {
+    if is_workable(season, plans) { cents <= total_cost(season, plans) }
+  }
 }
 
 // Rule 6: what the plans cost, in cents.

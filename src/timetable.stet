@@ -1,5 +1,5 @@
 // When linen can go to each laundry, and when it's back.
-import ./rules { can_be_made }
+import ./rules { can_be_made, is_timetabled }
 import ./season { Day, Laundry, Season }
 
 // The van drops a load at a laundry on the morning of `sent`, and brings it back on that of `back`.
@@ -45,13 +45,30 @@ pub fn first_day_back(season: Season, index: Size, sent: Day) -> Day? {
   none
 }
 
+// These are all the trips that a plan may use, and no others.
+pub spec fn is_whole(season: Season, timetable: [Trip]) -> Bool {
+  (every trip in timetable { is_timetabled(season, trip) }) and every trip: Trip {
+    if is_timetabled(season, trip) { timetable.has(trip) }
+  }
+}
+
 // Returns a trip for each day on which each laundry can be sent a load, in order of that day.
 pub fn trips(season: Season) -> List<Trip> {
-  claim every trip in result { can_be_made(season, trip.laundry, trip.sent, trip.back) }
+  claim is_whole(season, result)
 
   var found = List<Trip>()
   for sent in 0..season.day_count {
+    invariant every trip: Trip {
+      found.has(trip) == (is_timetabled(season, trip) and trip.sent < sent)
+    }
+
     for laundry in 0..season.laundries.size {
+      invariant every trip: Trip {
+        found.has(trip)
+          == (is_timetabled(season, trip)
+            and (trip.sent < sent or (trip.sent == sent and trip.laundry < laundry)))
+      }
+
       back = first_day_back(season, laundry, sent) else continue
       found.push(Trip { laundry, sent, back })
     }
