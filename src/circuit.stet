@@ -8,6 +8,7 @@
 // - through the stock, from the season's end to its start, as each piece owned or bought does once.
 import graph
 import ./cost
+import ./floor { Worth }
 import ./plan { Fitting, ItemPlan, Wash }
 import ./season { Day, Item, Pieces, Season, max_pieces }
 import ./timetable { Trip }
@@ -16,8 +17,15 @@ import ./timetable { Trip }
 // day in the dirty pile only settles ties between plans that cost the same.
 pub const ticks_per_cent = 1000
 
+pub const units_per_tick = floor.units_per_cent / ticks_per_cent
+
+// `purchase`, `rentals` and `washes` have the numbers of the edges that a plan is read from.
 type Circuit {
   day_count: Int,
+  demand: Pieces = 0,
+  purchase: Size = 0,
+  rentals: List<((Day, Day), Size)> = [],
+  washes: List<(Trip, Size)> = [],
   ends: List<(Int, Int)> = [],
   capacities: List<u32> = [],
   costs: List<u32> = [],
@@ -27,11 +35,14 @@ const source = 0
 const sink = 1
 const stock = 2
 
+// No flow fills an edge with this capacity.
+const unlimited = max_pieces + 1
+
 fn shelf(day: Int) -> Int { 3 + 2 * day }
 fn pile(morning: Int) -> Int { 4 + 2 * morning }
 
 // Returns the new edge's number.
-fn Circuit.connect(edit self, from: Int, to: Int, most: Int = max_pieces, ticks: Int = 0) -> Size {
+fn Circuit.connect(edit self, from: Int, to: Int, most: Int = unlimited, ticks: Int = 0) -> Size {
   @ends.push((from, to))
   @capacities.push(u32(most))
   @costs.push(u32(ticks))
@@ -39,9 +50,35 @@ fn Circuit.connect(edit self, from: Int, to: Int, most: Int = max_pieces, ticks:
 }
 
 // Returns the number of pieces on each edge.
-fn Circuit.solve(self, demand: Pieces) -> List<u32> {
+fn Circuit.solve(self) -> List<u32> {
   network = graph.Network.from_edges(pile(@day_count) + 1, @ends) else panic("the nodes exist")
-  network.min_cost_flow(source, sink, @capacities, @costs, demand).edge_flows
+  network.min_cost_flow(source, sink, @capacities, @costs, @demand).edge_flows
+}
+
+// Returns how many ticks more a piece is worth at each node than in the stock. These are distances
+// along the changes that could still be made to the cheapest flow.
+fn Circuit.node_worths(self) -> List<Int> {
+  var ends = List<(Int, Int)>(), costs = List<i32>()
+  for edge, flow in @solve() {
+    (from, to) = @ends[edge]
+    if from == source or to == sink { continue }
+
+    if flow < @capacities[edge] {
+      ends.push((from, to))
+      costs.push(i32(@costs[edge]))
+    }
+
+    if flow > 0 {
+      ends.push((to, from))
+      costs.push(-i32(@costs[edge]))
+    }
+  }
+
+  nodes = List.filled_by(pile(@day_count) + 1, node => node)
+  network = graph.Network.from_edges(nodes.size, ends) else panic("the nodes exist")
+  paths = network.bellman_ford(nodes, costs) catch _ { panic("no change makes the flow cheaper") }
+  distances = nodes.map(node => paths.cost(node) else panic("every node is a start"))
+  distances.map(distance => distance - distances[stock])
 }
 
 // Stays with the same dates are alike to the flow, so they share their edges.
@@ -75,7 +112,8 @@ fn fittings(season: Season, index: Size, take to_rent: Map<(Day, Day), Int>) -> 
 // Returns the cheapest plan for an item, if `room` says how many grams of it each trip can take.
 // Of those that cost the same, it's the one that washes soonest.
 pub fn cheapest(season: Season, index: Size, trips: [Trip], room: [Int]) -> ItemPlan {
-  plan_by_flow(season, index, trips, room, List.filled(trips.size, 0), dirty_day_ticks: 1)
+  no_tolls = List.filled(trips.size, 0)
+  plan_by_flow(season, index, build(season, index, trips, room, no_tolls, dirty_day_ticks: 1))
 }
 
 // Returns the cheapest plan if each trip also charged a toll, in ticks for each piece. It settles
@@ -87,17 +125,44 @@ pub fn cheapest_with_tolls(
   room: [Int],
   tolls: [Int],
 ) -> ItemPlan {
-  plan_by_flow(season, index, trips, room, tolls, dirty_day_ticks: 0)
+  plan_by_flow(season, index, build(season, index, trips, room, tolls, dirty_day_ticks: 0))
 }
 
-fn plan_by_flow(
+// Returns what a piece of the item is worth on each day, if each trip charges these tolls.
+pub fn worth(season: Season, index: Size, trips: [Trip], room: [Int], tolls: [Int]) -> Worth {
+  circuit = build(season, index, trips, room, tolls, dirty_day_ticks: 0)
+  ticks = circuit.node_worths()
+  closing_ticks = cost.closing_price(season.items[index]) * ticks_per_cent
+  mornings = season.day_count + 1
+  Worth {
+    clean: List.filled_by(mornings, day => ticks[shelf(day)] * units_per_tick),
+    dirty: List.filled_by(mornings, day => (ticks[pile(day)] + closing_ticks) * units_per_tick),
+  }
+}
+
+fn plan_by_flow(season: Season, index: Size, circuit: Circuit) -> ItemPlan {
+  flows = circuit.solve()
+  ItemPlan {
+    bought: flows[circuit.purchase],
+    fittings: fittings(
+      season,
+      index,
+      Map.of(circuit.rentals, ((dates, edge)) => (dates, Int(flows[edge]))),
+    ),
+    washes: circuit.washes
+      .map(((trip, edge)) => Wash { trip, pieces: flows[edge] })
+      .filter(wash => wash.pieces > 0),
+  }
+}
+
+fn build(
   season: Season,
   index: Size,
   trips: [Trip],
   room: [Int],
   tolls: [Int],
   dirty_day_ticks: Int,
-) -> ItemPlan {
+) -> Circuit {
   require room.size == trips.size, tolls.size == trips.size
 
   item = season.items[index]
@@ -111,40 +176,27 @@ fn plan_by_flow(
   _ = circuit.connect(pile(season.day_count), stock, ticks: closing_ticks)
   _ = circuit.connect(shelf(season.day_count), stock)
   _ = circuit.connect(stock, shelf(0), item.owned)
-  purchase = circuit.connect(stock, shelf(0), ticks: item.buy_price * ticks_per_cent)
+  circuit.purchase = circuit.connect(stock, shelf(0), ticks: item.buy_price * ticks_per_cent)
 
   // Nothing that's dearer than one more piece is worth an edge, which keeps the costs in a u32.
   new_piece_ticks = closing_ticks + item.buy_price * ticks_per_cent
 
-  var demand = 0, rentals = List<((Day, Day), Size)>()
   for (arrive, depart), need in needs_by_dates(season, index) {
-    demand += need
+    circuit.demand += need
     _ = circuit.connect(shelf(arrive), sink, need)
     _ = circuit.connect(source, pile(depart + 1), need)
     ticks = (cost.rent_price(item, arrive, depart) else continue) * ticks_per_cent
     if ticks > new_piece_ticks { continue }
     edge = circuit.connect(pile(depart + 1), shelf(arrive), need, ticks)
-    rentals.push(((arrive, depart), edge))
+    circuit.rentals.push(((arrive, depart), edge))
   }
 
-  var washes = List<(Trip, Size)>()
   for at, trip in trips {
     ticks = (item.wash_prices[trip.laundry] else continue) * ticks_per_cent + tolls[at]
     if ticks > new_piece_ticks { continue }
     edge = circuit.connect(pile(trip.sent), shelf(trip.back), room[at] / item.grams, ticks)
-    washes.push((trip, edge))
+    circuit.washes.push((trip, edge))
   }
 
-  flows = circuit.solve(demand)
-  ItemPlan {
-    bought: flows[purchase],
-    fittings: fittings(
-      season,
-      index,
-      Map.of(rentals, ((dates, edge)) => (dates, Int(flows[edge]))),
-    ),
-    washes: washes
-      .map(((trip, edge)) => Wash { trip, pieces: flows[edge] })
-      .filter(wash => wash.pieces > 0),
-  }
+  circuit
 }

@@ -39,8 +39,8 @@ fn read_season(options: Options) -> Season {
 }
 
 fn run(options: Options) {
-  planner.Outcome { approved, floor } = planner.plan_season(read_season(options))
-  output = if options.counts { daily_counts.as_csv(approved) } else { report.text(approved, floor) }
+  outcome = planner.plan_season(read_season(options))
+  output = if options.counts { daily_counts.as_csv(outcome.approved) } else { report.text(outcome) }
   io.with_stdout(add => add(output)) catch e {
     fail Failure { exit_code: 3, message: "the output is incomplete: {e.text()}" }
   }

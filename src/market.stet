@@ -8,9 +8,11 @@
 // The factors that set the steps and the averages were found by trial. They affect how cheap the
 // plan is and how high the floor is, but not whether either is valid.
 import parallel
-import ./circuit { ticks_per_cent }
+import ./circuit { ticks_per_cent, units_per_tick }
 import ./cost
-import ./season { Season }
+import ./floor { units_per_cent }
+import ./rules
+import ./season { Item, Season }
 import ./timetable { Trip }
 
 pub type Market {
@@ -20,6 +22,7 @@ pub type Market {
   rounds: Int = 1,
   average_loads: List<List<F64>>,
   highest_floor: i128,
+  best_rates: List<Size>,  // The tolls of the round that gave `highest_floor`.
 }
 
 // `rate` is in ticks for each kilogram. The others are running averages of the trip's overload in
@@ -29,18 +32,19 @@ data Toll { rate: F64 = 0.0, mean: F64 = 0.0, mean_square: F64 = 0.0 }
 // `loads` has each item's grams on each trip, and `floor` is in thousandths of a tick.
 data Round { loads: List<List<Int>>, floor: i128 }
 
-const floor_units_per_cent = ticks_per_cent * 1000
-
 // At this toll, no item is worth washing, even at one gram and the highest prices.
 const max_rate = 2.0e12
 
+// The ticks that each trip charges for one piece of an item.
+fn tolls_for(item: Item, rates: [Size]) -> List<Int> { rates.map(rate => rate * item.grams / 1000) }
+
 // A plan within the capacities would pay at most the tolls on full loads. So the least that the
 // items can pay in costs and tolls, less those, is no more than that plan's cost.
-fn play_round(season: Season, trips: [Trip], tolls: [Int]) -> Round {
+fn play_round(season: Season, trips: [Trip], tolls: [Size]) -> Round {
   capacities = timetable.capacities(season, trips)
   answers = parallel.filled_by(season.items.size, index => {
     item = season.items[index]
-    piece_tolls = tolls.map(toll => toll * item.grams / 1000)
+    piece_tolls = tolls_for(item, tolls)
     plan = circuit.cheapest_with_tolls(season, index, trips, capacities, piece_tolls)
     load = plan.load(trips, item.grams)
     var ticks = i128(cost.of_item(item, plan).total()) * ticks_per_cent
@@ -48,10 +52,10 @@ fn play_round(season: Season, trips: [Trip], tolls: [Int]) -> Round {
     (load, ticks)
   })
 
-  var floor: i128 = 0
-  for (_, ticks) in answers { floor += ticks * 1000 }
-  for at, toll in tolls { floor -= i128(toll) * capacities[at] }
-  Round { loads: answers.map(answer => answer.0), floor }
+  var units: i128 = 0
+  for (_, ticks) in answers { units += ticks * units_per_tick }
+  for at, toll in tolls { units -= i128(toll) * capacities[at] }
+  Round { loads: answers.map(answer => answer.0), floor: units }
 }
 
 fn grams_needed(season: Season) -> Int {
@@ -65,20 +69,36 @@ fn grams_needed(season: Season) -> Int {
 
 // Plays the first round, which has no tolls.
 pub fn Market.open(season: Season, trips: [Trip]) -> Market {
-  first = play_round(season, trips, List.filled(trips.size, 0))
+  no_tolls = List<Size>.filled(trips.size, 0)
+  first = play_round(season, trips, no_tolls)
   Market {
     tolls: List.filled(trips.size, Toll {}),
     // It's at least a cent, or the tolls would never start to move where washing is free.
     usual_rate: max(F64(first.floor) / F64(max(grams_needed(season), 1)), F64(ticks_per_cent)),
     average_loads: first.loads.map(load => load.map(grams => F64(grams))),
     highest_floor: first.floor,
+    best_rates: no_tolls,
     latest: first,
   }
 }
 
-// No plan costs fewer cents than this.
-pub fn Market.floor(self) -> Int {
-  Int((@highest_floor + floor_units_per_cent - 1) / floor_units_per_cent)
+// The highest floor of any round, in cents. It trusts the flows, so it only tells the search when
+// to stop.
+pub fn Market.estimated_floor(self) -> Int {
+  Int((@highest_floor + units_per_cent - 1) / units_per_cent)
+}
+
+// Works that round's floor out again, in a way that's proved.
+pub fn Market.proved_floor(self, season: Season, trips: [Trip]) -> Int {
+  proved require timetable.is_whole(season, trips)
+  claim rules.is_floor(season, result)
+
+  capacities = timetable.capacities(season, trips)
+  worths = parallel.filled_by(season.items.size, index => {
+    circuit.worth(season, index, trips, capacities, tolls_for(season.items[index], @best_rates))
+  })
+
+  floor.from_guess(season, trips, worths, @best_rates)
 }
 
 // A toll moves fastest while its trip's overload keeps the same sign, and slows as the rounds go
@@ -98,10 +118,14 @@ pub fn Market.trade(edit self, season: Season, trips: [Trip]) {
     @tolls[at].adjust(F64(overload), @usual_rate, @rounds)
   }
 
-  rates = @tolls.map(toll => toll.rate.to_int() else panic("a toll is at most max_rate"))
+  rates: List<Size> =
+    @tolls.map(toll => toll.rate.to_int() else panic("a toll is at most max_rate"))
   @latest = play_round(season, trips, rates)
   @rounds += 1
-  @highest_floor = max(@highest_floor, @latest.floor)
+  if @latest.floor > @highest_floor {
+    @highest_floor = @latest.floor
+    @best_rates = rates
+  }
 
   weight = 3.0 / F64(@rounds + 2)  // Later rounds count for more.
   for item, load in @latest.loads {

@@ -1,14 +1,21 @@
 // Plans all of a season's items together. They only compete for the laundries' capacity.
 import ./audit { Approved }
 import ./circuit
-import ./cost
+import ./cost { Cost, is_true_cost }
 import ./market { Market }
 import ./plan { ItemPlan }
+import ./rules
 import ./season { Season }
 import ./timetable { Trip }
 
-// No plan for the season costs fewer cents than `floor`.
-pub data Outcome { approved: Approved, floor: Int }
+// A plan, what it costs, and the cents that no plan for its season can cost less than.
+pub type Outcome {
+  pub readonly approved: Approved,
+  pub readonly cost: Cost,
+  pub readonly floor: Int,
+}
+  claim is_true_cost(@cost, @approved.season, @approved.plans)
+  claim rules.is_floor(@approved.season, @floor)
 
 // The search is limited by rounds and not by time, so that the same files always give the same
 // plan.
@@ -42,12 +49,14 @@ fn plan_by_shares(season: Season, trips: [Trip], market: Market) -> List<ItemPla
 }
 
 pub fn plan_season(season: Season) -> Outcome {
+  claim result.approved.season == season
+
   trips = timetable.trips(season)
   var market = Market.open(season, trips)
   var best = plan_by_shares(season, trips, market)
   for _ in 0..max_attempts {
     best_cost = cost.of_season(season, best).total()
-    if is_close_enough(best_cost, market.floor()) { break }
+    if is_close_enough(best_cost, market.estimated_floor()) { break }
 
     for _ in 0..rounds_per_attempt { market.trade(season, trips) }
     plans = plan_by_shares(season, trips, market)
@@ -55,5 +64,18 @@ pub fn plan_season(season: Season) -> Outcome {
   }
 
   approved = audit.approve(season, best) catch e { panic("the planner broke a rule: {e}") }
-  Outcome { approved, floor: market.floor() }
+  Outcome {
+    cost: cost.of_season(season, approved.plans),
+    floor: market.proved_floor(season, trips),
+    approved,
+  }
+}
+
+// Whether the report may say that no plan is cheaper.
+pub fn Outcome.is_cheapest(self) -> Bool {
+  claim if result {
+    rules.is_floor(@approved.season, rules.total_cost(@approved.season, @approved.plans))
+  }
+
+  @floor == @cost.total()
 }

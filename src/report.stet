@@ -4,6 +4,7 @@ import zone
 import ./audit { Approved }
 import ./cost
 import ./loads
+import ./planner { Outcome }
 import ./season { Day, Season }
 import ./tightness
 
@@ -119,8 +120,8 @@ fn bags_to_send(approved: Approved) -> Text {
   section("BAGS TO SEND", body)
 }
 
-fn costs(approved: Approved, floor: Int) -> Text {
-  sum = cost.of_season(approved.season, approved.plans)
+fn costs(outcome: Outcome) -> Text {
+  sum = outcome.cost
   rows: List<List<Text>> = [
     ["Buying", euros(sum.purchase)],
     ["Renting", euros(sum.rental)],
@@ -129,19 +130,20 @@ fn costs(approved: Approved, floor: Int) -> Text {
     ["Total", euros(sum.total())],
   ]
 
-  verdict = if floor == sum.total() {
+  verdict = if outcome.is_cheapest() {
     "No plan is cheaper."
   } else {
-    "No plan can cost less than {euros(floor)}."
+    "No plan can cost less than {euros(outcome.floor)}."
   }
 
   section("COST", "{unicode.format_table(rows, [:left, :right])}{verdict}\n")
 }
 
-pub fn text(approved: Approved, floor: Int) -> Text {
+pub fn text(outcome: Outcome) -> Text {
+  approved = outcome.approved
   [
     heading(approved.season),
-    costs(approved, floor),
+    costs(outcome),
     purchase(approved),
     tightest_dates(approved),
     rentals(approved),
