@@ -3,6 +3,7 @@
 
 It works from the input files and the report's text alone, so it also covers the code that reads
 and prints, which the proofs don't. Given VILLAS ITEMS DAYS, it tries just a season of that size.
+Given --gaps, it measures how far plans are above the floor, for the table in README.md.
 """
 import csv
 import json
@@ -14,6 +15,7 @@ import sys
 from collections import Counter, defaultdict
 from datetime import date, timedelta
 from decimal import Decimal
+from fractions import Fraction
 
 DAY = timedelta(days=1)
 WEEKDAYS = ["mon", "tue", "wed", "thu", "fri", "sat", "sun"]
@@ -99,11 +101,15 @@ def read_loads(agency, lines, moves):
 
 
 def add_stays(agency, bookings, rented, moves):
-    for booking in bookings:
+    has_own = set()
+    for booking in sorted(bookings, key=lambda booking: booking["villa"]):
         arrive, depart = date.fromisoformat(booking["arrive"]), date.fromisoformat(booking["depart"])
         for item, need in agency["villas"][booking["villa"]].items():
             hired = rented.pop((booking["villa"], arrive, depart, item), 0)
             assert hired <= need
+            assert not (hired and (arrive, depart, item) in has_own), "the first villas rent"
+            if hired < need:
+                has_own.add((arrive, depart, item))
             moves[arrive, item].update(own_on=need - hired, rented_on=hired)
             moves[depart, item].update(own_off=need - hired, rented_off=hired)
     assert not rented, "these are rented for no booking"
@@ -127,7 +133,20 @@ def follow(agency, item, stock, moves):
     return counts
 
 
-def replay(agency_path, bookings_path, widest_gap):
+def tightest_rows(agency, moves, counts):
+    """Returns the cells that the list of tightest dates should have."""
+    by_day = defaultdict(list)
+    for (day, item), moved in moves.items():
+        if needed := moved["own_on"] + moved["rented_on"]:
+            left, place = counts[str(day), item][0], list(agency["items"]).index(item)
+            rank = (Fraction(left - moved["rented_on"], needed), -needed, day, place)
+            numbers = map(str, [needed, moved["rented_on"], moved["back"], left])
+            by_day[day].append((rank, [f"{day:%a %Y-%m-%d}", item, *numbers]))
+    return [row for _, row in sorted(map(min, by_day.values()))[:10]]
+
+
+def replay(agency_path, bookings_path):
+    """Returns the plan's cost and the floor."""
     with open(agency_path, encoding="utf-8") as file:
         agency = json.load(file, parse_float=Decimal)
     with open(bookings_path, encoding="utf-8") as file:
@@ -141,10 +160,13 @@ def replay(agency_path, bookings_path, widest_gap):
     add_stays(agency, bookings, rented, moves)
 
     buying, closing, counts = 0, 0, {}
-    purchases = {row[0]: int(row[2]) for row in map(cells, report["BUY BEFORE THE SEASON"][1:])}
+    purchases = {name: row for name, *row in map(cells, report["BUY BEFORE THE SEASON"][1:])}
     for name, item in agency["items"].items():
-        counts.update(follow(agency, name, item["owned"] + purchases[name], moves))
-        buying += purchases[name] * item["buy"]
+        owned, bought, stock = map(int, purchases[name][:3])
+        assert (owned, stock) == (item["owned"], owned + bought), name
+        assert euros(purchases[name][3]) == bought * item["buy"], name
+        counts.update(follow(agency, name, stock, moves))
+        buying += bought * item["buy"]
         price_lists = [laundry["prices"] for laundry in agency["laundries"].values()]
         cheapest = min(prices[name] for prices in price_lists if name in prices)
         closing += counts[agency["closes"], name][2] * cheapest
@@ -152,23 +174,25 @@ def replay(agency_path, bookings_path, widest_gap):
     printed = list(csv.reader(run("--counts", agency_path, bookings_path).splitlines()))[1:]
     assert {(day, item): list(map(int, row)) for day, item, *row in printed} == counts
 
-    assert len(report["TIGHTEST DATES"]) == 11
-    for when, item, *numbers in map(cells, report["TIGHTEST DATES"][1:]):
-        moved = moves[date.fromisoformat(when[4:]), item]
-        needed, left = moved["own_on"] + moved["rented_on"], counts[when[4:], item][0]
-        assert list(map(int, numbers)) == [needed, moved["rented_on"], moved["back"], left]
+    assert list(map(cells, report["TIGHTEST DATES"][1:])) == tightest_rows(agency, moves, counts)
 
     *lines, verdict = report["COST"]
     total = buying + renting + washing + closing
     assert list(map(euros, lines)) == [buying, renting, washing, closing, total]
     floor = total if verdict == "No plan is cheaper." else euros(verdict)
-    print(f"{len(bookings)} stays cost {total}, and the floor is {floor}")
-    assert 0 <= (total - floor) / total <= widest_gap
+    assert floor < total or verdict == "No plan is cheaper."
+    return total, floor
 
 
-def write_busy_season(villa_count, item_count, day_count):
+def replay_within(agency_path, bookings_path, widest_gap):
+    total, floor = replay(agency_path, bookings_path)
+    print(f"{bookings_path} costs {total}, and the floor is {floor}")
+    assert (total - floor) / total <= widest_gap
+
+
+def write_busy_season(villa_count, item_count, day_count, seed=1):
     """Writes a season whose laundries can't keep up. Most villas change over on Saturdays."""
-    draw, opens = random.Random(1), date(2027, 4, 3)
+    draw, opens = random.Random(seed), date(2027, 4, 3)
     items = {}
     for number in range(item_count):
         buy = draw.randint(3, 20)
@@ -201,8 +225,76 @@ def write_busy_season(villa_count, item_count, day_count):
                 day = end
 
 
+def write_small_season(seed):
+    """Writes up to six villas and ten weeks, with odd calendars, prices and capacities."""
+    draw = random.Random(seed)
+    opens, day_count = date(2027, 12, 1) + draw.randrange(100) * DAY, draw.randint(2, 70)
+
+    def some_dates():
+        count = draw.randint(0, 4)
+        return [str(opens + draw.randint(-2, day_count + 1) * DAY) for _ in range(count)]
+
+    def price(most_cents):
+        return draw.randint(0, most_cents) / 100
+
+    items = {f"item {number}": {
+        "grams": draw.randint(100, 1500), "owned": draw.randint(0, 20),
+        "buy": draw.randint(1, 2000) / 100,
+        **({"rent_per_week": price(600)} if draw.random() < 0.7 else {})}
+        for number in range(draw.randint(1, 4))}
+    laundries = {f"laundry {number}": {
+        "turnaround_days": draw.randint(1, 5), "kg_per_day": draw.randint(0, 120) / 10,
+        "closed_weekdays": draw.sample(WEEKDAYS, draw.randint(0, 2)), "closed_dates": some_dates(),
+        "prices": {item: price(250) for item in items if number == 0 or draw.random() < 0.7}}
+        for number in range(draw.randint(1, 3))}
+    villas = {f"villa {number}": {item: draw.randint(0, 8) for item in items if draw.random() < 0.9}
+              for number in range(draw.randint(1, 6))}
+    van = {"weekdays": draw.sample(WEEKDAYS, draw.randint(0, 7)),
+           "extra_dates": some_dates(), "off_dates": some_dates()}
+    with open("agency.json", "w") as file:
+        json.dump({"opens": str(opens), "closes": str(opens + (day_count - 1) * DAY),
+                   "bag_kg": draw.randint(15, 60) / 10, "van": van, "items": items,
+                   "villas": villas, "laundries": laundries}, file)
+
+    rows = []
+    for villa in villas:
+        day = 0
+        while (end := day + draw.choice([1, 2, 3, 7, 7, 7, 7, 8, 14, 15])) < day_count:
+            if draw.random() < 0.8:
+                rows.append(f"{villa},{opens + day * DAY},{opens + end * DAY}\n")
+            day = end
+    draw.shuffle(rows)
+    with open("bookings.csv", "w") as file:
+        file.writelines(["villa,arrive,depart\n", *rows])
+
+
+def replay_many(title, count, write_season):
+    """Replays a season for each seed, and returns how far each plan is above its floor, sorted."""
+    gaps = []
+    for seed in range(count):
+        write_season(seed)
+        try:
+            total, floor = replay("agency.json", "bookings.csv")
+        except Exception:
+            print(f"{title}: seed {seed} failed", file=sys.stderr)
+            raise
+        gaps.append(total / floor - 1 if total > floor else 0)
+    gaps.sort()
+    print(f"{title}: {count} seasons, median {gaps[count // 2]:.1%}, worst {gaps[-1]:.1%}")
+    return gaps
+
+
+if sys.argv[1:] == ["--gaps"]:
+    replay_many("up to 6 villas and 10 weeks", 3000, write_small_season)
+    for villas, weeks in [(6, 10), (20, 20), (50, 20), (100, 26)]:
+        replay_many(f"{villas} villas, {weeks} weeks, overloaded", 30,
+                    lambda seed: write_busy_season(villas, 5, 7 * weeks, seed))
+    sys.exit()
+
 if len(sys.argv) == 1:
     example = os.path.join(os.path.dirname(os.path.abspath(__file__)), "..", "example")
-    replay(f"{example}/agency.json", f"{example}/bookings.csv", widest_gap=0.001)
+    replay_within(f"{example}/agency.json", f"{example}/bookings.csv", widest_gap=0.001)
+    small_gaps = replay_many("small seasons", 100, write_small_season)
+    assert small_gaps.count(0) >= 80 and small_gaps[-1] <= 0.03
 write_busy_season(*(list(map(int, sys.argv[1:])) or [100, 6, 183]))
-replay("agency.json", "bookings.csv", widest_gap=0.02)
+replay_within("agency.json", "bookings.csv", widest_gap=0.02)
