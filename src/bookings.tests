@@ -54,3 +54,39 @@ test "a season that needs over a billion pieces is refused" {
     message: "the stays need more than 1,000,000,000 pieces in all",
   }
 }
+
+type Villa = azul | brisa
+type Offset = Int where -1 <= it <= 17
+type Nights = Int where -1 <= it <= 8
+data Drawn { villa: Villa, arrive: Offset, nights: Nights }
+type FewDrawn = List<Drawn> where it.size <= 4
+
+fn Drawn.has_night(self, day: Int) -> Bool { @arrive <= day < @arrive + @nights }
+
+// The sample season is the 17 days from the 5th of June.
+test "every booking becomes one stay, unless a row can't be right" (rows: FewDrawn) {
+  var text = "villa,arrive,depart\n", wanted = List<Stay>(), is_sound = true
+  for row in rows {
+    name = if row.villa is :azul { "Azul" } else { "Brisa" }
+    depart = row.arrive + row.nights
+    text += "{name},2027-06-{(5 + row.arrive).zero_pad(2)},2027-06-{(5 + depart).zero_pad(2)}\n"
+    if not (0 <= row.arrive < depart < 17) {
+      is_sound = false
+      continue
+    }
+
+    needs: List<Pieces> = if row.villa is :azul { [4, 6] } else { [6, 0] }
+    wanted.push(Stay { villa: name, arrive: row.arrive, depart, needs })
+    for day in row.arrive..depart {
+      if rows.count(other => other.villa == row.villa and other.has_night(day)) > 1 {
+        is_sound = false
+      }
+    }
+  }
+
+  if is_sound {
+    expect stays(text) == wanted.sorted_by(stay => (stay.arrive, stay.villa[..]))
+  } else {
+    expect stays(text) fails Mistake { .. }
+  }
+}

@@ -37,6 +37,34 @@ test "the daily counts have a row for each day and item" with scenarios {
   })
 }
 
+// The laundry has room for one and a half pieces, so one is washed and the other is bought. The
+// floor counts that half, and comes to 4.00 for the washes and 5.00 for half a purchase.
+test "a plan that may not be the cheapest is shown with the floor" with scenarios {
+  with_tool(() => {
+    write_file(
+      "agency.json",
+      """
+        \{
+          "opens": "2027-06-05", "closes": "2027-06-09", "bag_kg": 1,
+          "van": \{"weekdays": ["mon", "tue"]},
+          "items": \{
+            "sheet": \{"grams": 1000, "owned": 1, "buy": 10},
+            "towel": \{"grams": 1000, "owned": 1, "buy": 10}
+          },
+          "laundries": \{
+            "Sol": \{"turnaround_days": 1, "kg_per_day": 1.5, "prices": \{"sheet": 1, "towel": 1}}
+          },
+          "villas": \{"Azul": \{"sheet": 1, "towel": 1}}
+        }
+        """,
+    )
+    stays = "Azul,2027-06-05,2027-06-06\nAzul,2027-06-08,2027-06-09"
+    write_file("bookings.csv", "villa,arrive,depart\n{stays}\n")
+    output = run_command("agency.json bookings.csv").stdout
+    expect output.contains(" €14.00\nNo plan can cost less than €9.00.\n")
+  })
+}
+
 test "a season with no bookings costs nothing" with scenarios {
   with_tool(() => {
     write_file("bookings.csv", "villa,arrive,depart\n")

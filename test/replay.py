@@ -268,6 +268,27 @@ def write_small_season(seed):
         file.writelines(["villa,arrive,depart\n", *rows])
 
 
+def write_extreme_season(seed):
+    """Writes a small season whose prices, weights and counts are at the ends of their ranges."""
+    write_small_season(seed)
+    with open("agency.json") as file, open("bookings.csv") as bookings:
+        agency, draw = json.load(file), random.Random(seed)
+        most = 10**9 // (len(bookings.readlines()) * len(agency["items"]))
+
+    prices = [0.01, 1, 9999.99, 10_000]
+    agency["bag_kg"] = draw.choice([100, 10**6])
+    for item in agency["items"].values():
+        item.update(grams=draw.choice([1, 999, 100_000]), owned=draw.choice([0, most, 10**9]),
+                    buy=draw.choice(prices), rent_per_week=draw.choice([0, *prices]))
+    for laundry in agency["laundries"].values():
+        laundry["kg_per_day"] = draw.choice([0, 0.001, 100, 12_345.678, 10**6])
+        laundry["prices"] = {item: draw.choice([0, *prices]) for item in laundry["prices"]}
+    for linen in agency["villas"].values():
+        linen.update({item: draw.choice([0, 1, most]) for item in linen})
+    with open("agency.json", "w") as file:
+        json.dump(agency, file)
+
+
 def replay_many(title, count, write_season):
     """Replays a season for each seed, and returns how far each plan is above its floor, sorted."""
     gaps = []
@@ -296,5 +317,6 @@ if len(sys.argv) == 1:
     replay_within(f"{example}/agency.json", f"{example}/bookings.csv", widest_gap=0.001)
     small_gaps = replay_many("small seasons", 100, write_small_season)
     assert small_gaps.count(0) >= 80 and small_gaps[-1] <= 0.03
+    replay_many("extreme seasons", 100, write_extreme_season)
 write_busy_season(*(list(map(int, sys.argv[1:])) or [100, 6, 183]))
 replay_within("agency.json", "bookings.csv", widest_gap=0.02)
