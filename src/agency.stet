@@ -109,6 +109,8 @@ fn json_mistake(text: Str, error: json.Error) -> Mistake {
 }
 
 pub fn read(text: Str) -> Agency {
+  claim if succeeds { result.season.stays.is_empty() }
+
   file = json.decode_strict<AgencyFile>(text) catch e { fail json_mistake(text, e) }
   day_count = DayCount.of(time.days_between(file.opens, file.closes) + 1)
     else fail Mistake { message: "from \"opens\" to \"closes\" must be 1 to {max_days} days" }

@@ -96,9 +96,6 @@ pub fn approve(season: Season, take plans: List<ItemPlan>) -> Approved {
   for item, plan in plans {
     invariant counts.size == item
     invariant every past in 0..item { rules.is_workable_alone(season, past, plans[past]) }
-    invariant every past in 0..item {
-      ledger.is_true_record(counts[past], plans[past], season.items[past].owned, season.day_count)
-    }
 
     counts.push(check_item(season, item, plan))
   }
@@ -116,6 +113,4 @@ pub proof fn guests_have_linen(approved: Approved, item: Size, day: Day) {
     } else {
       0
     })
-
-  prove rules.is_workable_alone(approved.season, item, approved.plans[item])
 }

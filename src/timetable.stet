@@ -35,9 +35,6 @@ pub fn first_day_back(season: Season, index: Size, sent: Day) -> Day? {
 
   var days_worked = 0
   for day in sent + 1..season.day_count {
-    invariant days_worked == laundry.is_open[sent + 1..day].count(open => open)
-    invariant every past in 0..day { not can_be_made(season, index, sent, past) }
-
     if laundry.is_open[day] { days_worked += 1 }
     if days_worked >= laundry.turnaround and can_call(season, laundry, day) { return day }
   }
@@ -58,10 +55,6 @@ pub fn trips(season: Season) -> List<Trip> {
 
   var found = List<Trip>()
   for sent in 0..season.day_count {
-    invariant every trip: Trip {
-      found.has(trip) == (is_timetabled(season, trip) and trip.sent < sent)
-    }
-
     for laundry in 0..season.laundries.size {
       invariant every trip: Trip {
         found.has(trip)

@@ -87,7 +87,6 @@ proof fn store_never_gains(start: Int, added: [Move], taken: [Move], worth: [Siz
     prove worth[day - 1] * left >= worth[day] * left
   } else {
     prove pieces_by(added, -1) == 0 and pieces_by(taken, -1) == 0
-    prove worth_by(added, worth, -1) == 0 and worth_by(taken, worth, -1) == 0
   }
 }
 
@@ -107,13 +106,9 @@ proof fn shelf_never_gains(season: Season, index: Int, plan: ItemPlan, worth: Wo
   added = plan.washes.map(wash => Move { day: wash.trip.back, pieces: wash.pieces })
   taken = plan.fittings.map(stay => Move { day: stay.arrive, pieces: stay.own })
   last = season.day_count - 1
-  prove every day in 0..=last { pieces_by(added, day) == rules.back_by(plan.washes, day) }
-  prove every day in 0..=last { pieces_by(taken, day) == rules.made_by(plan.fittings, day) }
   store_never_gains(season.items[index].owned + plan.bought, added, taken, worth.clean, last)
   prove every wash in plan.washes { wash.trip.back <= last }
   prove every stay in plan.fittings { stay.arrive <= last }
-  prove worth_by(added, worth.clean, last)
-    == plan.washes.sum(wash => wash.pieces * on_day(worth.clean, wash.trip.back))
   prove worth_by(taken, worth.clean, last)
     == plan.fittings.sum(stay => stay.own * on_day(worth.clean, stay.arrive))
 }
@@ -126,15 +121,8 @@ proof fn pile_never_gains(season: Season, index: Int, plan: ItemPlan, worth: Wor
   added = plan.fittings.map(stay => Move { day: stay.depart + 1, pieces: stay.own })
   taken = plan.washes.map(wash => Move { day: wash.trip.sent, pieces: wash.pieces })
   last = season.day_count - 1
-  prove every day in 0..=last {
-    pieces_by(added, day) == rules.stripped_by(plan.fittings, day - 1)
-  }
 
-  prove every day in 0..=last { pieces_by(taken, day) == rules.sent_by(plan.washes, day) }
   store_never_gains(0, added, taken, worth.dirty, last)
-  prove every wash in plan.washes { wash.trip.sent <= last }
-  prove worth_by(added, worth.dirty, last)
-    <= plan.fittings.sum(stay => stay.own * on_day(worth.dirty, stay.depart + 1))
   prove worth_by(taken, worth.dirty, last)
     == plan.washes.sum(wash => wash.pieces * on_day(worth.dirty, wash.trip.sent))
 }
@@ -165,7 +153,6 @@ proof fn stays_pay(season: Season, index: Int, plan: ItemPlan, worth: Worth) {
       + stay.own * on_day(worth.clean, stay.arrive)
       - stay.own * on_day(worth.dirty, stay.depart + 1),
   )
-  sum_scaled(plan.fittings, closing, stay => stay.own, stay => closing * stay.own)
 }
 
 // No wash adds more worth than its price and its gain.
@@ -190,7 +177,6 @@ proof fn washes_pay(season: Season, index: Int, plan: ItemPlan, worth: Worth) {
     wash => wash.pieces * rules.wash_price(item, wash.trip.laundry) * units_per_cent
       + wash.pieces * exact_wash_gain(item, worth, wash.trip),
   )
-  sum_scaled(plan.washes, closing, wash => wash.pieces, wash => closing * wash.pieces)
 }
 
 // What these washes gain on one trip.
@@ -232,14 +218,18 @@ proof fn item_pays(season: Season, index: Int, plan: ItemPlan, worth: Worth, tri
   stays_pay(season, index, plan, worth)
   washes_pay(season, index, plan, worth)
   gains_by_trip(season.items[index], worth, plan.washes, trips)
+
+  // Buying adds no more worth than it costs.
   prove plan.bought * on_day(worth.clean, 0)
     <= plan.bought * season.items[index].buy_price * units_per_cent
 }
 
+// One item's load gains at most its toll, and what a full load of it would gain beyond that.
 proof fn load_is_limited(gain: Int, pieces: Int, grams: Int, capacity: Int, toll: Int) {
   require grams > 0, 0 <= pieces, grams * pieces <= capacity
   claim gain * pieces <= toll * (grams * pieces) + beyond_toll(gain, grams, capacity, toll)
 
+  // Only whole pieces are sent, and none gains more than the others.
   prove pieces <= capacity / grams
   prove pieces * max(gain - toll * grams, 0) <= (capacity / grams) * max(gain - toll * grams, 0)
 }
@@ -262,13 +252,6 @@ proof fn trip_is_limited(
 
   capacity = season.laundries[trip.laundry].daily_grams
   items = range_list(0, plans.size)
-  prove every at in items {
-    rules.pieces_sent(plans[at].washes, trip.laundry, trip.sent) >= 0
-  }
-
-  prove every at in items {
-    season.items[at].grams * rules.pieces_sent(plans[at].washes, trip.laundry, trip.sent) >= 0
-  }
 
   prove every at in items {
     season.items[at].grams * rules.pieces_sent(plans[at].washes, trip.laundry, trip.sent)
@@ -287,6 +270,7 @@ proof fn trip_is_limited(
           toll,
         )
   } by {
+    // Without this, the search is a long one.
     load_is_limited(
       exact_wash_gain(season.items[at], worths[at], trip),
       rules.pieces_sent(plans[at].washes, trip.laundry, trip.sent),
