@@ -71,11 +71,17 @@ pub fn plan_season(season: Season) -> Outcome {
   }
 }
 
+pub fn Outcome.total(self) -> Int {
+  claim result == rules.total_cost(@approved.season, @approved.plans)
+
+  @cost.total()
+}
+
 // Whether the report may say that no plan is cheaper.
 pub fn Outcome.is_cheapest(self) -> Bool {
   claim if result {
     rules.is_floor(@approved.season, rules.total_cost(@approved.season, @approved.plans))
   }
 
-  @floor == @cost.total()
+  @floor == @total()
 }

@@ -2,8 +2,6 @@ import ./model { Extension, Tiny }
 import ./samples { plain_season, stay, with_item }
 import ./season { Item, max_pieces }
 
-fn Outcome.total(self) -> Int { @cost.total() }
-
 test "every season gets an approved plan, and no plan is under the floor" (tiny: Tiny) {
   season = tiny.season(2)
   outcome = plan_season(season)

@@ -127,7 +127,7 @@ fn costs(outcome: Outcome) -> Text {
     ["Renting", euros(sum.rental)],
     ["Washing", euros(sum.washing)],
     ["Washing what's dirty at the close", euros(sum.closing_wash)],
-    ["Total", euros(sum.total())],
+    ["Total", euros(outcome.total())],
   ]
 
   verdict = if outcome.is_cheapest() {
