@@ -34,21 +34,42 @@ The **agency** is JSON, as in [example/agency.json](example/agency.json). Prices
 The whole `buy` price is charged to this season. If linen lasts you three seasons, you may want to give a third of it. [NOTES.md](NOTES.md) has the other assumptions, such as that the van comes before the beds are changed.
 
 ## How cheap it is
-Where the laundries have room for everything, the plan is the cheapest there is. Where items compete for capacity it may not be, so the report also gives a cost that no plan can beat. In trials with overloaded laundries, plans were within about 1% of that.
+Where the laundries have room for everything, the plan is the cheapest there is. Where items compete for capacity it may not be, so the report also gives a cost that no plan can beat, which we call the floor.
+
+In trials, plans for 100 villas were within about 1% of the floor. Smaller seasons can be much further from it, since a few whole pieces then fill a load. slow/gaps.sh measures these figures, on drawn seasons and not on real ones. They aren't limits.
+
+| Seasons | How many | Above the floor: median | Worst |
+|-|-:|-:|-:|
+| 100 villas for 26 weeks, with overloaded laundries | 30 | 0.3% | 1.0% |
+| 50 villas for 20 weeks, overloaded | 30 | 0.3% | 1.9% |
+| 20 villas for 20 weeks, overloaded | 30 | 0.6% | 3.5% |
+| 6 villas for 10 weeks, overloaded | 30 | 1.5% | 9.5% |
+| Up to 6 villas and 10 weeks, with all kinds of laundries and calendars | 3,000 | 0% | 11.6% |
+
+The best plan may itself be above the floor, so not all of a gap can be saved. But some can: one season of two items and a few days cost 4.6% more than its best plan.
 
 On four cores the example takes a tenth of a second, 100 villas with overloaded laundries take 3 seconds for six months, and 500 take half a minute for a year.
 
 ## What's proved, checked and tested
+The proofs start from the season as it was read, and end at the numbers that the report is given. They use [src/rules.stet](src/rules.stet), which states the rules apart from the code. They're about runs that finish, and don't show that every run does.
+
 **Proved**
 - Clean, in-use, dirty and at-laundry counts add up to the stock held, for each item on each day. The in-use and at-laundry counts are just the pieces that the plan has on beds and away that day.
-- Each trip in the timetable leaves and returns on a day when the van runs and the laundry is open, and allows the whole turnaround.
-- Packing an item's load gives bags that hold exactly that load, and none is empty or too heavy.
+- The timetable has every trip that can be made, and no others. A trip leaves and returns on days when the van runs and the laundry is open, and is back on the first such day after the whole turnaround.
+- Each day's bags for each laundry hold exactly what the plan sends of each item, and none is empty or too heavy. The load's weight is right, and its return day is the one that the plan counts on.
+- The total cost, and each of its four parts, is what the rules charge for the plan. The closing wash is for just the pieces that are dirty on the last day.
+- No plan that keeps the rules costs less than the floor, and the report is only told that no plan is cheaper when none is.
+- A season that's read has calendars, prices and needs of matching lengths, no stay that ends after the close, and no piece that's too heavy for a bag.
 
-**Checked on every run.** It's proved that a plan can't be approved without passing these checks, and only an approved plan is printed. That the planner's answer always passes is tested.
+**Checked on every run.** It's proved that a plan is approved if it keeps these rules, and only then, and the report can only be made from an approved plan.
 - Nothing goes on a bed before it's back from washing, or in the van before it's off the bed, and no count is negative.
-- Every booking gets just what its villa needs.
-- Every load is on a trip that can be made, and no laundry is sent more in a day than it takes.
+- Every booking gets just what its villa needs, so each night's pieces in use are what the occupied villas need.
+- Every load is on one of the timetable's trips, to a laundry that takes the item, and no laundry is sent more in a day than it takes.
+
+The floor is worked out from the search's guess at what a piece is worth on each day. Its proof needs that worth never to rise, and a clean piece to be worth no more than a new one costs, and that's checked on every run too. If any of these checks failed, the program would stop and print no plan.
 
 **Only tested**
-- How cheap the plan is, and the cost that no plan can beat. Small seasons are compared with a search of every choice.
-- Reading the files, the costs, the tightest dates and the printed text. test/replay.py follows the printed report of a large season day by day, and checks it against the input files.
+- That the search's answers always pass those checks.
+- How cheap the plan is, including that it's the cheapest where the laundries have room, and how close the floor is to it. Tiny seasons, with stays of up to 15 nights, are compared with a search of every choice.
+- That the season which is read is what the files say, and that bad files are refused.
+- The tightest dates, the list of rentals, and how everything is printed. test/replay.py follows the printed report day by day, and checks it against the input files, for a large season and 200 small ones, half of them at the limits of each number.

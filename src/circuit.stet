@@ -178,7 +178,7 @@ fn build(
   _ = circuit.connect(stock, shelf(0), item.owned)
   circuit.purchase = circuit.connect(stock, shelf(0), ticks: item.buy_price * ticks_per_cent)
 
-  // Nothing that's dearer than one more piece is worth an edge, which keeps the costs in a u32.
+  // Nothing that's dearer than one more piece is worth an edge, which keeps the costs in an i32.
   new_piece_ticks = closing_ticks + item.buy_price * ticks_per_cent
 
   for (arrive, depart), need in needs_by_dates(season, index) {
