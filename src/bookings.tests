@@ -28,6 +28,24 @@ test "a spreadsheet's export is read as it is" {
   expect stays(text) == [Stay { villa: "Azul", arrive: 0, depart: 7, needs: [4, 6] }]
 }
 
+// Returns the stays in these rows, with the sample's villa Brisa given another name.
+fn stays_with_villa(name: Str, rows: Str) -> List<Stay> {
+  read(agency.read(small_agency.replace("Brisa", name)), "villa,arrive,depart\n{rows}").stays
+}
+
+test "a villa is found although its name has a stray space, or its accent was typed apart" {
+  expect stays_with_villa("Brisa ", "Brisa ,2027-06-05,2027-06-06")
+    == [Stay { villa: "Brisa", arrive: 0, depart: 1, needs: [6, 0] }]
+  expect stays_with_villa("Jazmín", "Jazmi\u{301}n,2027-06-05,2027-06-06")
+    == [Stay { villa: "Jazmín", arrive: 0, depart: 1, needs: [6, 0] }]
+}
+
+test "a booking isn't given the linen of another villa whose name looks the same" {
+  expect stays_with_villa("Azul ", "Azul ,2027-06-05,2027-06-06") fails Mistake {
+    message: `"villas" lists "Azul" twice`,
+  }
+}
+
 test "there may be no bookings, but there has to be a header" {
   expect stays("villa,arrive,depart\n") == []
   expect stays("") fails Mistake { message: `there's no column "villa"` }
