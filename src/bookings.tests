@@ -46,6 +46,45 @@ test "a booking isn't given the linen of another villa whose name looks the same
   }
 }
 
+table Padding | text: Str {
+  bare        | ""
+  space       | " "
+  no_break    | "\u{a0}"
+}
+
+// A way to type a name that has an í, which a reader couldn't tell from the others.
+data Spelling { before: Padding, is_accent_apart: Bool, after: Padding }
+
+fn Spelling.of(self, name: Str) -> Text {
+  letters = name.replace("í", if @is_accent_apart { "i\u{301}" } else { "í" })
+  "{@before.text}{letters}{@after.text}"
+}
+
+// Has a villa, an item and a laundry with an accent, and spells each mention in its own way.
+fn spelled_season(spellings: [Spelling; 6]) -> Season {
+  text = small_agency
+    .replace("Brisa", spellings[0].of("Jazmín"))
+    .replace("Slow", spellings[1].of("Lavandería"))
+    .replace(`towel": {`, "{spellings[2].of("cojín")}\": \{")
+    .replace(`towel": 0.50`, "{spellings[3].of("cojín")}\": 0.50")
+    .replace(`towel": 6`, "{spellings[4].of("cojín")}\": 6")
+  rows = "villa,arrive,depart\n{spellings[5].of("Jazmín")},2027-06-05,2027-06-06"
+  read(agency.read(text), rows)
+}
+
+test "how a name is typed, wherever it's mentioned, doesn't change the season" (
+  spellings: [Spelling; 6],
+) {
+  plain = Spelling { before: :bare, is_accent_apart: false, after: :bare }
+  expect spelled_season(spellings) == spelled_season([plain; 6])
+}
+
+test "no list can have one name twice, however each is typed" (first: Spelling, second: Spelling) {
+  (one, other) = each(("Azul", "Brisa"), ("Slow", "Express"), ("sheet", "towel"))
+  text = small_agency.replace(one, first.of("Río")).replace(other, second.of("Río"))
+  expect agency.read(text) fails Mistake { .. }
+}
+
 test "there may be no bookings, but there has to be a header" {
   expect stays("villa,arrive,depart\n") == []
   expect stays("") fails Mistake { message: `there's no column "villa"` }
