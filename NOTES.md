@@ -31,4 +31,5 @@ The brief is silent on these, so each has a working answer that the owner may wa
 - The search stops when the plan is within 0.1% of the cost that no plan can beat, or after a fixed number of rounds. The same files always give the same plan.
 - A booking is refused if its villa is unknown, it has no night, it overlaps another for that villa, or it isn't wholly inside the season.
 - An item is refused if no laundry has a price for it, it's free to buy, or one piece outweighs a bag. So is a field that's unknown or repeated, and a name that's blank or has a control character.
+- Spaces around a name don't count, and nor does whether an accent was typed as a character of its own. Capitals and accents do count. Two names in one list that are the same by this rule are refused.
 - So that sums stay exact, there are limits: 731 days in a season or a turnaround, €10,000 for a price, 100 kg for a piece, 1,000 tonnes for a bag or a day's capacity, and a billion pieces owned of an item or needed over all stays.

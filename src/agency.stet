@@ -4,6 +4,7 @@ must only panic explicitly
 import json { Json }
 import scan
 import time
+import unicode
 import ./season { DayCount, Grams, Item, Laundry, PieceGrams, Pieces, PriceCents, Season, max_days }
 
 // A mistake in an input file, in words for the person who wrote it.
@@ -58,13 +59,36 @@ fn LaundryEntry.is_open_on(self, date: time.Date) -> Bool {
   not @closed_weekdays.has(weekday(date)) and not @closed_dates.has(date)
 }
 
-// Names are printed in the report, where a control character could garble it.
-fn check_names(names: [Text], section: Str) {
-  for name in names {
-    if name.is_blank() or name.chars.any(char => char.is_unsafe_to_print()) {
-      fail Mistake { message: "a name in \"{section}\" is blank or has a control character" }
+// Names that look alike are the same name, so each is put in this form as it's read. It has no
+// space at either end, and an accented letter is one character.
+pub fn tidy_name(name: Str) -> Text { unicode.nfc(unicode.trim(name)) }
+
+fn with_tidy_names<T: Copy>(entries: Map<Text, T>, owner: Str) -> Map<Text, T> {
+  var tidied = Map<Text, T>()
+  for typed, entry in entries {
+    name = tidy_name(typed)
+
+    // Names are printed in the report, where a control character could garble it.
+    if name.is_empty() or typed.chars.any(char => char.is_unsafe_to_print()) {
+      fail Mistake { message: "a name in \"{owner}\" is blank or has a control character" }
     }
+
+    if tidied.has(name) {
+      fail Mistake { message: "\"{owner}\" lists \"{name}\" twice" }
+    }
+
+    tidied[name] = entry
   }
+
+  tidied
+}
+
+fn AgencyFile.tidy_names(edit self) {
+  @items = with_tidy_names(@items, "items")
+  @laundries = with_tidy_names(@laundries, "laundries")
+  @villas = with_tidy_names(@villas, "villas")
+  for name, edit laundry in @laundries { laundry.prices = with_tidy_names(laundry.prices, name) }
+  for name, edit linen in @villas { linen = with_tidy_names(linen, name) }
 }
 
 fn AgencyFile.check_items_exist(self, names: [Text], owner: Str) {
@@ -111,13 +135,11 @@ fn json_mistake(text: Str, error: json.Error) -> Mistake {
 pub fn read(text: Str) -> Agency {
   claim if succeeds { result.season.stays.is_empty() }
 
-  file = json.decode_strict<AgencyFile>(text) catch e { fail json_mistake(text, e) }
+  var file = json.decode_strict<AgencyFile>(text) catch e { fail json_mistake(text, e) }
+  file.tidy_names()
   day_count = DayCount.of(time.days_between(file.opens, file.closes) + 1)
     else fail Mistake { message: "from \"opens\" to \"closes\" must be 1 to {max_days} days" }
 
-  check_names(file.items.keys(), "items")
-  check_names(file.laundries.keys(), "laundries")
-  check_names(file.villas.keys(), "villas")
   for name, laundry in file.laundries { file.check_items_exist(laundry.prices.keys(), name) }
 
   var villas = Map<Text, List<Pieces>>()

@@ -3,7 +3,7 @@ must only panic explicitly
 
 import csv
 import time
-import ./agency { Agency, Mistake }
+import ./agency { Agency, Mistake, tidy_name }
 import ./season { Pieces, Season, Stay, max_pieces }
 
 data Row { villa: Text, arrive: time.Date, depart: time.Date }
@@ -15,8 +15,9 @@ data Booking { line: Int, stay: Stay }
 fn mistake(line: Int, problem: Str) -> Mistake { Mistake { message: "line {line}: {problem}" } }
 
 fn to_stay(agency: Agency, row: Row, line: Int) -> Stay {
-  needs = agency.villas.get(row.villa)
-    else fail mistake(line, "the agency has no villa called \"{row.villa}\"")
+  villa = tidy_name(row.villa)
+  needs =
+    agency.villas.get(villa) else fail mistake(line, "the agency has no villa called \"{villa}\"")
   arrive = time.days_between(agency.season.opens, row.arrive)
   depart = time.days_between(agency.season.opens, row.depart)
   if depart <= arrive { fail mistake(line, "the departure isn't after the arrival") }
@@ -24,7 +25,7 @@ fn to_stay(agency: Agency, row: Row, line: Int) -> Stay {
     fail mistake(line, "the stay isn't wholly inside the season")
   }
 
-  Stay { villa: row.villa, arrive, depart, needs }
+  Stay { villa, arrive, depart, needs }
 }
 
 spec fn belongs(stay: Stay, season: Season) -> Bool {
