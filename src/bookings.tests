@@ -28,6 +28,15 @@ test "a spreadsheet's export is read as it is" {
   expect stays(text) == [Stay { villa: "Azul", arrive: 0, depart: 7, needs: [4, 6] }]
 }
 
+test "other columns are ignored, whatever they're called and whatever they hold" {
+  text = each(
+    "villa,arrive,depart,Phone,Phone\nAzul,2027-06-05,2027-06-12,600,601\n",
+    "villa;arrive;depart;Party (adults, kids, cots, dogs, cars)\nAzul;2027-06-05;2027-06-12;a, b\n",
+    "villa,arrive,depart,notes\nAzul,2027-06-05,2027-06-12,\"Wants:\ncot; chair\nkey; map\nfan; ice\"\n",
+  )
+  expect stays(text) == [Stay { villa: "Azul", arrive: 0, depart: 7, needs: [4, 6] }]
+}
+
 // Returns the stays in these rows, with the sample's villa Brisa given another name.
 fn stays_with_villa(name: Str, rows: Str) -> List<Stay> {
   read(agency.read(small_agency.replace("Brisa", name)), "villa,arrive,depart\n{rows}").stays
