@@ -37,6 +37,44 @@ test "other columns are ignored, whatever they're called and whatever they hold"
   expect stays(text) == [Stay { villa: "Azul", arrive: 0, depart: 7, needs: [4, 6] }]
 }
 
+table Remark | text: Str {
+  nothing    | ""
+  word       | "Phone"
+  quote      | `55" TV`
+  commas     | "a, b, c, d, e, f, g, h"
+  semicolons | "a; b; c; d; e; f; g; h"
+  bars       | "a|b|c|d|e|f|g|h"
+  lines      | "a\nb; c, d\ne; f, g\nh; i, j\nk; l, m"
+}
+
+type Place = Int where 0 <= it <= 3
+data OtherColumn { place: Place, cells: [Remark; 3] }
+type OtherColumns = List<OtherColumn> where it.size <= 4
+
+test "no other columns change the stays, with any separator" (others: OtherColumns) {
+  var rows: List<List<Text>> = [
+    ["villa", "arrive", "depart"],
+    ["Azul", "2027-06-05", "2027-06-12"],
+    ["Brisa", "2027-06-06", "2027-06-08"],
+  ]
+  for other in others {
+    for at, remark in other.cells { rows[at].insert(other.place, remark.text) }
+  }
+
+  var writer = csv.Writer.for_programs(each(',', ';', '\t', '|'))
+  for row in rows { writer.write_row(row) }
+  expect stays(writer.take_text()) == [
+    Stay { villa: "Azul", arrive: 0, depart: 7, needs: [4, 6] },
+    Stay { villa: "Brisa", arrive: 1, depart: 3, needs: [6, 0] },
+  ]
+}
+
+test "a file is refused if it's unclear which cell to read" {
+  column = each("villa", "arrive", " Depart")
+  expect stays("villa,arrive,depart,{column}\n") fails Mistake { .. }
+  expect refusal("Azul,2027-06-05,2027-06-12,2027-06-19").contains("line 2")
+}
+
 // Returns the stays in these rows, with the sample's villa Brisa given another name.
 fn stays_with_villa(name: Str, rows: Str) -> List<Stay> {
   read(agency.read(small_agency.replace("Brisa", name)), "villa,arrive,depart\n{rows}").stays
