@@ -29,6 +29,7 @@ The brief is silent on these, so each has a working answer that the owner may wa
 - The ten tightest dates are listed, of those on which beds are made. An item's slack is its clean pieces left, less those rented that day, for each piece needed. A date is ranked by its item with the least slack, then by the larger need, and then by the earlier date.
 - Among stays with the same dates, rented pieces go to the villas whose names sort first.
 - The search stops when the plan is within 0.1% of the cost that no plan can beat, or after a fixed number of rounds. The same files always give the same plan.
+- The bookings may also be separated by tabs or bars, and blank rows are skipped. They're refused if `villa`, `arrive` or `depart` heads two columns, or a row has more or fewer cells than the header.
 - A booking is refused if its villa is unknown, it has no night, it overlaps another for that villa, or it isn't wholly inside the season.
 - An item is refused if no laundry has a price for it, it's free to buy, or one piece outweighs a bag. So is a field that's unknown or repeated, and a name that's blank or has a control character.
 - Spaces around a name don't count, and nor does whether an accent was typed as a character of its own. Capitals and accents do count. Two names in one list that are the same by this rule are refused.

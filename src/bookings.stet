@@ -6,18 +6,75 @@ import time
 import ./agency { Agency, Mistake, tidy_name }
 import ./season { Pieces, Season, Stay, max_pieces }
 
+const columns: List<Text> = ["villa", "arrive", "depart"]
+
+// A spreadsheet in Spain saves its CSV with semicolons.
+const separators: List<csv.Separator> = [',', ';', '\t', '|']
+
 data Row { villa: Text, arrive: time.Date, depart: time.Date }
 
-Row is csv.Csv
+// How many cells a row has, and which of them are read.
+data Layout { width: Size, villa: Size, arrive: Size, depart: Size }
+  where villa < width, arrive < width, depart < width
 
 data Booking { line: Int, stay: Stay }
 
 fn mistake(line: Int, problem: Str) -> Mistake { Mistake { message: "line {line}: {problem}" } }
 
+fn read_headings(edit reader: csv.Reader) -> List<Text> {
+  if reader.next() { reader.row.map(heading => heading.trim().lower_ascii()) } else { [] }
+}
+
+// Returns the separator that finds the most of our columns in the first row. A guess from the shape
+// of the rows, such as `csv.guess_separator` makes, can be misled by what other columns hold.
+fn find_separator(text: Str) -> csv.Separator {
+  separators.max_by(separator => {
+    var reader = csv.reader(text, separator)
+    headings = read_headings(edit reader) catch csv.ParseError(_) { return 0 }
+    columns.count(column => headings.has(column))
+  }) else panic("there are separators")
+}
+
+fn find_column(headings: [Text], column: Text) -> Size {
+  claim if succeeds { result < headings.size }
+
+  if headings.count(heading => heading == column) > 1 {
+    fail Mistake { message: "there's more than one column \"{column}\"" }
+  }
+
+  headings.find(column) else fail Mistake { message: "there's no column \"{column}\"" }
+}
+
+fn Layout.of_headings(headings: [Text]) -> Layout {
+  Layout {
+    width: headings.size,
+    villa: find_column(headings, "villa"),
+    arrive: find_column(headings, "arrive"),
+    depart: find_column(headings, "depart"),
+  }
+}
+
+fn read_date(cell: Str, column: Str, line: Int) -> time.Date {
+  time.Date.parse(cell.trim())
+    else fail mistake(line, "\"{column}\" must be a date, such as 2027-06-05")
+}
+
+fn Layout.read_row(self, cells: [Text], line: Int) -> Row {
+  // A stray or missing separator would move the cells after it into the wrong columns.
+  if cells.size != @width {
+    fail mistake(line, "the row has {cells.size.with_noun("cell")}, but the header has {@width}")
+  }
+
+  Row {
+    villa: tidy_name(cells[@villa]),
+    arrive: read_date(cells[@arrive], "arrive", line),
+    depart: read_date(cells[@depart], "depart", line),
+  }
+}
+
 fn to_stay(agency: Agency, row: Row, line: Int) -> Stay {
-  villa = tidy_name(row.villa)
-  needs =
-    agency.villas.get(villa) else fail mistake(line, "the agency has no villa called \"{villa}\"")
+  needs = agency.villas.get(row.villa)
+    else fail mistake(line, "the agency has no villa called \"{row.villa}\"")
   arrive = time.days_between(agency.season.opens, row.arrive)
   depart = time.days_between(agency.season.opens, row.depart)
   if depart <= arrive { fail mistake(line, "the departure isn't after the arrival") }
@@ -25,7 +82,7 @@ fn to_stay(agency: Agency, row: Row, line: Int) -> Stay {
     fail mistake(line, "the stay isn't wholly inside the season")
   }
 
-  Stay { villa, arrive, depart, needs }
+  Stay { villa: row.villa, arrive, depart, needs }
 }
 
 spec fn belongs(stay: Stay, season: Season) -> Bool {
@@ -37,16 +94,11 @@ fn read_rows(agency: Agency, text: Str) -> List<Booking> {
     every booking in result { belongs(booking.stay, agency.season) }
   }
 
-  // A spreadsheet in Spain saves its CSV with semicolons.
-  var reader = csv.named_reader(text, csv.guess_separator(text)), bookings = List<Booking>()
-  reader.rename_columns(name => name.trim().lower_ascii())
-  for column in ["villa", "arrive", "depart"] {
-    if not reader.names.has(column) { fail Mistake { message: "there's no column \"{column}\"" } }
-  }
-
+  var reader = csv.reader(text, find_separator(text)), bookings = List<Booking>()
+  layout = Layout.of_headings(read_headings(edit reader))
   while reader.next() {
     if reader.row.all(cell => cell.is_blank()) { continue }
-    row = reader.decode<Row>(csv.RecordOptions { trim_cells: true })
+    row = layout.read_row(reader.row, reader.line)
     bookings.push(Booking { line: reader.line, stay: to_stay(agency, row, reader.line) })
   }
 
@@ -83,7 +135,6 @@ pub fn read(agency: Agency, text: Str) -> Season {
     fail match e {
       Mistake(found) => found
       csv.ParseError(error) => Mistake { message: "{error}" }
-      csv.RecordError(error) => Mistake { message: "{error}" }
     }
   }
 
