@@ -11,9 +11,9 @@ pub data Counts { clean: Int, in_use: Int, dirty: Int, at_laundry: Int, rented: 
 pub type Shortage = of_clean(Day) | of_dirty(Day)
 
 // The pieces that move on one day.
-pub data Moves { sent: Int, back: Int, own_on: Int, own_off: Int, rented_on: Int, rented_off: Int }
+data Moves { sent: Int, back: Int, own_on: Int, own_off: Int, rented_on: Int, rented_off: Int }
 
-pub fn moves(plan: ItemPlan, day: Day) -> Moves {
+fn moves(plan: ItemPlan, day: Day) -> Moves {
   claim result.sent == sent_by(plan.washes, day) - sent_by(plan.washes, day - 1)
   claim result.back == back_by(plan.washes, day) - back_by(plan.washes, day - 1)
   claim result.own_on == made_by(plan.fittings, day) - made_by(plan.fittings, day - 1)

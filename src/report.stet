@@ -68,16 +68,18 @@ fn tightest_dates(approved: Approved) -> Text {
   section("TIGHTEST DATES", columns(headings, 2, rows))
 }
 
-// Describes what's rented for the stays with these dates. It returns no text if nothing is.
-fn rental_order(approved: Approved, arrive: Day, depart: Day) -> Text {
+// Describes what's rented for the stays with these dates, which are at these positions in the
+// season's list. It returns no text if nothing is.
+fn rental_order(approved: Approved, arrive: Day, depart: Day, stays: [Int]) -> Text {
   season = approved.season
   var rows = List<List<Text>>()
   for index, item in season.items {
     var pieces = 0, villas = List<Text>()
-    for at, fitting in approved.plans[index].fittings {
-      if fitting.rented == 0 or (fitting.arrive, fitting.depart) != (arrive, depart) { continue }
-      pieces += fitting.rented
-      villas.push("{fitting.rented} for {season.stays[at].villa}")
+    for at in stays {
+      rented = approved.plans[index].fittings[at].rented
+      if rented == 0 { continue }
+      pieces += rented
+      villas.push("{rented} for {season.stays[at].villa}")
     }
 
     if pieces > 0 { rows.push(["", "{pieces}", item.name, villas.join(", ")]) }
@@ -88,10 +90,15 @@ fn rental_order(approved: Approved, arrive: Day, depart: Day) -> Text {
 }
 
 fn rentals(approved: Approved) -> Text {
-  var dates = approved.season.stays.map(stay => (stay.arrive, stay.depart))
-  dates.sort()
-  dates.dedup()
-  section("RENT", dates.map(((arrive, depart)) => rental_order(approved, arrive, depart)).join(""))
+  stays = approved.season.stays
+  positions = List.filled_by(stays.size, at => at)
+  by_dates = positions.group_by(at => (stays[at].arrive, stays[at].depart))
+  var body = ""
+  for (arrive, depart) in by_dates.keys().sorted() {
+    body += rental_order(approved, arrive, depart, by_dates[(arrive, depart)])
+  }
+
+  section("RENT", body)
 }
 
 // Describes what goes to one laundry on one day. It returns no text if nothing does.
