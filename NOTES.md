@@ -6,9 +6,12 @@ The brief is silent on these, so each has a working answer that the owner may wa
 - **When does the van run on a changeover day?** In the morning, before the beds are changed. What it brings back on Saturday can go on Saturday's beds, and what's stripped on Saturday waits for the next van.
 - **What is a laundry's daily capacity?** The kilograms that it accepts in one day, over all items. Capacity that isn't used that day is lost.
 - **How does renting work?** Pieces are rented for one stay, at a price for each week or part of one. The rental firm delivers them on the day of arrival and takes them away unwashed on the day of departure, without our van, and never runs out. They count as stock held, and as in use, meanwhile.
-- **What about linen that's dirty when the season closes?** It's charged at the item's cheapest laundry price, so that a plan can't look cheaper by leaving the washing undone.
+- **What about linen that's dirty when the season closes?** It's charged at the item's cheapest laundry price, even if that laundry has little or no room. So a cheap laundry that's tiny or idle makes the plan leave its last loads unsent, and look cheaper for it. Adding one to the example, at €0.10 a piece and 0 kg a day, takes €489 off the total, buys €221 more and sends nothing in the last two weeks. The alternative is a closing price for each item in the agency's file.
 - **What does buying cost?** The whole price given is charged to this season, and any number can be bought before it opens. So there is always a plan.
 - **Is linen changed during a stay?** No. To change it in a long stay, list that as two bookings that meet on the day of the change.
+- **Is a closed or off date outside the season a mistake?** No, it's ignored, so that one list can serve several years. But then a date that still has last year's number goes unnoticed, and bags are sent on the holiday. The alternative is to refuse such dates, or warn of them.
+- **Can the bookings list a cancellation?** No. Every row is a stay, whatever a column such as `status` says, so canceled rows have to be removed first.
+- **Does a very small season need the best plan?** No, the brief asks for a cheap one, and README.md says how far off it can be. The alternative is a slower search that swaps pieces between items in each full load.
 
 ## Rules that must always hold
 1. No linen appears or vanishes: clean, in-use, dirty and at-laundry counts add up to the stock held, item by item, every day.
@@ -22,12 +25,12 @@ The brief is silent on these, so each has a working answer that the owner may wa
 - All the linen that's owned is clean and on the shelf when the season opens.
 - A turnaround counts the laundry's open days after the drop-off. The load comes back on the first day from then on when the van runs and the laundry is open.
 - A load is only sent if it's back by the day that the season closes.
-- The van carries any weight at no cost, and calls at every laundry. An off date wins over an extra date. Van and closing dates outside the season are ignored.
+- The van carries any weight at no cost, and calls at every laundry. An off date wins over an extra date. An extra date outside the season is ignored.
 - Linen is sent as early as it can be without costing more, given the capacity that its item has.
 - A bag holds one kind of item. All of an item's bags in a load are full, apart from the last.
 - No spare linen is held back, so a cheap plan often empties the shelf. To keep a reserve, give a lower `owned`.
 - The ten tightest dates are listed, of those on which beds are made. An item's slack is its clean pieces left, less those rented that day, for each piece needed. A date is ranked by its item with the least slack, then by the larger need, and then by the earlier date.
-- Among stays with the same dates, rented pieces go to the villas whose names sort first.
+- Among stays with the same dates, rented pieces go to the villas whose names sort first. Capitals sort before small letters, and accented letters after both.
 - The search stops when the plan is within 0.1% of the cost that no plan can beat, or after a fixed number of rounds. The same files always give the same plan.
 - The bookings may also be separated by tabs or bars, and blank rows are skipped. They're refused if `villa`, `arrive` or `depart` heads two columns, or a row has more or fewer cells than the header.
 - A booking is refused if its villa is unknown, it has no night, it overlaps another for that villa, or it isn't wholly inside the season.

@@ -46,7 +46,7 @@ In trials, plans for 100 villas were within about 1% of the floor. Smaller seaso
 | 6 villas for 10 weeks, overloaded | 30 | 1.5% | 9.5% |
 | Up to 6 villas and 10 weeks, with all kinds of laundries and calendars | 3,000 | 0% | 11.6% |
 
-The best plan may itself be above the floor, so not all of a gap can be saved. But some can: one season of two items and a few days cost 4.6% more than its best plan.
+The best plan may itself be above the floor, so not all of a gap can be saved. But some can, because the planner may leave the wrong piece out of a full load. Of 1,500 drawn seasons with one villa and one small load, 117 cost more than their best plan, by up to €17. The worst in proportion cost €45 where €32 would do.
 
 On four cores the example takes a tenth of a second, 100 villas with overloaded laundries take 3 seconds for six months, and 500 take half a minute for a year.
 
@@ -71,5 +71,5 @@ The floor is worked out from the search's guess at what a piece is worth on each
 **Only tested**
 - That the search's answers always pass those checks.
 - How cheap the plan is, including that it's the cheapest where the laundries have room, and how close the floor is to it. Tiny seasons, with stays of up to 15 nights, are compared with a search of every choice.
-- That the season which is read is what the files say, and that bad files are refused.
-- The tightest dates, the list of rentals, and how everything is printed. test/replay.py follows the printed report day by day, and checks it against the input files, for a large season and 200 small ones, half of them at the limits of each number.
+- That the season which is read is what the files say, however a name is spaced and whatever other columns hold, and that bad files are refused.
+- The tightest dates, the list of rentals, and how everything is printed. test/replay.py follows the printed report day by day, and checks it against the input files, for a large season and 200 small ones, half of them at the limits of each number. test/report_time.py checks that a very large season's report is quick to write.
