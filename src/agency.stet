@@ -5,6 +5,7 @@ import json { Json }
 import scan
 import time
 import unicode
+import ./rules
 import ./season { DayCount, Grams, Item, Laundry, PieceGrams, Pieces, PriceCents, Season, max_days }
 
 // A mistake in an input file, in words for the person who wrote it.
@@ -104,15 +105,18 @@ fn AgencyFile.item(self, name: Str, entry: ItemEntry) -> Item {
     result.wash_prices.size == @laundries.size and result.grams <= @bag_kg.units
   }
 
+  claim if succeeds {
+    result.closing_price == rules.lowest_price(result.wash_prices)
+  }
+
   if entry.grams > @bag_kg.units {
     fail Mistake { message: "one \"{name}\" weighs more than a bag can hold" }
   }
 
   wash_prices: List<PriceCents?> =
     @laundries.map((_, laundry) => laundry.prices.get(name).map(price => PriceCents(price.units)))
-  if wash_prices.all(price => price is none) {
-    fail Mistake { message: "no laundry has a price for \"{name}\"" }
-  }
+  closing_price = wash_prices.filter_map(price => price).min()
+    else fail Mistake { message: "no laundry has a price for \"{name}\"" }
 
   Item {
     name,
@@ -121,6 +125,7 @@ fn AgencyFile.item(self, name: Str, entry: ItemEntry) -> Item {
     buy_price: entry.buy.units,
     weekly_rent: entry.rent_per_week.map(price => PriceCents(price.units)),
     wash_prices,
+    closing_price,
   }
 }
 

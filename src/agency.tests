@@ -20,6 +20,7 @@ test "prices become cents, weights become grams, and what's left out is none" {
       buy_price: 1250,
       weekly_rent: 300,
       wash_prices: [90, 200],
+      closing_price: 90,
     },
     Item {
       name: "towel",
@@ -28,6 +29,7 @@ test "prices become cents, weights become grams, and what's left out is none" {
       buy_price: 600,
       weekly_rent: none,
       wash_prices: [50, none],
+      closing_price: 50,
     },
   ]
   expect agency.season.bag_grams == 4500

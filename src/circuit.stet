@@ -132,7 +132,7 @@ pub fn cheapest_with_tolls(
 pub fn worth(season: Season, index: Size, trips: [Trip], room: [Int], tolls: [Int]) -> Worth {
   circuit = build(season, index, trips, room, tolls, dirty_day_ticks: 0)
   ticks = circuit.node_worths()
-  closing_ticks = cost.closing_price(season.items[index]) * ticks_per_cent
+  closing_ticks = season.items[index].closing_price * ticks_per_cent
   mornings = season.day_count + 1
   Worth {
     clean: List.filled_by(mornings, day => ticks[shelf(day)] * units_per_tick),
@@ -172,7 +172,7 @@ fn build(
     _ = circuit.connect(pile(day), pile(day + 1), ticks: dirty_day_ticks)
   }
 
-  closing_ticks = cost.closing_price(item) * ticks_per_cent
+  closing_ticks = item.closing_price * ticks_per_cent
   _ = circuit.connect(pile(season.day_count), stock, ticks: closing_ticks)
   _ = circuit.connect(shelf(season.day_count), stock)
   _ = circuit.connect(stock, shelf(0), item.owned)

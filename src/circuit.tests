@@ -1,5 +1,5 @@
 import ./audit
-import ./model { Extension, Tiny }
+import ./model { Cheap, Extension, Tiny }
 import ./samples { plain_season, stay }
 import ./timetable
 
@@ -45,6 +45,7 @@ test "the highest prices and the longest stay don't overflow" {
   season.items[0].buy_price = 1_000_000
   season.items[0].weekly_rent = 1_000_000
   season.items[0].wash_prices = [1_000_000, 1_000_000]
+  season.items[0].closing_price = 1_000_000
   expect plan_alone(season).bought == max_pieces
 }
 
@@ -58,6 +59,11 @@ test "no plan for one item is cheaper, with stays of up to 15 nights" (
   extensions: [Extension; 3],
 ) {
   season = model.with_long_stays(tiny.season(1), extensions)
+  expect cost.of_item(season.items[0], plan_alone(season)).total() == model.lowest_cost(season)
+}
+
+test "no plan for one item is cheaper, at any closing price" (tiny: Tiny, price: Cheap) {
+  season = model.with_few_pieces(model.with_closing_prices(tiny.season(1), [price]))
   expect cost.of_item(season.items[0], plan_alone(season)).total() == model.lowest_cost(season)
 }
 

@@ -2,7 +2,7 @@
 import ./audit { Approved }
 import ./plan { ItemPlan }
 import ./rules
-import ./season { Day, Item, PriceCents, Season }
+import ./season { Day, Item, Season }
 
 pub data Cost { purchase: Int, washing: Int, rental: Int, closing_wash: Int }
 
@@ -28,13 +28,6 @@ pub fn rent_price(item: Item, arrive: Day, depart: Day) -> Int? {
   item.weekly_rent.map(price => price * (depart - arrive).ceil_div(7))
 }
 
-// The price of washing a piece that's still dirty when the season closes.
-pub fn closing_price(item: Item) -> PriceCents {
-  claim result == rules.lowest_price(item.wash_prices)
-
-  item.wash_prices.filter_map(price => price).min() else panic("some laundry takes each item")
-}
-
 pub fn of_item(item: Item, plan: ItemPlan) -> Cost {
   claim result.purchase == rules.purchase_cost(item, plan)
   claim result.washing == rules.washing_cost(item, plan)
@@ -58,7 +51,7 @@ pub fn of_item(item: Item, plan: ItemPlan) -> Cost {
     purchase: item.buy_price * plan.bought,
     washing,
     rental,
-    closing_wash: closing_price(item) * left_dirty,
+    closing_wash: item.closing_price * left_dirty,
   }
 }
 
@@ -83,6 +76,6 @@ pub fn of_season(season: Season, plans: [ItemPlan]) -> Cost {
 pub proof fn closing_wash_is_for_dirty_pile(approved: Approved, item: Size) {
   require item < approved.season.items.size
   claim rules.closing_cost(approved.season.items[item], approved.plans[item])
-    == rules.lowest_price(approved.season.items[item].wash_prices)
+    == approved.season.items[item].closing_price
       * approved.counts[item][approved.season.day_count - 1].dirty
 }

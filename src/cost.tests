@@ -10,7 +10,7 @@ test "rent is charged for each week that's begun" {
 
 test "a plan pays for purchases, washes, rentals and what it leaves dirty" {
   var season = plain_season(20, 0, [])
-  season.items.push(Item { ..season.items[0], wash_prices: [300, 150] })
+  season.items.push(Item { ..season.items[0], wash_prices: [300, 150], closing_price: 150 })
   plan = ItemPlan {
     bought: 5,
     fittings: [Fitting { arrive: 0, depart: 8, own: 5, rented: 3 }],

@@ -29,7 +29,7 @@ fn never_rises(worth: [Size]) -> Bool {
 fn stay_price(item: Item, worth: Worth, stay: Stay) -> Int {
   claim result == exact_stay_price(item, worth, stay.arrive, stay.depart)
 
-  own = cost.closing_price(item) * units_per_cent
+  own = item.closing_price * units_per_cent
     + worth.clean[stay.arrive]
     - worth.dirty[stay.depart + 1]
   rent = cost.rent_price(item, stay.arrive, stay.depart) else return own
@@ -41,7 +41,7 @@ fn wash_gain(item: Item, worth: Worth, trip: Trip) -> Int {
   claim result == exact_wash_gain(item, worth, trip)
 
   price = item.wash_prices[trip.laundry] else return 0
-  saved = (cost.closing_price(item) - price) * units_per_cent
+  saved = (item.closing_price - price) * units_per_cent
   max(saved + worth.clean[trip.back] - worth.dirty[trip.sent], 0)
 }
 

@@ -6,7 +6,7 @@ import ./season { Item, Laundry, Season, Stay }
 type Few = Int where 0 <= it <= 2
 type Short = Int where 1 <= it <= 2
 type Capacity = Int where 0 <= it <= 3
-type Cheap = Int where 0 <= it <= 6
+pub type Cheap = Int where 0 <= it <= 6
 type TinyDay = Int where 0 <= it < day_count
 
 pub data TinyItem {
@@ -44,6 +44,7 @@ pub fn Tiny.season(self, item_count: Short) -> Season {
       buy_price: 1 + 2 * item.buy,
       weekly_rent: item.rent.map(rent => 2 * rent),
       wash_prices: [item.slow / 2, item.express.map(price => price)],
+      closing_price: min(item.slow / 2, item.express else 999),
     }),
     laundries: @laundries.map(laundry => Laundry {
       name: "laundry",
@@ -57,6 +58,24 @@ pub fn Tiny.season(self, item_count: Short) -> Season {
       arrive: 3 * at + @stays[at].delay,
       depart: 3 * at + @stays[at].delay + @stays[at].nights,
       needs: @stays[at].needs[..item_count].map(need => need),
+    }),
+  }
+}
+
+pub fn with_closing_prices(take season: Season, prices: [Cheap]) -> Season {
+  for at, edit item in season.items { item.closing_price = prices[at] }
+  season
+}
+
+// Returns the season with its last two stays, and at most two pieces in each. A closing price above
+// a laundry's makes every piece's last wash a choice, and more pieces would take too long to try.
+pub fn with_few_pieces(season: Season) -> Season {
+  most = 2 / season.items.size
+  Season {
+    ..season,
+    stays: season.stays[1..].map(stay => Stay {
+      ..stay,
+      needs: stay.needs.map(need => min(need, most)),
     }),
   }
 }
@@ -113,7 +132,7 @@ pub fn lowest_cost(season: Season) -> Int {
 }
 
 // Each use gets a rented piece, an unused one, or one that an earlier use soiled and that's washed
-// in between. An unused piece is charged at once for the wash that follows its last use.
+// in between.
 fn lowest_from(
   season: Season,
   needed: [Use],
@@ -121,15 +140,14 @@ fn lowest_from(
   taken: [Int],
   grams: Map<(Int, Int), Int>,
 ) -> Int {
-  use = needed.first() else return 0
+  use = needed.first() else return lowest_at_close(season, soiled, grams)
   item = season.items[use.item]
   rest = needed[1..]
 
   var more_taken = copy taken
   more_taken[use.item] += 1
-  last_wash = min(item.wash_prices[0] else 999, item.wash_prices[1] else 999)
   price = if taken[use.item] < item.owned { 0 } else { item.buy_price }
-  var best = price + last_wash + lowest_from(season, rest, soiled + [use], more_taken, grams)
+  var best = price + lowest_from(season, rest, soiled + [use], more_taken, grams)
   if item.weekly_rent is some(weekly) {
     var rent = 0
     for _ in use.arrive..use.depart by 7 { rent += weekly }
@@ -148,6 +166,28 @@ fn lowest_from(
         still_soiled = soiled[..at] + soiled[at + 1..] + [use]
         best = min(best, wash + lowest_from(season, rest, still_soiled, taken, more_grams))
       }
+    }
+  }
+
+  best
+}
+
+// After its last use, each piece is charged the closing price, or is washed for less by the close.
+fn lowest_at_close(season: Season, soiled: [Use], grams: Map<(Int, Int), Int>) -> Int {
+  use = soiled.first() else return 0
+  item = season.items[use.item]
+  last_day = season.day_count - 1
+
+  var best = item.closing_price + lowest_at_close(season, soiled[1..], grams)
+  for index, laundry in season.laundries {
+    wash = item.wash_prices[index] else continue
+    if wash >= item.closing_price { continue }
+    for sent in use.depart + 1..last_day {
+      if not is_back_in_time(season, laundry, sent, last_day) { continue }
+      var more_grams = copy grams
+      more_grams.get_or_insert((index, sent), 0) += item.grams
+      if (more_grams.get((index, sent)) else 0) > laundry.daily_grams { continue }
+      best = min(best, wash + lowest_at_close(season, soiled[1..], more_grams))
     }
   }
 

@@ -1,4 +1,4 @@
-import ./model { Extension, Tiny }
+import ./model { Cheap, Extension, Tiny }
 import ./samples { plain_season, stay, with_item }
 import ./season { Item, max_pieces }
 
@@ -22,6 +22,23 @@ test "where the laundries have room for everything, no plan is cheaper" (tiny: T
   for edit laundry in season.laundries { laundry.daily_grams = 100 }
   outcome = plan_season(season)
   expect outcome.total() == model.lowest_cost(season) and outcome.floor == outcome.total()
+}
+
+test "at any closing price, no plan is under the floor" (tiny: Tiny, prices: [Cheap; 2]) {
+  season = model.with_few_pieces(model.with_closing_prices(tiny.season(2), prices))
+  outcome = plan_season(season)
+  expect outcome.floor <= model.lowest_cost(season) <= outcome.total()
+}
+
+// The floor is proved, so a plan that meets it is the cheapest.
+test "at any closing price, a plan meets the floor if the laundries have room" (
+  tiny: Tiny,
+  extensions: [Extension; 3],
+  prices: [Cheap; 2],
+) {
+  var season = model.with_closing_prices(model.with_long_stays(tiny.season(2), extensions), prices)
+  for edit laundry in season.laundries { laundry.daily_grams = 100 }
+  expect plan_season(season).is_cheapest()
 }
 
 // Two items are each needed twice. Only one express load, of 10 kg, can be back in between.
@@ -55,13 +72,15 @@ test "the largest counts, prices and weights don't overflow" {
   season.laundries[1].daily_grams = each(1, 100_000_000, 1_000_000_000)
   season.bag_grams = 100_000
   grams = each(1, 100_000)
+  (wash_price, closing_price) = each((999_999, 999_999), (999_999, 0), (0, 1_000_000))
   for edit item in season.items {
     item = Item {
       ..item,
       grams,
       buy_price: 1_000_000,
       weekly_rent: none,
-      wash_prices: [999_999, 1_000_000],
+      wash_prices: [wash_price, 1_000_000],
+      closing_price,
     }
   }
 

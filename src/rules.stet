@@ -137,10 +137,10 @@ pub spec fn rental_cost(item: Item, plan: ItemPlan) -> Int {
   plan.fittings.sum(stay => stay.rented * rent(item, stay.arrive, stay.depart))
 }
 
-// Each of our own pieces that's been on a bed and not sent to wash is charged at the lowest price.
+// Each of our own pieces that's been on a bed and not sent to wash is charged the closing price.
 pub spec fn closing_cost(item: Item, plan: ItemPlan) -> Int {
   left_dirty = plan.fittings.sum(stay => stay.own) - plan.washes.sum(wash => wash.pieces)
-  lowest_price(item.wash_prices) * left_dirty
+  item.closing_price * left_dirty
 }
 
 // No workable plan pays a price that isn't given, so the zeros here and in `rent` never count.

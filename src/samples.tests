@@ -3,7 +3,8 @@ import time
 import ./season { Day, DayCount, Item, Laundry, Pieces, Season, Stay }
 
 // Sheets of 1 kg cost 10.00 to buy, 4.00 a week to rent, 1.00 to wash slowly and 2.00 by express.
-// The season opens on a Saturday. The van runs, and the laundries are open, every day.
+// One that's dirty at the close costs 1.00. The season opens on a Saturday. The van runs, and the
+// laundries are open, every day.
 pub fn plain_season(day_count: DayCount, owned: Pieces, take stays: List<Stay>) -> Season {
   every_day = List.filled(day_count, true)
   sheet = Item {
@@ -13,6 +14,7 @@ pub fn plain_season(day_count: DayCount, owned: Pieces, take stays: List<Stay>) 
     buy_price: 1000,
     weekly_rent: 400,
     wash_prices: [100, 200],
+    closing_price: 100,
   }
 
   Season {

@@ -21,6 +21,7 @@ pub data Item {
   buy_price: PriceCents,
   weekly_rent: PriceCents?,        // This is none if the item can't be rented.
   wash_prices: List<PriceCents?>,  // There's one for each laundry, or none if it won't take it.
+  closing_price: PriceCents,       // This washes a piece that's still dirty when the season closes.
 } where wash_prices.any(price => price is not none)
 
 pub data Laundry {

@@ -7,7 +7,7 @@ spec fn on_day(worth: [Size], day: Int) -> Int {
 
 // What one of our own pieces costs a stay with these dates.
 spec fn own_price(item: Item, worth: Worth, arrive: Int, depart: Int) -> Int {
-  rules.lowest_price(item.wash_prices) * units_per_cent
+  item.closing_price * units_per_cent
     + on_day(worth.clean, arrive)
     - on_day(worth.dirty, depart + 1)
 }
@@ -22,7 +22,7 @@ spec fn exact_wash_gain(item: Item, worth: Worth, trip: Trip) -> Int {
   claim result >= 0
 
   if trip.laundry >= item.wash_prices.size or item.wash_prices[trip.laundry] is none { return 0 }
-  saved = rules.lowest_price(item.wash_prices) - rules.wash_price(item, trip.laundry)
+  saved = item.closing_price - rules.wash_price(item, trip.laundry)
   max(saved * units_per_cent + on_day(worth.clean, trip.back) - on_day(worth.dirty, trip.sent), 0)
 }
 
@@ -132,13 +132,12 @@ proof fn stays_pay(season: Season, index: Int, plan: ItemPlan, worth: Worth) {
   require rules.covers_bookings(season, index, plan.fittings)
   claim exact_item_price(season, index, worth) + season.items[index].owned * on_day(worth.clean, 0)
     <= rules.rental_cost(season.items[index], plan) * units_per_cent
-      + plan.fittings.sum(stay => stay.own) * rules.lowest_price(season.items[index].wash_prices)
-        * units_per_cent
+      + plan.fittings.sum(stay => stay.own) * season.items[index].closing_price * units_per_cent
       + plan.fittings.sum(stay => stay.own * on_day(worth.clean, stay.arrive))
       - plan.fittings.sum(stay => stay.own * on_day(worth.dirty, stay.depart + 1))
 
   item = season.items[index]
-  closing = rules.lowest_price(item.wash_prices) * units_per_cent
+  closing = item.closing_price * units_per_cent
   prove season.stays.sum(
     stay => stay.needs[index] * exact_stay_price(item, worth, stay.arrive, stay.depart)
   )
@@ -159,8 +158,7 @@ proof fn stays_pay(season: Season, index: Int, plan: ItemPlan, worth: Worth) {
 proof fn washes_pay(season: Season, index: Int, plan: ItemPlan, worth: Worth) {
   require 0 <= index < season.items.size
   require every wash in plan.washes { rules.can_wash(season, index, wash.trip) }
-  claim plan.washes.sum(wash => wash.pieces) * rules.lowest_price(season.items[index].wash_prices)
-        * units_per_cent
+  claim plan.washes.sum(wash => wash.pieces) * season.items[index].closing_price * units_per_cent
       + plan.washes.sum(wash => wash.pieces * on_day(worth.clean, wash.trip.back))
       - plan.washes.sum(wash => wash.pieces * on_day(worth.dirty, wash.trip.sent))
     <= rules.washing_cost(season.items[index], plan) * units_per_cent + plan.washes.sum(
@@ -168,7 +166,7 @@ proof fn washes_pay(season: Season, index: Int, plan: ItemPlan, worth: Worth) {
     )
 
   item = season.items[index]
-  closing = rules.lowest_price(item.wash_prices) * units_per_cent
+  closing = item.closing_price * units_per_cent
   sum_le(
     plan.washes,
     wash => closing * wash.pieces
