@@ -27,9 +27,11 @@ The **agency** is JSON, as in [example/agency.json](example/agency.json). Prices
 | `opens`, `closes` | The season's first and last days. Close a week or two after the last departure, so that the last loads are planned too. |
 | `bag_kg` | The most that a bag may weigh. |
 | `van` | The `weekdays` that it runs (`mon` to `sun`), and optionally `extra_dates` and `off_dates`. |
-| `items` | For each: its `grams`, how many are `owned`, the price to `buy`, and `rent_per_week` if it can be rented. |
+| `items` | For each: its `grams`, how many are `owned`, the price to `buy`, `rent_per_week` if it can be rented, and optionally `closing_wash`. |
 | `laundries` | For each: `turnaround_days`, `kg_per_day`, `prices` for the items that it takes, and optionally `closed_weekdays` and `closed_dates`. |
 | `villas` | For each: the pieces of each item that one stay needs. |
+
+Each piece that's still dirty at the close is charged its item's `closing_wash`, from €0 to €10,000, or else the item's lowest price at any laundry.
 
 The whole `buy` price is charged to this season. If linen lasts you three seasons, you may want to give a third of it. [NOTES.md](NOTES.md) has the other assumptions, such as that the van comes before the beds are changed.
 
@@ -72,4 +74,4 @@ The floor is worked out from the search's guess at what a piece is worth on each
 - That the search's answers always pass those checks.
 - How cheap the plan is, including that it's the cheapest where the laundries have room, and how close the floor is to it. Tiny seasons, with stays of up to 15 nights, are compared with a search of every choice.
 - That the season which is read is what the files say, however a name is spaced and whatever other columns hold, and that bad files are refused.
-- The tightest dates, the list of rentals, and how everything is printed. test/replay.py follows the printed report day by day, and checks it against the input files, for a large season and 200 small ones, half of them at the limits of each number. test/report_time.py checks that a very large season's report is quick to write.
+- The tightest dates, the list of rentals, and how everything is printed. test/replay.py follows the printed report day by day, and checks it against the input files, for a large season and 400 small ones, half of them at the limits of each number. test/report_time.py checks that a very large season's report is quick to write.

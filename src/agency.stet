@@ -38,7 +38,13 @@ data VanEntry {
   off_dates: List<time.Date> = [],
 }
 
-data ItemEntry { grams: PieceGrams, owned: Pieces, buy: BuyPrice, rent_per_week: Price? }
+data ItemEntry {
+  grams: PieceGrams,
+  owned: Pieces,
+  buy: BuyPrice,
+  rent_per_week: Price?,
+  closing_wash: Price?,
+}
 
 data LaundryEntry {
   turnaround_days: DayCount,
@@ -106,7 +112,7 @@ fn AgencyFile.item(self, name: Str, entry: ItemEntry) -> Item {
   }
 
   claim if succeeds {
-    result.closing_price == rules.lowest_price(result.wash_prices)
+    result.closing_price == (entry.closing_wash?.units else rules.lowest_price(result.wash_prices))
   }
 
   if entry.grams > @bag_kg.units {
@@ -115,7 +121,7 @@ fn AgencyFile.item(self, name: Str, entry: ItemEntry) -> Item {
 
   wash_prices: List<PriceCents?> =
     @laundries.map((_, laundry) => laundry.prices.get(name).map(price => PriceCents(price.units)))
-  closing_price = wash_prices.filter_map(price => price).min()
+  lowest_price = wash_prices.filter_map(price => price).min()
     else fail Mistake { message: "no laundry has a price for \"{name}\"" }
 
   Item {
@@ -125,7 +131,7 @@ fn AgencyFile.item(self, name: Str, entry: ItemEntry) -> Item {
     buy_price: entry.buy.units,
     weekly_rent: entry.rent_per_week.map(price => PriceCents(price.units)),
     wash_prices,
-    closing_price,
+    closing_price: entry.closing_wash.map(price => PriceCents(price.units)) else lowest_price,
   }
 }
 

@@ -38,6 +38,12 @@ test "prices become cents, weights become grams, and what's left out is none" {
   expect agency.villas.values() == [[4, 6], [6, 0]]
 }
 
+test "a closing wash that's given is used, whether it's above or below the laundries' prices" {
+  (euros, cents) = each(("0", 0), ("0.25", 25), ("1.5", 150), ("10000", 1_000_000))
+  text = small_agency.replace(`"closing_wash": 0.5`, "\"closing_wash\": {euros}")
+  expect read(text).season.items.map(item => Int(item.closing_price)) == [90, cents]
+}
+
 test "weekdays and dates make each calendar" {
   season = read(small_agency).season
   expect calendar(season.van_runs) == "x.x...xxxx.x.xx.x"
@@ -65,6 +71,7 @@ test "entries that don't agree with each other are refused" {
 
 test "a bad value, a misspelled field or a repeated name is refused, and named" {
   expect mistake("12.50", each("0", "-1", "12.505", "10000.01")).contains("buy")
+  expect mistake("0.5}", each("-0.01}", "0.255}", "10000.01}")).contains("closing_wash")
   expect mistake(`"turnaround_days": 1`, `"turnaround_days": 0`).contains("turnaround_days")
   expect mistake("closed_dates", "closed_days").contains("closed_days")
   expect mistake(`"wed"`, `"wednesday"`).contains("weekdays")

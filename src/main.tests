@@ -106,3 +106,53 @@ test "a reader that goes away ends the tool with 141" with scenarios {
     expect process.wait_for_exit(1m) == 141
   })
 }
+
+// Four sheets are needed twice, and three are owned.
+const one_villa = """
+  \{
+    "opens": "2027-06-05", "closes": "2027-07-02", "bag_kg": 10,
+    "van": \{"weekdays": ["mon", "fri"]},
+    "items": \{"sheet": \{"grams": 1000, "owned": 3, "buy": 10}},
+    "laundries": \{"Slow": \{"turnaround_days": 2, "kg_per_day": 50, "prices": \{"sheet": 1}}},
+    "villas": \{"Azul": \{"sheet": 4}}
+  }
+  """
+
+const two_stays = "villa,arrive,depart\nAzul,2027-06-05,2027-06-12\nAzul,2027-06-19,2027-06-26\n"
+
+// Adds a laundry at the end of `one_villa`'s list.
+fn with_laundry(agency_text: Str, entry: Str) -> Text {
+  agency_text.replace("},\n  \"villas\"", ", {entry}},\n  \"villas\"")
+}
+
+fn run_on(agency_text: Str, bookings_text: Str) -> CommandResult {
+  write_file("agency.json", agency_text)
+  write_file("bookings.csv", bookings_text)
+  run_command("agency.json bookings.csv")
+}
+
+fn printed(report: [u8]) -> CommandResult { CommandResult { stdout: report.utf8_lossy() } }
+
+const dear_closing_report: [u8] = embed "../test/dear_closing_report.txt"
+const cheap_closing_report: [u8] = embed "../test/cheap_closing_report.txt"
+
+test "a closing wash above the laundries' prices gets the last loads sent" with scenarios {
+  home = `"Home": {"turnaround_days": 2, "kg_per_day": 1, "prices": {"sheet": 0.1}}`
+  text = with_laundry(one_villa, home)
+    .replace(`"kg_per_day": 50`, `"kg_per_day": 2`)
+    .replace(`"buy": 10`, `"buy": 10, "closing_wash": 1.5`)
+  with_tool(() => {
+    expect run_on(text, two_stays) == printed(dear_closing_report)
+  })
+}
+
+test "a closing wash below the laundries' prices leaves the last load unsent" with scenarios {
+  text = one_villa
+    .replace("2027-07-02", "2027-07-03")
+    .replace(`"fri"]`, `"fri"], "extra_dates": ["2027-06-05"]`)
+    .replace(`"prices"`, `"closed_dates": ["2027-07-03"], "prices"`)
+    .replace(`"buy": 10`, `"buy": 10, "closing_wash": 0.25`)
+  with_tool(() => {
+    expect run_on(text, two_stays) == printed(cheap_closing_report)
+  })
+}

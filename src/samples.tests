@@ -57,7 +57,7 @@ pub const small_agency = """
     },
     "items": \{
       "sheet": \{"grams": 800, "owned": 8, "buy": 12.50, "rent_per_week": 3.00},
-      "towel": \{"grams": 500, "owned": 6, "buy": 6.00}
+      "towel": \{"grams": 500, "owned": 6, "buy": 6.00, "closing_wash": 0.5}
     },
     "laundries": \{
       "Slow": \{

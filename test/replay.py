@@ -55,6 +55,12 @@ def is_open(laundry, day):
             and str(day) not in laundry.get("closed_dates", []))
 
 
+def closing_price(agency, name):
+    price_lists = [laundry["prices"] for laundry in agency["laundries"].values()]
+    cheapest = min(prices[name] for prices in price_lists if name in prices)
+    return agency["items"][name].get("closing_wash", cheapest)
+
+
 def read_rentals(agency, lines):
     """Returns the pieces that are rented for each villa, stay and item, and their price."""
     rented, price = Counter(), 0
@@ -167,9 +173,7 @@ def replay(agency_path, bookings_path):
         assert euros(purchases[name][3]) == bought * item["buy"], name
         counts.update(follow(agency, name, stock, moves))
         buying += bought * item["buy"]
-        price_lists = [laundry["prices"] for laundry in agency["laundries"].values()]
-        cheapest = min(prices[name] for prices in price_lists if name in prices)
-        closing += counts[agency["closes"], name][2] * cheapest
+        closing += counts[agency["closes"], name][2] * closing_price(agency, name)
 
     printed = list(csv.reader(run("--counts", agency_path, bookings_path).splitlines()))[1:]
     assert {(day, item): list(map(int, row)) for day, item, *row in printed} == counts
@@ -289,6 +293,19 @@ def write_extreme_season(seed):
         json.dump(agency, file)
 
 
+def with_closing_washes(write_season, prices):
+    """Returns a writer of the same seasons, in which each item's closing wash is one of these."""
+    def write(seed):
+        write_season(seed)
+        with open("agency.json") as file:
+            agency, draw = json.load(file), random.Random(seed)
+        for item in agency["items"].values():
+            item["closing_wash"] = draw.choice(prices)
+        with open("agency.json", "w") as file:
+            json.dump(agency, file)
+    return write
+
+
 def replay_many(title, count, write_season):
     """Replays a season for each seed, and returns how far each plan is above its floor, sorted."""
     gaps = []
@@ -318,5 +335,9 @@ if len(sys.argv) == 1:
     small_gaps = replay_many("small seasons", 100, write_small_season)
     assert small_gaps.count(0) >= 80 and small_gaps[-1] <= 0.03
     replay_many("extreme seasons", 100, write_extreme_season)
+    replay_many("small seasons with closing washes", 100,
+                with_closing_washes(write_small_season, [0, 0.4, 1, 2.5, 6, 30]))
+    replay_many("extreme seasons with closing washes", 100,
+                with_closing_washes(write_extreme_season, [0, 0.01, 9999.99, 10_000]))
 write_busy_season(*(list(map(int, sys.argv[1:])) or [100, 6, 183]))
 replay_within("agency.json", "bookings.csv", widest_gap=0.02)
