@@ -133,6 +133,8 @@ fn run_on(agency_text: Str, bookings_text: Str) -> CommandResult {
 
 fn printed(report: [u8]) -> CommandResult { CommandResult { stdout: report.utf8_lossy() } }
 
+const one_villa_report: [u8] = embed "../test/one_villa_report.txt"
+const sink_report: [u8] = embed "../test/sink_report.txt"
 const dear_closing_report: [u8] = embed "../test/dear_closing_report.txt"
 const cheap_closing_report: [u8] = embed "../test/cheap_closing_report.txt"
 
@@ -154,5 +156,44 @@ test "a closing wash below the laundries' prices leaves the last load unsent" wi
     .replace(`"buy": 10`, `"buy": 10, "closing_wash": 0.25`)
   with_tool(() => {
     expect run_on(text, two_stays) == printed(cheap_closing_report)
+  })
+}
+
+test "a laundry that has no room, or is never open, doesn't lower the bill" with scenarios {
+  idle = `"Idle": {"turnaround_days": 2, "kg_per_day": 0, "prices": {"sheet": 0.1}}`
+  shut = """
+    "Shut": \{
+      "turnaround_days": 1, "kg_per_day": 50, "prices": \{"sheet": 0.2},
+      "closed_weekdays": ["mon", "tue", "wed", "thu", "fri", "sat", "sun"]
+    }
+    """
+  text = with_laundry(one_villa, each(idle, shut, "{idle}, {shut}"))
+  with_tool(() => { expect run_on(text, two_stays) == printed(one_villa_report) })
+}
+
+test "a small laundry sets the closing price of just the items that fit in it" with scenarios {
+  sink = """
+    "Sink": \{"turnaround_days": 2, "kg_per_day": 0.5, "prices": \{"sheet": 0.1, "pillowcase": 0.1}}
+    """
+  text = with_laundry(one_villa, sink)
+    .replace("2027-07-02", "2027-06-26")
+    .replace(`"buy": 10}`, `"buy": 10}, "pillowcase": {"grams": 250, "owned": 2, "buy": 3}`)
+    .replace(`{"sheet": 1}`, `{"sheet": 1, "pillowcase": 0.3}`)
+    .replace(`{"sheet": 4}`, `{"sheet": 4, "pillowcase": 2}`)
+  with_tool(() => { expect run_on(text, two_stays) == printed(sink_report) })
+}
+
+test "an item that no laundry can take is refused, unless it has a closing wash" with scenarios {
+  text = one_villa.replace(`"kg_per_day": 50`, `"kg_per_day": 0.999`)
+  with_tool(() => {
+    expect run_on(text, two_stays) == CommandResult {
+      exit_code: 1,
+      stderr: "linen: agency.json: \"sheet\" needs a \"closing_wash\", since no laundry with a price"
+        + " for it is ever open with room for one\n",
+    }
+
+    // Five sheets are bought, and all eight are dirty at the close.
+    priced = text.replace(`"buy": 10`, `"buy": 10, "closing_wash": 2`)
+    expect run_on(priced, two_stays).stdout.contains(" €66.00\nNo plan is cheaper.\n")
   })
 }
