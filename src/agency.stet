@@ -106,13 +106,18 @@ fn AgencyFile.check_items_exist(self, names: [Text], owner: Str) {
   }
 }
 
-fn AgencyFile.item(self, name: Str, entry: ItemEntry) -> Item {
+fn AgencyFile.item(self, name: Str, entry: ItemEntry, laundries: [Laundry]) -> Item {
+  require laundries.size == @laundries.size
   claim if succeeds {
     result.wash_prices.size == @laundries.size and result.grams <= @bag_kg.units
   }
 
   claim if succeeds {
-    result.closing_price == (entry.closing_wash?.units else rules.lowest_price(result.wash_prices))
+    if entry.closing_wash is some(given) {
+      result.closing_price == given.units
+    } else {
+      rules.is_lowest_price(result.closing_price, laundries, result.grams, result.wash_prices)
+    }
   }
 
   if entry.grams > @bag_kg.units {
@@ -163,18 +168,20 @@ pub fn read(text: Str) -> Agency {
 
   dates = file.opens.through(file.closes)
   prove dates.size == day_count
+  laundries = file.laundries.map((name, entry) => Laundry {
+    name,
+    turnaround: entry.turnaround_days,
+    daily_grams: entry.kg_per_day.units,
+    is_open: dates.map(date => entry.is_open_on(date)),
+  })
+
   season = Season {
     opens: file.opens,
     day_count,
     bag_grams: file.bag_kg.units,
     van_runs: dates.map(date => file.van.runs_on(date)),
-    items: file.items.map((name, entry) => file.item(name, entry)),
-    laundries: file.laundries.map((name, entry) => Laundry {
-      name,
-      turnaround: entry.turnaround_days,
-      daily_grams: entry.kg_per_day.units,
-      is_open: dates.map(date => entry.is_open_on(date)),
-    }),
+    items: file.items.map((name, entry) => file.item(name, entry, laundries)),
+    laundries,
     stays: [],
   }
 

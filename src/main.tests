@@ -197,3 +197,62 @@ test "an item that no laundry can take is refused, unless it has a closing wash"
     expect run_on(priced, two_stays).stdout.contains(" €66.00\nNo plan is cheaper.\n")
   })
 }
+
+type Cents = Int where 0 <= it <= 250
+type Room = Int where 0 <= it <= 6000
+type Turnaround = Int where 1 <= it <= 3
+
+// A laundry that's shut has each weekday either closed as such, or closed date by date.
+data DrawnLaundry {
+  turnaround: Turnaround,
+  grams: Room,
+  prices: [Cents?; 2],
+  shut_by_weekday: [Bool; 7]?,
+}
+
+// Returns its entry for the sample agency, with no price for an item that it could take.
+fn DrawnLaundry.useless_entry(self) -> Text {
+  var prices = List<Text>(), weekdays = List<Text>(), dates = List<Text>()
+  for at, (item, grams) in [("sheet", 800), ("towel", 500)] {
+    cents = @prices[at] else continue
+    if @shut_by_weekday is none and grams <= @grams { continue }
+    prices.push("\"{item}\": {cents / 100}.{(cents % 100).zero_pad(2)}")
+  }
+
+  if @shut_by_weekday is some(by_weekday) {
+    for day in 0..17 {
+      if by_weekday[day % 7] {
+        weekdays.push_unique("\"{["sat", "sun", "mon", "tue", "wed", "thu", "fri"][day % 7]}\"")
+      } else {
+        dates.push("\"2027-06-{(5 + day).zero_pad(2)}\"")
+      }
+    }
+  }
+
+  """
+    "Useless": \{
+      "turnaround_days": {@turnaround}, "kg_per_day": {kilograms(@grams)},
+      "closed_weekdays": [{weekdays.join(", ")}], "closed_dates": [{dates.join(", ")}],
+      "prices": \{{prices.join(", ")}}
+    }
+    """
+}
+
+fn kilograms(grams: Room) -> Text { "{grams / 1000}.{(grams % 1000).zero_pad(3)}" }
+
+fn report_for(agency_text: Str) -> Text {
+  report.text(planner.plan_season(bookings.read(agency.read(agency_text), small_bookings)))
+}
+
+// Slow's room is drawn too, so that the items often compete for it, but it always holds a towel.
+test "a laundry that can't take a single piece changes nothing in the report" (
+  laundry: DrawnLaundry,
+  slow_grams: Room,
+  has_closing_wash: Bool,
+) {
+  var text =
+    small_agency.replace(`"kg_per_day": 20`, "\"kg_per_day\": {kilograms(max(slow_grams, 500))}")
+  if not has_closing_wash { text = text.replace(`, "closing_wash": 0.5`, "") }
+  next = each(`"Slow"`, `"Express"`)
+  expect report_for(text.replace(next, "{laundry.useless_entry()}, {next}")) == report_for(text)
+}

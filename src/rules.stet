@@ -1,7 +1,7 @@
 // The rules in NOTES.md, as the claims state them. These are written from the notes, and call none
 // of the program's code, so that a slip in the code can't change what it's judged by. Keep it so.
 import ./plan { Fitting, ItemPlan, Wash }
-import ./season { Item, PriceCents, Season }
+import ./season { Item, Laundry, PriceCents, Season }
 import ./timetable { Trip }
 
 // Whether these plans, one for each item, can be carried out together.
@@ -153,12 +153,23 @@ pub spec fn rent(item: Item, arrive: Int, depart: Int) -> Int {
   (item.weekly_rent else 0) * (1 + (depart - arrive - 1) / 7)
 }
 
-pub spec fn lowest_price(prices: [PriceCents?]) -> Int {
-  claim every price in prices {
-    if price is some(cents) { result <= cents }
-  }
+// The laundry has a price for the item, has room for a piece, and is open on some day.
+pub spec fn can_take(laundry: Laundry, grams: Int, price: PriceCents?) -> Bool {
+  price is not none and laundry.daily_grams >= grams and any is_open in laundry.is_open { is_open }
+}
 
-  claim if prices.any(price => price is not none) { prices.any(price => price == result) }
-
-  prices.filter_map(price => price).min() else 0
+// A laundry that can take the item charges these cents for it, and no such laundry charges less.
+pub spec fn is_lowest_price(
+  cents: Int,
+  laundries: [Laundry],
+  grams: Int,
+  prices: [PriceCents?],
+) -> Bool {
+  prices.size == laundries.size
+    and (any at in 0..prices.size {
+      can_take(laundries[at], grams, prices[at]) and (prices[at] else 0) == cents
+    })
+    and every at in 0..prices.size {
+      if can_take(laundries[at], grams, prices[at]) { cents <= (prices[at] else 0) }
+    }
 }
