@@ -6,7 +6,7 @@ The brief is silent on these, so each has a working answer that the owner may wa
 - **When does the van run on a changeover day?** In the morning, before the beds are changed. What it brings back on Saturday can go on Saturday's beds, and what's stripped on Saturday waits for the next van.
 - **What is a laundry's daily capacity?** The kilograms that it accepts in one day, over all items. Capacity that isn't used that day is lost.
 - **How does renting work?** Pieces are rented for one stay, at a price for each week or part of one. The rental firm delivers them on the day of arrival and takes them away unwashed on the day of departure, without our van, and never runs out. They count as stock held, and as in use, meanwhile.
-- **What about linen that's dirty when the season closes?** It's charged at the item's cheapest laundry price, even if that laundry has little or no room. So a cheap laundry that's tiny or idle makes the plan leave its last loads unsent, and look cheaper for it. Adding one to the example, at €0.10 a piece and 0 kg a day, takes €489 off the total, buys €221 more and sends nothing in the last two weeks. The alternative is a closing price for each item in the agency's file.
+- **Should a laundry that no load can reach set the closing price?** It does, since the ticket only asks that it has a price, has room for a piece and is open on some day. So one that's open only on days without a van, or is too slow to return a load by the close, can still lower the bill. The alternative is to count only the laundries that the van can take a load to and fetch it from.
 - **What does buying cost?** The whole price given is charged to this season, and any number can be bought before it opens. So there is always a plan.
 - **Is linen changed during a stay?** No. To change it in a long stay, list that as two bookings that meet on the day of the change.
 - **Is a closed or off date outside the season a mistake?** No, it's ignored, so that one list can serve several years. But then a date that still has last year's number goes unnoticed, and bags are sent on the holiday. The alternative is to refuse such dates, or warn of them.
@@ -19,7 +19,8 @@ The brief is silent on these, so each has a working answer that the owner may wa
 3. Every booking gets all the linen that its villa needs, for the whole stay.
 4. No laundry is sent more in a day than it takes, or given less time than it needs, and nothing is dropped off or fetched when it's closed or the van isn't running.
 5. The bags hold exactly what the plan sends, and none is too heavy.
-6. The cost that I'm shown is what the plan costs, and no plan is cheaper than the report says is possible.
+6. The cost that I'm shown is what the plan costs, and no plan is cheaper than the report says is possible, at any closing price.
+7. A laundry that can't take a single piece changes nothing in the plan or its cost.
 
 ## Other rules
 - All the linen that's owned is clean and on the shelf when the season opens.
@@ -34,6 +35,6 @@ The brief is silent on these, so each has a working answer that the owner may wa
 - The search stops when the plan is within 0.1% of the cost that no plan can beat, or after a fixed number of rounds. The same files always give the same plan.
 - The bookings may also be separated by tabs or bars, and blank rows are skipped. They're refused if `villa`, `arrive` or `depart` heads two columns, or a row has more or fewer cells than the header.
 - A booking is refused if its villa is unknown, it has no night, it overlaps another for that villa, or it isn't wholly inside the season.
-- An item is refused if no laundry has a price for it, it's free to buy, or one piece outweighs a bag. So is a field that's unknown or repeated, and a name that's blank or has a control character.
+- An item is refused if no laundry has a price for it (even if it has a `closing_wash`), it's free to buy, or one piece outweighs a bag. So is a field that's unknown or repeated, and a name that's blank or has a control character.
 - Spaces around a name don't count, and nor does whether an accent was typed as a character of its own. Capitals and accents do count. Two names in one list that are the same by this rule are refused.
 - So that sums stay exact, there are limits: 731 days in a season or a turnaround, €10,000 for a price, 100 kg for a piece, 1,000 tonnes for a bag or a day's capacity, and a billion pieces owned of an item or needed over all stays.

@@ -31,7 +31,9 @@ The **agency** is JSON, as in [example/agency.json](example/agency.json). Prices
 | `laundries` | For each: `turnaround_days`, `kg_per_day`, `prices` for the items that it takes, and optionally `closed_weekdays` and `closed_dates`. |
 | `villas` | For each: the pieces of each item that one stay needs. |
 
-Each piece that's still dirty at the close is charged its item's `closing_wash`, from €0 to €10,000, or else the item's lowest price at any laundry.
+Each piece that's still dirty at the close is charged its item's `closing_wash`, from €0 to €10,000, if it has one. Otherwise it's charged the item's lowest price among the laundries that can take it: those that have a price for it, have a `kg_per_day` that holds one piece, and are open on some day of the season. If there's no such laundry, the item needs a `closing_wash`.
+
+A small cheap laundry, such as your own machine, still sets that price, and the plan then leaves the last loads unsent rather than pay more for them. To get them sent, give a `closing_wash` above the price of the laundry that should wash them.
 
 The whole `buy` price is charged to this season. If linen lasts you three seasons, you may want to give a third of it. [NOTES.md](NOTES.md) has the other assumptions, such as that the van comes before the beds are changed.
 
@@ -48,7 +50,7 @@ In trials, plans for 100 villas were within about 1% of the floor. Smaller seaso
 | 6 villas for 10 weeks, overloaded | 30 | 1.5% | 9.5% |
 | Up to 6 villas and 10 weeks, with all kinds of laundries and calendars | 3,000 | 0% | 11.6% |
 
-The best plan may itself be above the floor, so not all of a gap can be saved. But some can, because the planner may leave the wrong piece out of a full load. Of 1,500 drawn seasons with one villa and one small load, 117 cost more than their best plan, by up to €17. The worst in proportion cost €45 where €32 would do.
+The best plan may itself be above the floor, so not all of a gap can be saved. But some can, because the planner may leave the wrong piece out of a full load. Of 1,500 drawn seasons with one villa and one small load, 117 cost more than their best plan, by up to €17. The worst in proportion cost €45 where €32 would do. A `closing_wash` far above the laundries' prices widens the gap, since a piece that's left out of the last load costs that much: with 20 overloaded villas, the worst of ten plans was 2% above the floor at €30 a piece, and nearly seven times the floor at €10,000.
 
 On four cores the example takes a tenth of a second, 100 villas with overloaded laundries take 3 seconds for six months, and 500 take half a minute for a year.
 
@@ -60,7 +62,8 @@ The proofs start from the season as it was read, and end at the numbers that the
 - The timetable has every trip that can be made, and no others. A trip leaves and returns on days when the van runs and the laundry is open, and is back on the first such day after the whole turnaround.
 - Each day's bags for each laundry hold exactly what the plan sends of each item, and none is empty or too heavy. The load's weight is right, and its return day is the one that the plan counts on.
 - The total cost, and each of its four parts, is what the rules charge for the plan. The closing wash is for just the pieces that are dirty on the last day.
-- No plan that keeps the rules costs less than the floor, and the report is only told that no plan is cheaper when none is.
+- An item's closing price is its `closing_wash`, or else its lowest price among the laundries that can take it. This is proved of the function that reads an item.
+- At any closing price, no plan that keeps the rules costs less than the floor, and the report is only told that no plan is cheaper when none is.
 - A season that's read has calendars, prices and needs of matching lengths, no stay that ends after the close, and no piece that's too heavy for a bag.
 
 **Checked on every run.** It's proved that a plan is approved if it keeps these rules, and only then, and the report can only be made from an approved plan.
@@ -72,6 +75,7 @@ The floor is worked out from the search's guess at what a piece is worth on each
 
 **Only tested**
 - That the search's answers always pass those checks.
-- How cheap the plan is, including that it's the cheapest where the laundries have room, and how close the floor is to it. Tiny seasons, with stays of up to 15 nights, are compared with a search of every choice.
+- How cheap the plan is, including that it's the cheapest where the laundries have room, and how close the floor is to it. Tiny seasons, with stays of up to 15 nights, are compared with a search of every choice, and seasons of up to four pieces at a range of closing prices.
 - That the season which is read is what the files say, however a name is spaced and whatever other columns hold, and that bad files are refused.
+- That a laundry which can't take a single piece changes nothing in the report.
 - The tightest dates, the list of rentals, and how everything is printed. test/replay.py follows the printed report day by day, and checks it against the input files, for a large season and 400 small ones, half of them at the limits of each number. test/report_time.py checks that a very large season's report is quick to write.

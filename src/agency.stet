@@ -106,6 +106,25 @@ fn AgencyFile.check_items_exist(self, names: [Text], owner: Str) {
   }
 }
 
+// Returns an item's lowest price among the laundries that can take it, or none if none can.
+fn lowest_price(laundries: [Laundry], grams: PieceGrams, prices: [PriceCents?]) -> PriceCents? {
+  require prices.size == laundries.size
+  claim if result is some(cents) {
+    rules.is_lowest_price(cents, laundries, grams, prices)
+  } else {
+    every at, laundry in laundries { not rules.can_take(laundry, grams, prices[at]) }
+  }
+
+  var lowest: PriceCents? = none
+  for at, laundry in laundries {
+    if laundry.daily_grams < grams or not laundry.is_open.has(true) { continue }
+    price = prices[at] else continue
+    lowest = min(price, lowest else price)
+  }
+
+  lowest
+}
+
 fn AgencyFile.item(self, name: Str, entry: ItemEntry, laundries: [Laundry]) -> Item {
   require laundries.size == @laundries.size
   claim if succeeds {
@@ -126,8 +145,16 @@ fn AgencyFile.item(self, name: Str, entry: ItemEntry, laundries: [Laundry]) -> I
 
   wash_prices: List<PriceCents?> =
     @laundries.map((_, laundry) => laundry.prices.get(name).map(price => PriceCents(price.units)))
-  lowest_price = wash_prices.filter_map(price => price).min()
-    else fail Mistake { message: "no laundry has a price for \"{name}\"" }
+  if wash_prices.all(price => price is none) {
+    fail Mistake { message: "no laundry has a price for \"{name}\"" }
+  }
+
+  closing_price = entry.closing_wash.map(price => PriceCents(price.units))
+    else lowest_price(laundries, entry.grams, wash_prices)
+    else fail Mistake {
+      message: "\"{name}\" needs a \"closing_wash\", since no laundry with a price for it is ever"
+        + " open with room for one",
+    }
 
   Item {
     name,
@@ -136,7 +163,7 @@ fn AgencyFile.item(self, name: Str, entry: ItemEntry, laundries: [Laundry]) -> I
     buy_price: entry.buy.units,
     weekly_rent: entry.rent_per_week.map(price => PriceCents(price.units)),
     wash_prices,
-    closing_price: entry.closing_wash.map(price => PriceCents(price.units)) else lowest_price,
+    closing_price,
   }
 }
 

@@ -44,6 +44,14 @@ test "a closing wash that's given is used, whether it's above or below the laund
   expect read(text).season.items.map(item => Int(item.closing_price)) == [90, cents]
 }
 
+test "a laundry sets the closing price if it has room for just one piece, on just one day" {
+  (kg, cents) = each(("0.799", 90), ("0.8", 10))
+  once =
+    `"closed_weekdays": ["mon", "wed", "thu", "fri", "sat", "sun"], "closed_dates": ["2027-06-08"]`
+  text = small_agency.replace(`2.5, "prices"`, "{kg}, {once}, \"prices\"").replace("2.00", "0.10")
+  expect read(text).season.items[0].closing_price == cents
+}
+
 test "weekdays and dates make each calendar" {
   season = read(small_agency).season
   expect calendar(season.van_runs) == "x.x...xxxx.x.xx.x"

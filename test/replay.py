@@ -56,9 +56,14 @@ def is_open(laundry, day):
 
 
 def closing_price(agency, name):
-    price_lists = [laundry["prices"] for laundry in agency["laundries"].values()]
-    cheapest = min(prices[name] for prices in price_lists if name in prices)
-    return agency["items"][name].get("closing_wash", cheapest)
+    """Returns None if the item has no closing wash, and no laundry can take it."""
+    item, opens = agency["items"][name], date.fromisoformat(agency["opens"])
+    days = [opens + n * DAY for n in range((date.fromisoformat(agency["closes"]) - opens).days + 1)]
+    prices = [laundry["prices"][name] for laundry in agency["laundries"].values()
+              if name in laundry["prices"]
+              and item["grams"] <= Decimal(str(laundry["kg_per_day"])) * 1000
+              and any(is_open(laundry, day) for day in days)]
+    return item.get("closing_wash", min(prices, default=None))
 
 
 def read_rentals(agency, lines):
@@ -306,12 +311,36 @@ def with_closing_washes(write_season, prices):
     return write
 
 
+def expect_refusal(agency, *words):
+    with open("refused.json", "w") as file:
+        json.dump(agency, file)
+    ended = subprocess.run([os.environ["PROGRAM"], "refused.json", "bookings.csv"],
+                           capture_output=True, encoding="utf-8")
+    assert (ended.returncode, ended.stdout) == (1, ""), ended
+    assert all(word in ended.stderr for word in words), ended
+
+
+def mend_mistakes():
+    """Checks that each mistake in the drawn agency is refused, and mends it as its writer would."""
+    with open("agency.json") as file:
+        agency = json.load(file)
+    for name, item in agency["items"].items():
+        if closing_price(agency, name) is None:
+            expect_refusal(agency, name, "closing_wash")
+            item["closing_wash"] = min(laundry["prices"][name]
+                                       for laundry in agency["laundries"].values()
+                                       if name in laundry["prices"])
+    with open("agency.json", "w") as file:
+        json.dump(agency, file)
+
+
 def replay_many(title, count, write_season):
     """Replays a season for each seed, and returns how far each plan is above its floor, sorted."""
     gaps = []
     for seed in range(count):
         write_season(seed)
         try:
+            mend_mistakes()
             total, floor = replay("agency.json", "bookings.csv")
         except Exception:
             print(f"{title}: seed {seed} failed", file=sys.stderr)
