@@ -256,3 +256,20 @@ test "a laundry that can't take a single piece changes nothing in the report" (
   next = each(`"Slow"`, `"Express"`)
   expect report_for(text.replace(next, "{laundry.useless_entry()}, {next}")) == report_for(text)
 }
+
+test "a holiday with last year's number, or a day off after the close, is refused" with scenarios {
+  with_tool(() => {
+    holiday = one_villa.replace(`"prices"`, `"closed_dates": ["2026-06-14"], "prices"`)
+    expect run_on(holiday, two_stays) == CommandResult {
+      exit_code: 1,
+      stderr: "linen: agency.json: \"closed_dates\" of \"Slow\" lists 2026-06-14, which is outside"
+        + " the season\n",
+    }
+
+    day_off = one_villa.replace(`"fri"]`, `"fri"], "off_dates": ["2027-06-07", "2027-07-03"]`)
+    expect run_on(day_off, two_stays) == CommandResult {
+      exit_code: 1,
+      stderr: "linen: agency.json: \"off_dates\" lists 2027-07-03, which is outside the season\n",
+    }
+  })
+}
