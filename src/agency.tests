@@ -86,3 +86,33 @@ test "a bad value, a misspelled field or a repeated name is refused, and named" 
   expect mistake("Brisa", "Azul") == "line 24: villas.Azul: appears twice"
   expect mistake("4.5,", "4.5") == "must be JSON, but has a syntax error at line 5, column 3"
 }
+
+// `sample` is the date that the sample has in that list.
+table DateList | sample: Str {
+  extra_dates  | "2027-06-13"
+  off_dates    | "2027-06-09"
+  closed_dates | "2027-06-16"
+}
+
+// The sample season is from the 5th to the 21st of June.
+test "every date that's listed is on its calendar, or else the file is refused" {
+  list = each(DateList.all)
+  year = each(2026, 2027, 2028)
+  day = each(3..24)
+  is_first = each(true, false)
+  date = "{year}-06-{day.zero_pad(2)}"
+  listed = if is_first { "{date}\", \"{list.sample}" } else { "{list.sample}\", \"{date}" }
+  if year != 2027 or day < 5 or day > 21 {
+    message = mistake(list.sample, listed)
+    expect message.contains(date) and message.contains(list.name)
+    expect message.contains("Slow") == (list is :closed_dates)
+    return
+  }
+
+  season = read(small_agency.replace(list.sample, listed)).season
+  match list {
+    :extra_dates => expect season.van_runs[day - 5] == (date != DateList.off_dates.sample)
+    :off_dates => expect not season.van_runs[day - 5]
+    :closed_dates => expect not season.laundries[0].is_open[day - 5]
+  }
+}
