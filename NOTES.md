@@ -9,7 +9,6 @@ The brief is silent on these, so each has a working answer that the owner may wa
 - **Should a laundry that no load can reach set the closing price?** It does, since the ticket only asks that it has a price, has room for a piece and is open on some day. So one that's open only on days without a van, or is too slow to return a load by the close, can still lower the bill. The alternative is to count only the laundries that the van can take a load to and fetch it from.
 - **What does buying cost?** The whole price given is charged to this season, and any number can be bought before it opens. So there is always a plan.
 - **Is linen changed during a stay?** No. To change it in a long stay, list that as two bookings that meet on the day of the change.
-- **Is a closed or off date outside the season a mistake?** No, it's ignored, so that one list can serve several years. But then a date that still has last year's number goes unnoticed, and bags are sent on the holiday. The alternative is to refuse such dates, or warn of them.
 - **Can the bookings list a cancellation?** No. Every row is a stay, whatever a column such as `status` says, so canceled rows have to be removed first.
 - **Does a very small season need the best plan?** No, the brief asks for a cheap one, and README.md says how far off it can be. The alternative is a slower search that swaps pieces between items in each full load.
 
@@ -26,7 +25,7 @@ The brief is silent on these, so each has a working answer that the owner may wa
 - All the linen that's owned is clean and on the shelf when the season opens.
 - A turnaround counts the laundry's open days after the drop-off. The load comes back on the first day from then on when the van runs and the laundry is open.
 - A load is only sent if it's back by the day that the season closes.
-- The van carries any weight at no cost, and calls at every laundry. An off date wins over an extra date. An extra date outside the season is ignored.
+- The van carries any weight at no cost, and calls at every laundry. An off date wins over an extra date.
 - Linen is sent as early as it can be without costing more, given the capacity that its item has.
 - A bag holds one kind of item. All of an item's bags in a load are full, apart from the last.
 - No spare linen is held back, so a cheap plan often empties the shelf. To keep a reserve, give a lower `owned`.

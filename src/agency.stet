@@ -106,6 +106,15 @@ fn AgencyFile.check_items_exist(self, names: [Text], owner: Str) {
   }
 }
 
+// A date outside the season would have no effect, and is likely to have the wrong year.
+fn AgencyFile.check_in_season(self, dates: [time.Date], list: Str) {
+  for date in dates {
+    if date < @opens or date > @closes {
+      fail Mistake { message: "{list} lists {date}, which is outside the season" }
+    }
+  }
+}
+
 // Returns an item's lowest price among the laundries that can take it, or none if none can.
 fn lowest_price(laundries: [Laundry], grams: PieceGrams, prices: [PriceCents?]) -> PriceCents? {
   require prices.size == laundries.size
@@ -183,7 +192,12 @@ pub fn read(text: Str) -> Agency {
   day_count = DayCount.of(time.days_between(file.opens, file.closes) + 1)
     else fail Mistake { message: "from \"opens\" to \"closes\" must be 1 to {max_days} days" }
 
-  for name, laundry in file.laundries { file.check_items_exist(laundry.prices.keys(), name) }
+  file.check_in_season(file.van.extra_dates, `"extra_dates"`)
+  file.check_in_season(file.van.off_dates, `"off_dates"`)
+  for name, laundry in file.laundries {
+    file.check_in_season(laundry.closed_dates, "\"closed_dates\" of \"{name}\"")
+    file.check_items_exist(laundry.prices.keys(), name)
+  }
 
   var villas = Map<Text, List<Pieces>>()
   for name, linen in file.villas {

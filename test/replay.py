@@ -212,10 +212,11 @@ def write_busy_season(villa_count, item_count, day_count, seed=1):
               for number in range(villa_count)}
     weekly_kg = sum(items[item]["grams"] * need
                     for linen in villas.values() for item, need in linen.items()) // 1000
+    holidays = ["2027-06-24"] if date(2027, 6, 24) < opens + day_count * DAY else []
 
     def laundry(days, percent_of_week, price_factor):
         return {"turnaround_days": days, "kg_per_day": weekly_kg * percent_of_week // 100,
-                "closed_weekdays": ["sun"], "closed_dates": ["2027-06-24"],
+                "closed_weekdays": ["sun"], "closed_dates": holidays,
                 "prices": {name: item["buy"] * draw.randint(5, 8) * price_factor / 100
                            for name, item in items.items()}}
 
@@ -324,6 +325,14 @@ def mend_mistakes():
     """Checks that each mistake in the drawn agency is refused, and mends it as its writer would."""
     with open("agency.json") as file:
         agency = json.load(file)
+    lists = [(agency["van"][key], [key]) for key in ["extra_dates", "off_dates"]
+             if key in agency["van"]]
+    lists += [(laundry["closed_dates"], ["closed_dates", name])
+              for name, laundry in agency["laundries"].items()]
+    for dates, words in lists:
+        for stray in [day for day in dates if not agency["opens"] <= day <= agency["closes"]]:
+            expect_refusal(agency, stray, *words)
+            dates.remove(stray)
     for name, item in agency["items"].items():
         if closing_price(agency, name) is None:
             expect_refusal(agency, name, "closing_wash")
