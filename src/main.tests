@@ -273,3 +273,18 @@ test "a holiday with last year's number, or a day off after the close, is refuse
     }
   })
 }
+
+test "cancelled bookings get no linen" with scenarios {
+  rows = """
+    villa;Status;arrive;depart
+    Azul;;2027-06-05;2027-06-12
+    Azul; CANCELLED ;2027-06-12;2027-06-19
+    Azul;Canceled by guest;2027-06-19;2027-06-26
+    Azul;Cancellation requested;2027-06-19;2027-06-26
+    Vendida;cancelada;;
+    """
+  one_cancelled = rows.lines()[..3].join("\n") + "\nAzul;confirmed;2027-06-19;2027-06-26"
+  with_tool(() => {
+    expect run_on(one_villa, each(one_cancelled, rows)) == printed(one_villa_report)
+  })
+}
