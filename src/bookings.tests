@@ -194,3 +194,73 @@ test "every booking becomes one stay, unless a row can't be right" (rows: FewDra
     expect stays(text) fails Mistake { .. }
   }
 }
+
+table Status | text: Str                | is_stay: Bool {
+  cancelled  | "cancelled"              | false
+  canceled   | "Canceled by guest"      | false
+  cancelada  | "CANCELADA"              | false
+  cancelado  | "Cancelado; sin cargo"   | false
+  blank      | ""                       | true
+  confirmed  | "confirmed"              | true
+  requested  | "Cancellation requested" | true
+  cut_short  | "cancel"                 | true
+  denied     | "not cancelled"          | true
+}
+
+// A row that's garbled has an unknown villa and no dates.
+data StatusRow { drawn: Drawn, is_garbled: Bool, status: Status, before: Padding, after: Padding }
+type StatusRows = List<StatusRow> where it.size <= 4
+
+fn StatusRow.cells(self) -> List<Text> {
+  if @is_garbled { return ["Vendida", "", "soon"] }
+  [
+    if @drawn.villa is :azul { "Azul" } else { "Brisa" },
+    "2027-06-{(5 + @drawn.arrive).zero_pad(2)}",
+    "2027-06-{(5 + @drawn.arrive + @drawn.nights).zero_pad(2)}",
+  ]
+}
+
+// Returns none if the file is refused.
+fn stays_in_table(rows: [List<Text>], separator: csv.Separator) -> List<Stay>? {
+  var writer = csv.Writer.for_programs(separator)
+  for row in rows { writer.write_row(row) }
+  stays(writer.take_text()) catch Mistake(_) { return none }
+}
+
+test "a file is read as if its cancelled rows and its status column weren't there" (
+  rows: StatusRows,
+  place: Place,
+) {
+  var plain: List<List<Text>> = [["villa", "arrive", "depart"]]
+  var marked = copy plain
+  marked[0].insert(place, each("status", " STATUS "))
+  for row in rows {
+    var cells = row.cells()
+    if row.status.is_stay { plain.push(cells) }
+    cells.insert(place, "{row.before.text}{row.status.text}{row.after.text}")
+    marked.push(cells)
+  }
+
+  expect stays_in_table(marked, each(',', ';', '\t', '|')) == stays_in_table(plain, ',')
+}
+
+test "only the status decides whether a sound booking is a stay" {
+  status = each(Status.all)
+  padding = each(Padding.all).text
+  row = "Azul,2027-06-05,2027-06-12,cancelled,{padding}{status.text}{padding}"
+  expect stays("villa,arrive,depart,notes,status\n{row}").size == if status.is_stay { 1 } else { 0 }
+}
+
+test "a file is refused if it's unclear which cell is the status" {
+  expect stays("villa,arrive,depart,status, Status\n") fails Mistake {
+    message: `there's more than one column "status"`,
+  }
+
+  expect stays("status,villa,arrive,depart\ncancelled,Azul,2027-06-05") fails Mistake {
+    message: "line 2: the row has 3 cells, but the header has 4",
+  }
+
+  expect stays("status,villa,arrive,depart\ncancelled,Azul,,,") fails Mistake {
+    message: "line 2: the row has 5 cells, but the header has 4",
+  }
+}
