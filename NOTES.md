@@ -9,7 +9,6 @@ The brief is silent on these, so each has a working answer that the owner may wa
 - **Should a laundry that no load can reach set the closing price?** It does, since the ticket only asks that it has a price, has room for a piece and is open on some day. So one that's open only on days without a van, or is too slow to return a load by the close, can still lower the bill. The alternative is to count only the laundries that the van can take a load to and fetch it from.
 - **What does buying cost?** The whole price given is charged to this season, and any number can be bought before it opens. So there is always a plan.
 - **Is linen changed during a stay?** No. To change it in a long stay, list that as two bookings that meet on the day of the change.
-- **Can the bookings list a cancellation?** No. Every row is a stay, whatever a column such as `status` says, so canceled rows have to be removed first.
 - **Does a very small season need the best plan?** No, the brief asks for a cheap one, and README.md says how far off it can be. The alternative is a slower search that swaps pieces between items in each full load.
 
 ## Rules that must always hold
@@ -20,6 +19,7 @@ The brief is silent on these, so each has a working answer that the owner may wa
 5. The bags hold exactly what the plan sends, and none is too heavy.
 6. The cost that I'm shown is what the plan costs, and no plan is cheaper than the report says is possible, at any closing price.
 7. A laundry that can't take a single piece changes nothing in the plan or its cost.
+8. The plan is the same as if the cancelled rows weren't in the file.
 
 ## Other rules
 - All the linen that's owned is clean and on the shelf when the season opens.
@@ -32,7 +32,8 @@ The brief is silent on these, so each has a working answer that the owner may wa
 - The ten tightest dates are listed, of those on which beds are made. An item's slack is its clean pieces left, less those rented that day, for each piece needed. A date is ranked by its item with the least slack, then by the larger need, and then by the earlier date.
 - Among stays with the same dates, rented pieces go to the villas whose names sort first. Capitals sort before small letters, and accented letters after both.
 - The search stops when the plan is within 0.1% of the cost that no plan can beat, or after a fixed number of rounds. The same files always give the same plan.
-- The bookings may also be separated by tabs or bars, and blank rows are skipped. They're refused if `villa`, `arrive` or `depart` heads two columns, or a row has more or fewer cells than the header.
+- The bookings may also be separated by tabs or bars, and blank rows are skipped. They're refused if `villa`, `arrive`, `depart` or `status` heads two columns, or a row has more or fewer cells than the header, even if it's cancelled.
+- A cancelled row's villa and dates aren't checked, it overlaps nothing, and it isn't counted as a stay. Only a column headed `status`, in any capitals, can cancel a row, so one headed `Estado` is ignored.
 - A booking is refused if its villa is unknown, it has no night, it overlaps another for that villa, or it isn't wholly inside the season.
 - An item is refused if no laundry has a price for it (even if it has a `closing_wash`), it's free to buy, or one piece outweighs a bag. So is a field that's unknown or repeated, and a name that's blank or has a control character.
 - Spaces around a name don't count, and nor does whether an accent was typed as a character of its own. Capitals and accents do count. Two names in one list that are the same by this rule are refused.

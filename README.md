@@ -18,7 +18,9 @@ It exits with 1 for a mistake in a file, 2 for a wrong command line or a file th
 ## The files
 Both are UTF-8, and dates are written as 2027-06-05.
 
-The **bookings** are CSV, with commas or semicolons, and the columns `villa`, `arrive` and `depart`. Other columns are ignored.
+The **bookings** are CSV, with commas or semicolons, and the columns `villa`, `arrive` and `depart`. There may also be a column `status`, and any others are ignored.
+
+A row is skipped if its status begins with `cancelled`, `canceled`, `cancelada` or `cancelado`, whatever its capitals and the spaces around it. Any other status is a stay, including a blank one and `Cancellation requested`.
 
 The **agency** is JSON, as in [example/agency.json](example/agency.json). Prices are euros for one piece.
 
@@ -78,6 +80,7 @@ The floor is worked out from the search's guess at what a piece is worth on each
 **Only tested**
 - That the search's answers always pass those checks.
 - How cheap the plan is, including that it's the cheapest where the laundries have room, and how close the floor is to it. Tiny seasons, with stays of up to 15 nights, are compared with a search of every choice, and seasons of up to four pieces at a range of closing prices.
-- That the season which is read is what the files say, however a name is spaced and whatever other columns hold, and that bad files are refused.
+- That the season which is read is what the files say, however a name is spaced and whatever other columns hold, and that bad files are refused, including those with a date outside the season.
+- That the stays, and so the plan, are the same as if the cancelled rows weren't in the file.
 - That a laundry which can't take a single piece changes nothing in the report.
 - The tightest dates, the list of rentals, and how everything is printed. test/replay.py follows the printed report day by day, and checks it against the input files, for a large season and 400 small ones, half of them at the limits of each number. test/report_time.py checks that a very large season's report is quick to write.

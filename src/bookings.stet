@@ -1,12 +1,15 @@
-// Reads the bookings, from a CSV file with the columns villa, arrive and depart.
+// Reads the bookings, from a CSV file with the columns villa, arrive, depart and maybe status.
 must only panic explicitly
 
 import csv
 import time
+import unicode
 import ./agency { Agency, Mistake, tidy_name }
 import ./season { Pieces, Season, Stay, max_pieces }
 
 const columns: List<Text> = ["villa", "arrive", "depart"]
+
+const cancelled_words: List<Text> = ["cancelled", "canceled", "cancelada", "cancelado"]
 
 // A spreadsheet in Spain saves its CSV with semicolons.
 const separators: List<csv.Separator> = [',', ';', '\t', '|']
@@ -14,8 +17,8 @@ const separators: List<csv.Separator> = [',', ';', '\t', '|']
 data Row { villa: Text, arrive: time.Date, depart: time.Date }
 
 // How many cells a row has, and which of them are read.
-data Layout { width: Size, villa: Size, arrive: Size, depart: Size }
-  where villa < width, arrive < width, depart < width
+data Layout { width: Size, villa: Size, arrive: Size, depart: Size, status: Size? }
+  where villa < width, arrive < width, depart < width, (status else 0) < width
 
 data Booking { line: Int, stay: Stay }
 
@@ -51,6 +54,7 @@ fn Layout.of_headings(headings: [Text]) -> Layout {
     villa: find_column(headings, "villa"),
     arrive: find_column(headings, "arrive"),
     depart: find_column(headings, "depart"),
+    status: if headings.has("status") { find_column(headings, "status") } else { none },
   }
 }
 
@@ -59,11 +63,19 @@ fn read_date(cell: Str, column: Str, line: Int) -> time.Date {
     else fail mistake(line, "\"{column}\" must be a date, such as 2027-06-05")
 }
 
-fn Layout.read_row(self, cells: [Text], line: Int) -> Row {
+fn is_cancelled(status: Str) -> Bool {
+  tidied = unicode.trim(status).lower_ascii()
+  cancelled_words.any(word => tidied.starts_with(word))
+}
+
+// Returns none for a cancelled booking, whose villa and dates may be anything.
+fn Layout.read_row(self, cells: [Text], line: Int) -> Row? {
   // A stray or missing separator would move the cells after it into the wrong columns.
   if cells.size != @width {
     fail mistake(line, "the row has {cells.size.with_noun("cell")}, but the header has {@width}")
   }
+
+  if @status is some(at) and is_cancelled(cells[at]) { return none }
 
   Row {
     villa: tidy_name(cells[@villa]),
@@ -98,7 +110,7 @@ fn read_rows(agency: Agency, text: Str) -> List<Booking> {
   layout = Layout.of_headings(read_headings(edit reader))
   while reader.next() {
     if reader.row.all(cell => cell.is_blank()) { continue }
-    row = layout.read_row(reader.row, reader.line)
+    row = layout.read_row(reader.row, reader.line) else continue
     bookings.push(Booking { line: reader.line, stay: to_stay(agency, row, reader.line) })
   }
 

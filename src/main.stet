@@ -15,7 +15,7 @@ import ./season { Season }
 // Plans a season's sheets and towels for rental villas.
 data Options {
   agency: cli.File,    // a JSON file of the season's dates, items, villas, laundries and van days
-  bookings: cli.File,  // a CSV file with the columns villa, arrive and depart
+  bookings: cli.File,  // a CSV file with the columns villa, arrive, depart and maybe status
   counts: Bool,        // print each day's counts as CSV, in place of the plan
 }
 
