@@ -1,15 +1,7 @@
 # Notes
 
 ## Open questions about the spec
-The brief is silent on these, so each has a working answer that the owner may want to change.
-
-- **When does the van run on a changeover day?** In the morning, before the beds are changed. What it brings back on Saturday can go on Saturday's beds, and what's stripped on Saturday waits for the next van.
-- **What is a laundry's daily capacity?** The kilograms that it accepts in one day, over all items. Capacity that isn't used that day is lost.
-- **How does renting work?** Pieces are rented for one stay, at a price for each week or part of one. The rental firm delivers them on the day of arrival and takes them away unwashed on the day of departure, without our van, and never runs out. They count as stock held, and as in use, meanwhile.
 - **Should a laundry that no load can reach set the closing price?** It does, since the ticket only asks that it has a price, has room for a piece and is open on some day. So one that's open only on days without a van, or is too slow to return a load by the close, can still lower the bill. The alternative is to count only the laundries that the van can take a load to and fetch it from.
-- **What does buying cost?** The whole price given is charged to this season, and any number can be bought before it opens. So there is always a plan.
-- **Is linen changed during a stay?** No. To change it in a long stay, list that as two bookings that meet on the day of the change.
-- **Does a very small season need the best plan?** No, the brief asks for a cheap one, and README.md says how far off it can be. The alternative is a slower search that swaps pieces between items in each full load.
 
 ## Rules that must always hold
 1. No linen appears or vanishes: clean, in-use, dirty and at-laundry counts add up to the stock held, item by item, every day.
@@ -22,6 +14,12 @@ The brief is silent on these, so each has a working answer that the owner may wa
 8. The plan is the same as if the cancelled rows weren't in the file.
 
 ## Other rules
+- The van runs in the morning, before the beds are changed. What it brings back on Saturday can go on Saturday's beds, and what's stripped on Saturday waits for the next van.
+- A laundry's capacity is the kilograms that it accepts in one day, over all items. Capacity that isn't used that day is lost.
+- Pieces are rented for one stay, at a price for each week or part of one. The rental firm delivers them on the day of arrival and takes them away unwashed on the day of departure, without our van, and never runs out. They count as stock held, and as in use, meanwhile.
+- The whole price of buying is charged to this season, and any number can be bought before it opens. So there is always a plan.
+- Linen isn't changed during a stay. To change it in a long stay, list that as two bookings that meet on the day of the change.
+- A very small season needn't get its best plan. README.md says how far off it can be.
 - All the linen that's owned is clean and on the shelf when the season opens.
 - A turnaround counts the laundry's open days after the drop-off. The load comes back on the first day from then on when the van runs and the laundry is open.
 - A load is only sent if it's back by the day that the season closes.
