@@ -66,7 +66,7 @@ The proofs start from the season as it was read, and end at the numbers that the
 - The timetable has every trip that can be made, and no others. A trip leaves and returns on days when the van runs and the laundry is open, and is back on the first such day after the whole turnaround.
 - Each day's bags for each laundry hold exactly what the plan sends of each item, and none is empty or too heavy. The load's weight is right, and its return day is the one that the plan counts on.
 - The total cost, and each of its four parts, is what the rules charge for the plan. The closing wash is for just the pieces that are dirty on the last day.
-- An item's closing price is its `closing_wash`, or else its lowest price among the laundries that can take it. This is proved of the function that reads an item.
+- An item's closing price is its `closing_wash`, or else its lowest price among the laundries that can take it. Reading those laundries' prices and open days, and which items are refused, are only tested.
 - At any closing price, no plan that keeps the rules costs less than the floor, and the report is only told that no plan is cheaper when none is.
 - A season that's read has calendars, prices and needs of matching lengths, no stay that ends after the close, and no piece that's too heavy for a bag.
 
