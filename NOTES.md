@@ -1,32 +1,35 @@
 # Notes
 
 ## Open questions about the spec
-- **Should a laundry that no load can reach set the closing price?** It does, since the ticket only asks that it has a price, has room for a piece and is open on some day. So one that's open only on days without a van, or is too slow to return a load by the close, can still lower the bill. The alternative is to count only the laundries that the van can take a load to and fetch it from.
+- **Does "villas are sorted as for rentals" mean by name alone?** `--expect` sorts them so, in the order of names that decides which villas rent. The alternative is the order of the report's RENT section, which goes by the stays' dates first.
+- **Should a plan be allowed to take an item's stock over a billion?** It is, since the limit is on what's counted. So if nearly a billion are counted and more are bought, `--expect` prints a stocktake that `--stocktake` refuses.
 
 ## Rules that must always hold
 1. No linen appears or vanishes: clean, in-use, dirty and at-laundry counts add up to the stock held, item by item, every day.
 2. Nothing is put on a bed before it's back from washing, and nothing is sent to wash before it's off the bed.
 3. Every booking gets all the linen that its villa needs, for the whole stay.
-4. No laundry is sent more in a day than it takes, or given less time than it needs, and nothing is dropped off or fetched when it's closed or the van isn't running.
+4. No laundry is sent more in a day than it takes, or given less time than it needs, and nothing is dropped off or fetched when it's closed or the van isn't running. A load that's away at a stocktake is back on the date that I give, whatever the turnaround, and uses no capacity.
 5. The bags hold exactly what the plan sends, and none is too heavy.
-6. The cost that I'm shown is what the plan costs, and no plan is cheaper than the report says is possible, at any closing price.
+6. The cost that I'm shown is what the plan costs, and no plan is cheaper than the report says is possible, at any closing price. From a stocktake, that's what's left to spend.
 7. A laundry that can't take a single piece changes nothing in the plan or its cost.
 8. The plan is the same as if the cancelled rows weren't in the file.
+9. A plan from a stocktake starts from just what I counted, whatever `owned` says. No piece that's dirty, away or in use goes on a bed until it's back from washing.
 
 ## Other rules
 - The van runs in the morning, before the beds are changed. What it brings back on Saturday can go on Saturday's beds, and what's stripped on Saturday waits for the next van.
 - A laundry's capacity is the kilograms that it accepts in one day, over all items. Capacity that isn't used that day is lost.
 - Pieces are rented for one stay, at a price for each week or part of one. The rental firm delivers them on the day of arrival and takes them away unwashed on the day of departure, without our van, and never runs out. They count as stock held, and as in use, meanwhile.
-- The whole price of buying is charged to this season, and any number can be bought before it opens. So there is always a plan.
+- The whole price of buying is charged to this season, and any number can be bought before it opens, or on the morning of a stocktake. So there is always a plan.
 - Linen isn't changed during a stay. To change it in a long stay, list that as two bookings that meet on the day of the change.
 - A very small season needn't get its best plan. README.md says how far off it can be.
-- All the linen that's owned is clean and on the shelf when the season opens.
+- All the linen that's owned is clean and on the shelf when the season opens, unless a stocktake says otherwise.
 - A turnaround counts the laundry's open days after the drop-off. The load comes back on the first day from then on when the van runs and the laundry is open.
 - A load is only sent if it's back by the day that the season closes.
+- A laundry only sets the closing price if the van can take it a load and fetch it within the season. That's judged over the whole season, even with a stocktake.
 - The van carries any weight at no cost, and calls at every laundry. An off date wins over an extra date.
 - Linen is sent as early as it can be without costing more, given the capacity that its item has.
 - A bag holds one kind of item. All of an item's bags in a load are full, apart from the last.
-- No spare linen is held back, so a cheap plan often empties the shelf. To keep a reserve, give a lower `owned`.
+- No spare linen is held back, so a cheap plan often empties the shelf. To keep a reserve, give a lower `owned`, or in a stocktake a lower `clean`.
 - The ten tightest dates are listed, of those on which beds are made. An item's slack is its clean pieces left, less those rented that day, for each piece needed. A date is ranked by its item with the least slack, then by the larger need, and then by the earlier date.
 - Among stays with the same dates, rented pieces go to the villas whose names sort first. Capitals sort before small letters, and accented letters after both.
 - The search stops when the plan is within 0.1% of the cost that no plan can beat, or after a fixed number of rounds. The same files always give the same plan.
@@ -35,4 +38,10 @@
 - A booking is refused if its villa is unknown, it has no night, it overlaps another for that villa, or it isn't wholly inside the season.
 - An item is refused if no laundry has a price for it (even if it has a `closing_wash`), it's free to buy, or one piece outweighs a bag. So is a field that's unknown or repeated, and a name that's blank or has a control character.
 - Spaces around a name don't count, and nor does whether an accent was typed as a character of its own. Capitals and accents do count. Two names in one list that are the same by this rule are refused.
-- So that sums stay exact, there are limits: 731 days in a season or a turnaround, €10,000 for a price, 100 kg for a piece, 1,000 tonnes for a bag or a day's capacity, and a billion pieces owned of an item or needed over all stays.
+- A stay that arrives on a stocktake's date isn't under way, so its rentals are planned again. One that departs on that date is under way, and its linen waits for the next van.
+- In a stocktake, a zero is no pieces, so it may be given for an item that the laundry has no price for, or that can't be rented. A load with no pieces still needs a sound laundry and date, and a villa in `rented` still needs a stay under way.
+- A stocktake may list several loads for one laundry and date, which add up, and a load at a laundry that has no room for more.
+- A load that was away at the stocktake counts in the tightest dates' "Back that morning".
+- `--expect` lists a load that's due back that morning as away, since the van hasn't come yet.
+- A mistake in a file is reported before an `--expect` date that's outside the plan's days.
+- So that sums stay exact, there are limits: 731 days in a season or a turnaround, €10,000 for a price, 100 kg for a piece, 1,000 tonnes for a bag or a day's capacity, and a billion pieces owned or counted of an item, or needed over all stays.
