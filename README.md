@@ -35,7 +35,7 @@ The **agency** is JSON, as in [example/agency.json](example/agency.json). Prices
 
 Every date in `extra_dates`, `off_dates` and `closed_dates` has to be from `opens` to `closes`, or the file is refused. So one list can't serve several years.
 
-Each piece that's still dirty at the close is charged its item's `closing_wash`, from €0 to €10,000, if it has one. Otherwise it's charged the item's lowest price among the laundries that can take it: those that have a price for it, have a `kg_per_day` that holds one piece, and are open on some day of the season. If there's no such laundry, the item needs a `closing_wash`.
+Each piece that's still dirty at the close is charged its item's `closing_wash`, from €0 to €10,000, if it has one. Otherwise it's charged the item's lowest price among the laundries that can take it: those that have a price for it, have a `kg_per_day` that holds one piece, and that the van can take a load to and fetch it from within the season. If there's no such laundry, the item needs a `closing_wash`.
 
 A small cheap laundry, such as your own machine, still sets that price, and the plan then leaves the last loads unsent rather than pay more for them. To get them sent, give a `closing_wash` above the price of the laundry that should wash them.
 

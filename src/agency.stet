@@ -7,6 +7,7 @@ import time
 import unicode
 import ./rules
 import ./season { DayCount, Grams, Item, Laundry, PieceGrams, Pieces, PriceCents, Season, max_days }
+import ./timetable
 
 // A mistake in an input file, in words for the person who wrote it.
 pub data Mistake { message: Text }
@@ -116,17 +117,17 @@ fn AgencyFile.check_in_season(self, dates: [time.Date], list: Str) {
 }
 
 // Returns an item's lowest price among the laundries that can take it, or none if none can.
-fn lowest_price(laundries: [Laundry], grams: PieceGrams, prices: [PriceCents?]) -> PriceCents? {
-  require prices.size == laundries.size
+fn lowest_price(season: Season, grams: PieceGrams, prices: [PriceCents?]) -> PriceCents? {
+  require prices.size == season.laundries.size
   claim if result is some(cents) {
-    rules.is_lowest_price(cents, laundries, grams, prices)
+    rules.is_lowest_price(cents, season, grams, prices)
   } else {
-    every at, laundry in laundries { not rules.can_take(laundry, grams, prices[at]) }
+    every at, price in prices { not rules.can_take(season, at, grams, price) }
   }
 
   var lowest: PriceCents? = none
-  for at, laundry in laundries {
-    if laundry.daily_grams < grams or not laundry.is_open.has(true) { continue }
+  for at, laundry in season.laundries {
+    if laundry.daily_grams < grams or not timetable.is_reachable(season, at) { continue }
     price = prices[at] else continue
     lowest = min(price, lowest else price)
   }
@@ -134,8 +135,8 @@ fn lowest_price(laundries: [Laundry], grams: PieceGrams, prices: [PriceCents?]) 
   lowest
 }
 
-fn AgencyFile.item(self, name: Str, entry: ItemEntry, laundries: [Laundry]) -> Item {
-  require laundries.size == @laundries.size
+fn AgencyFile.item(self, name: Str, entry: ItemEntry, season: Season) -> Item {
+  require season.laundries.size == @laundries.size
   claim if succeeds {
     result.wash_prices.size == @laundries.size and result.grams <= @bag_kg.units
   }
@@ -144,7 +145,7 @@ fn AgencyFile.item(self, name: Str, entry: ItemEntry, laundries: [Laundry]) -> I
     if entry.closing_wash is some(given) {
       result.closing_price == given.units
     } else {
-      rules.is_lowest_price(result.closing_price, laundries, result.grams, result.wash_prices)
+      rules.is_lowest_price(result.closing_price, season, result.grams, result.wash_prices)
     }
   }
 
@@ -159,10 +160,10 @@ fn AgencyFile.item(self, name: Str, entry: ItemEntry, laundries: [Laundry]) -> I
   }
 
   closing_price = entry.closing_wash.map(price => PriceCents(price.units))
-    else lowest_price(laundries, entry.grams, wash_prices)
+    else lowest_price(season, entry.grams, wash_prices)
     else fail Mistake {
-      message: "\"{name}\" needs a \"closing_wash\", since no laundry with a price for it is ever"
-        + " open with room for one",
+      message: "\"{name}\" needs a \"closing_wash\", since no laundry with a price for it has room"
+        + " for one and can be sent a load that's back by the close",
     }
 
   Item {
@@ -216,15 +217,17 @@ pub fn read(text: Str) -> Agency {
     is_open: dates.map(date => entry.is_open_on(date)),
   })
 
-  season = Season {
+  // The items come last, since their closing prices depend on the calendars.
+  calendars = Season {
     opens: file.opens,
     day_count,
     bag_grams: file.bag_kg.units,
     van_runs: dates.map(date => file.van.runs_on(date)),
-    items: file.items.map((name, entry) => file.item(name, entry, laundries)),
+    items: [],
     laundries,
     stays: [],
   }
 
-  Agency { season, villas }
+  items = file.items.map((name, entry) => file.item(name, entry, calendars))
+  Agency { season: Season { ..calendars, items }, villas }
 }

@@ -44,12 +44,21 @@ test "a closing wash that's given is used, whether it's above or below the laund
   expect read(text).season.items.map(item => Int(item.closing_price)) == [90, cents]
 }
 
-test "a laundry sets the closing price if it has room for just one piece, on just one day" {
-  (kg, cents) = each(("0.799", 90), ("0.8", 10))
-  once =
-    `"closed_weekdays": ["mon", "wed", "thu", "fri", "sat", "sun"], "closed_dates": ["2027-06-08"]`
+// It's open on the season's last two Mondays, or on just the last.
+test "a laundry sets the closing price if it has room for just one piece, on just one trip" {
+  (kg, closed, cents) =
+    each(("0.799", "07", 90), ("0.8", "07", 10), ("0.8", `07", "2027-06-14`, 90))
+  weekdays = `"closed_weekdays": ["tue", "wed", "thu", "fri", "sat", "sun"]`
+  once = "{weekdays}, \"closed_dates\": [\"2027-06-{closed}\"]"
   text = small_agency.replace(`2.5, "prices"`, "{kg}, {once}, \"prices\"").replace("2.00", "0.10")
   expect read(text).season.items[0].closing_price == cents
+}
+
+// The van runs on the season's first day, and on its last, which is 16 days later.
+test "a laundry sets the closing price only if it can return a load by the close" {
+  (days, cents) = each((16, 10), (17, 90))
+  text = small_agency.replace(`"turnaround_days": 1`, "\"turnaround_days\": {days}")
+  expect read(text.replace("2.00", "0.10")).season.items[0].closing_price == cents
 }
 
 test "weekdays and dates make each calendar" {

@@ -171,6 +171,18 @@ test "a laundry that has no room, or is never open, doesn't lower the bill" with
   with_tool(() => { expect run_on(text, two_stays) == printed(one_villa_report) })
 }
 
+test "a laundry that no load can go to and come back from doesn't lower the bill" with scenarios {
+  midweek = """
+    "Midweek": \{
+      "turnaround_days": 1, "kg_per_day": 50, "prices": \{"sheet": 0.1},
+      "closed_weekdays": ["mon", "fri"]
+    }
+    """
+  far = `"Far": {"turnaround_days": 26, "kg_per_day": 50, "prices": {"sheet": 0.2}}`
+  text = with_laundry(one_villa, each(midweek, far, "{midweek}, {far}"))
+  with_tool(() => { expect run_on(text, two_stays) == printed(one_villa_report) })
+}
+
 test "a small laundry sets the closing price of just the items that fit in it" with scenarios {
   sink = """
     "Sink": \{"turnaround_days": 2, "kg_per_day": 0.5, "prices": \{"sheet": 0.1, "pillowcase": 0.1}}
@@ -189,7 +201,7 @@ test "an item that no laundry can take is refused, unless it has a closing wash"
     expect run_on(text, two_stays) == CommandResult {
       exit_code: 1,
       stderr: "linen: agency.json: \"sheet\" needs a \"closing_wash\", since no laundry with a price"
-        + " for it is ever open with room for one\n",
+        + " for it has room for one and can be sent a load that's back by the close\n",
     }
 
     // Five sheets are bought, and all eight are dirty at the close.

@@ -1,7 +1,7 @@
 // The rules in NOTES.md, as the claims state them. These are written from the notes, and call none
 // of the program's code, so that a slip in the code can't change what it's judged by. Keep it so.
 import ./plan { Fitting, ItemPlan, Wash }
-import ./season { Item, Laundry, PriceCents, Season }
+import ./season { Item, PriceCents, Season }
 import ./timetable { Trip }
 
 // Whether these plans, one for each item, can be carried out together.
@@ -153,23 +153,28 @@ pub spec fn rent(item: Item, arrive: Int, depart: Int) -> Int {
   (item.weekly_rent else 0) * (1 + (depart - arrive - 1) / 7)
 }
 
-// The laundry has a price for the item, has room for a piece, and is open on some day.
-pub spec fn can_take(laundry: Laundry, grams: Int, price: PriceCents?) -> Bool {
-  price is not none and laundry.daily_grams >= grams and any is_open in laundry.is_open { is_open }
+// The van can take the laundry a load and fetch it within the season.
+pub spec fn is_reachable(season: Season, laundry: Int) -> Bool {
+  any sent in 0..season.day_count {
+    any back in 0..season.day_count { can_be_made(season, laundry, sent, back) }
+  }
+}
+
+// The laundry has a price for the item, has room for a piece, and can be reached.
+pub spec fn can_take(season: Season, laundry: Int, grams: Int, price: PriceCents?) -> Bool {
+  0 <= laundry < season.laundries.size
+    and price is not none
+    and season.laundries[laundry].daily_grams >= grams
+    and is_reachable(season, laundry)
 }
 
 // A laundry that can take the item charges these cents for it, and no such laundry charges less.
-pub spec fn is_lowest_price(
-  cents: Int,
-  laundries: [Laundry],
-  grams: Int,
-  prices: [PriceCents?],
-) -> Bool {
-  prices.size == laundries.size
+pub spec fn is_lowest_price(cents: Int, season: Season, grams: Int, prices: [PriceCents?]) -> Bool {
+  prices.size == season.laundries.size
     and (any at in 0..prices.size {
-      can_take(laundries[at], grams, prices[at]) and (prices[at] else 0) == cents
+      can_take(season, at, grams, prices[at]) and (prices[at] else 0) == cents
     })
     and every at in 0..prices.size {
-      if can_take(laundries[at], grams, prices[at]) { cents <= (prices[at] else 0) }
+      if can_take(season, at, grams, prices[at]) { cents <= (prices[at] else 0) }
     }
 }

@@ -42,6 +42,18 @@ pub fn first_day_back(season: Season, index: Size, sent: Day) -> Day? {
   none
 }
 
+// Whether the van can take the laundry a load and fetch it within the season.
+pub fn is_reachable(season: Season, laundry: Size) -> Bool {
+  require laundry < season.laundries.size
+  claim result == rules.is_reachable(season, laundry)
+
+  for sent in 0..season.day_count {
+    if first_day_back(season, laundry, sent) is not none { return true }
+  }
+
+  false
+}
+
 // These are all the trips that a plan may use, and no others.
 pub spec fn is_whole(season: Season, timetable: [Trip]) -> Bool {
   (every trip in timetable { is_timetabled(season, trip) }) and every trip: Trip {

@@ -55,14 +55,22 @@ def is_open(laundry, day):
             and str(day) not in laundry.get("closed_dates", []))
 
 
+def is_reachable(agency, laundry):
+    """Whether a load that's dropped off on the van's first call is ready by its last."""
+    opens = date.fromisoformat(agency["opens"])
+    days = [opens + n * DAY for n in range((date.fromisoformat(agency["closes"]) - opens).days + 1)]
+    open_days = [day for day in days if is_open(laundry, day)]
+    calls = [at for at, day in enumerate(open_days) if van_runs(agency["van"], day)]
+    return bool(calls) and calls[-1] - calls[0] >= laundry["turnaround_days"]
+
+
 def closing_price(agency, name):
     """Returns None if the item has no closing wash, and no laundry can take it."""
-    item, opens = agency["items"][name], date.fromisoformat(agency["opens"])
-    days = [opens + n * DAY for n in range((date.fromisoformat(agency["closes"]) - opens).days + 1)]
+    item = agency["items"][name]
     prices = [laundry["prices"][name] for laundry in agency["laundries"].values()
               if name in laundry["prices"]
               and item["grams"] <= Decimal(str(laundry["kg_per_day"])) * 1000
-              and any(is_open(laundry, day) for day in days)]
+              and is_reachable(agency, laundry)]
     return item.get("closing_wash", min(prices, default=None))
 
 
