@@ -6,7 +6,9 @@ import scan
 import time
 import unicode
 import ./rules
-import ./season { DayCount, Grams, Item, Laundry, PieceGrams, Pieces, PriceCents, Season, max_days }
+import ./season {
+  DayCount, Grams, Item, Laundry, PieceGrams, Pieces, PriceCents, Season, Start, max_days,
+}
 import ./timetable
 
 // A mistake in an input file, in words for the person who wrote it.
@@ -141,6 +143,7 @@ fn AgencyFile.item(self, name: Str, entry: ItemEntry, season: Season) -> Item {
     result.wash_prices.size == @laundries.size and result.grams <= @bag_kg.units
   }
 
+  claim if succeeds { result.start == Start { clean: entry.owned } }
   claim if succeeds {
     if entry.closing_wash is some(given) {
       result.closing_price == given.units
@@ -170,6 +173,7 @@ fn AgencyFile.item(self, name: Str, entry: ItemEntry, season: Season) -> Item {
     name,
     grams: entry.grams,
     owned: entry.owned,
+    start: Start { clean: entry.owned },
     buy_price: entry.buy.units,
     weekly_rent: entry.rent_per_week.map(price => PriceCents(price.units)),
     wash_prices,

@@ -17,6 +17,7 @@ test "prices become cents, weights become grams, and what's left out is none" {
       name: "sheet",
       grams: 800,
       owned: 8,
+      start: Start { clean: 8 },
       buy_price: 1250,
       weekly_rent: 300,
       wash_prices: [90, 200],
@@ -26,6 +27,7 @@ test "prices become cents, weights become grams, and what's left out is none" {
       name: "towel",
       grams: 500,
       owned: 6,
+      start: Start { clean: 6 },
       buy_price: 600,
       weekly_rent: none,
       wash_prices: [50, none],

@@ -17,7 +17,7 @@ pub type Approved {
 }
   claim rules.is_workable(@season, @plans) and @counts.size == @plans.size
   claim every item, plan in @plans {
-    ledger.is_true_record(@counts[item], plan, @season.items[item].owned, @season.day_count)
+    ledger.is_true_record(@counts[item], @season.items[item].start, plan, @season.day_count)
   }
 
 // Whether each stay has just what its villa needs, from arrival to departure.
@@ -66,12 +66,12 @@ fn check_item(season: Season, item: Size, plan: ItemPlan) -> List<Counts> {
   require item < season.items.size
   claim succeeds == rules.is_workable_alone(season, item, plan)
   claim if succeeds {
-    ledger.is_true_record(result, plan, season.items[item].owned, season.day_count)
+    ledger.is_true_record(result, season.items[item].start, plan, season.day_count)
   }
 
   if not fits_every_stay(season, item, plan) { fail Breach.wrong_linen }
   if not has_possible_trips(season, item, plan) { fail Breach.impossible_trip }
-  ledger.follow(plan, season.items[item].owned, season.day_count)
+  ledger.follow(season.items[item].start, plan, season.day_count)
 }
 
 fn check_capacity(season: Season, plans: [ItemPlan]) {
@@ -104,7 +104,8 @@ pub fn approve(season: Season, take plans: List<ItemPlan>) -> Approved {
   Approved { season, plans, counts }
 }
 
-// No guest has a bare bed: each night, the pieces in use are just what the occupied villas need.
+// No guest has a bare bed: each night, the pieces in use are just what the occupied villas need,
+// and what the stays that were under way at the start still have.
 pub proof fn guests_have_linen(approved: Approved, item: Size, day: Day) {
   require item < approved.season.items.size, day < approved.season.day_count
   claim approved.counts[item][day].in_use
@@ -113,4 +114,9 @@ pub proof fn guests_have_linen(approved: Approved, item: Size, day: Day) {
     } else {
       0
     })
+      + approved.season.items[item].start.in_use.sum(stay => if day < stay.depart {
+        stay.own + stay.rented
+      } else {
+        0
+      })
 }

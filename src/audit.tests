@@ -76,6 +76,6 @@ test "a laundry's capacity is shared by all items, and by all of a day's loads" 
 
 test "a plan that needs more pieces than there are is refused" {
   var season = two_stays()
-  season.items[0].owned = 2
+  season.items[0].start.clean = 2
   expect approve(season, [sound_plan()]) fails ledger.Shortage.of_clean(0)
 }

@@ -175,7 +175,7 @@ fn build(
   closing_ticks = item.closing_price * ticks_per_cent
   _ = circuit.connect(pile(season.day_count), stock, ticks: closing_ticks)
   _ = circuit.connect(shelf(season.day_count), stock)
-  _ = circuit.connect(stock, shelf(0), item.owned)
+  _ = circuit.connect(stock, shelf(0), item.start.clean)
   circuit.purchase = circuit.connect(stock, shelf(0), ticks: item.buy_price * ticks_per_cent)
 
   // Nothing that's dearer than one more piece is worth an edge, which keeps the costs in an i32.

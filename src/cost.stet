@@ -46,7 +46,8 @@ pub fn of_item(item: Item, plan: ItemPlan) -> Cost {
     rental += price * stay.rented
   }
 
-  left_dirty = plan.fittings.sum(stay => stay.own) - plan.washes.sum(wash => wash.pieces)
+  soiled = item.start.unwashed() + plan.fittings.sum(stay => stay.own)
+  left_dirty = soiled - plan.washes.sum(wash => wash.pieces)
   Cost {
     purchase: item.buy_price * plan.bought,
     washing,

@@ -1,5 +1,6 @@
 import ./plan { Fitting, Wash }
 import ./samples { plain_season }
+import ./season { Away, InUse, Start }
 import ./timetable { Trip }
 
 test "rent is charged for each week that's begun" {
@@ -25,4 +26,17 @@ test "a plan pays for purchases, washes, rentals and what it leaves dirty" {
   expect of_season(season, [plan, plan])
     == Cost { purchase: 10_000, washing: 1150, rental: 4800, closing_wash: 500 }
   expect of_season(season, [plan, plan]).total() == 16_450
+}
+
+test "what starts dirty or in use is still to be washed, but loads away and rentals are paid for" {
+  var sheet = copy plain_season(20, 0, []).items[0]
+  sheet.start = Start {
+    clean: 1,
+    dirty: 2,
+    away: [Away { laundry: 0, back: 2, pieces: 4 }],
+    in_use: [InUse { villa: "Azul", depart: 1, own: 8, rented: 16 }],
+  }
+
+  expect of_item(sheet, ItemPlan { bought: 0, fittings: [], washes: [] })
+    == Cost { purchase: 0, washing: 0, rental: 0, closing_wash: 1000 }
 }

@@ -1,7 +1,7 @@
 // Tiny seasons, and their lowest cost as found by trying everything. This is written from the rules
 // in NOTES.md, and calls none of the program's code.
 import time
-import ./season { Item, Laundry, Season, Stay }
+import ./season { Item, Laundry, Season, Start, Stay }
 
 type Few = Int where 0 <= it <= 2
 type Short = Int where 1 <= it <= 2
@@ -41,6 +41,7 @@ pub fn Tiny.season(self, item_count: Short) -> Season {
       name: "sheet",
       grams: item.grams,
       owned: item.owned,
+      start: Start { clean: item.owned },
       buy_price: 1 + 2 * item.buy,
       weekly_rent: item.rent.map(rent => 2 * rent),
       wash_prices: [item.slow / 2, item.express.map(price => price)],
@@ -146,7 +147,7 @@ fn lowest_from(
 
   var more_taken = copy taken
   more_taken[use.item] += 1
-  price = if taken[use.item] < item.owned { 0 } else { item.buy_price }
+  price = if taken[use.item] < item.start.clean { 0 } else { item.buy_price }
   var best = price + lowest_from(season, rest, soiled + [use], more_taken, grams)
   if item.weekly_rent is some(weekly) {
     var rent = 0

@@ -1,7 +1,7 @@
 // The rules in NOTES.md, as the claims state them. These are written from the notes, and call none
 // of the program's code, so that a slip in the code can't change what it's judged by. Keep it so.
 import ./plan { Fitting, ItemPlan, Wash }
-import ./season { Item, PriceCents, Season }
+import ./season { Item, PriceCents, Season, Start }
 import ./timetable { Trip }
 
 // Whether these plans, one for each item, can be carried out together.
@@ -16,16 +16,32 @@ pub spec fn is_workable_alone(season: Season, item: Int, plan: ItemPlan) -> Bool
   0 <= item < season.items.size
     and covers_bookings(season, item, plan.fittings)
     and (every wash in plan.washes { can_wash(season, item, wash.trip) })
-    and every day in 0..season.day_count {
-      is_in_turn(plan, season.items[item].owned + plan.bought, day)
-    }
+    and every day in 0..season.day_count { is_in_turn(season.items[item].start, plan, day) }
 }
 
-// Rule 2: no piece goes on a bed again until it's back from washing, or in the van until the day
-// after it came off a bed.
-pub spec fn is_in_turn(plan: ItemPlan, stock: Int, day: Int) -> Bool {
-  made_by(plan.fittings, day) <= stock + back_by(plan.washes, day)
-    and sent_by(plan.washes, day) <= stripped_by(plan.fittings, day - 1)
+// Rules 2 and 9: no piece goes on a bed again until it's back from washing, or in the van until the
+// day after it came off a bed.
+pub spec fn is_in_turn(start: Start, plan: ItemPlan, day: Int) -> Bool {
+  made_by(plan.fittings, day) <= shelved_by(start, day) + plan.bought + back_by(plan.washes, day)
+    and sent_by(plan.washes, day) <= soiled_by(start, day - 1) + stripped_by(plan.fittings, day - 1)
+}
+
+// Rule 9: the stock is our clean, dirty, away and in-use pieces.
+pub spec fn stock(start: Start) -> Int {
+  start.clean
+    + start.dirty
+    + start.away.sum(load => load.pieces)
+    + start.in_use.sum(stay => stay.own)
+}
+
+// The pieces that were clean at the start, or were away and are back by this day.
+pub spec fn shelved_by(start: Start, day: Int) -> Int {
+  start.clean + start.away.sum(load => if load.back <= day { load.pieces } else { 0 })
+}
+
+// Our pieces that were dirty at the start, or were in use and are off the beds by this day.
+pub spec fn soiled_by(start: Start, day: Int) -> Int {
+  start.dirty + start.in_use.sum(stay => if stay.depart <= day { stay.own } else { 0 })
 }
 
 // How many times one of our own pieces has been put on a bed, up to and including this day.
@@ -137,11 +153,15 @@ pub spec fn rental_cost(item: Item, plan: ItemPlan) -> Int {
   plan.fittings.sum(stay => stay.rented * rent(item, stay.arrive, stay.depart))
 }
 
-// Each of our own pieces that's been on a bed and not sent to wash is charged the closing price.
+// Each of our own pieces that was dirty or has been on a bed, and isn't sent to wash, is charged
+// the closing price.
 pub spec fn closing_cost(item: Item, plan: ItemPlan) -> Int {
-  left_dirty = plan.fittings.sum(stay => stay.own) - plan.washes.sum(wash => wash.pieces)
-  item.closing_price * left_dirty
+  soiled = unwashed(item.start) + plan.fittings.sum(stay => stay.own)
+  item.closing_price * (soiled - plan.washes.sum(wash => wash.pieces))
 }
+
+// Our pieces that are dirty or in use at the start. A load that's away is already paid for.
+pub spec fn unwashed(start: Start) -> Int { start.dirty + start.in_use.sum(stay => stay.own) }
 
 // No workable plan pays a price that isn't given, so the zeros here and in `rent` never count.
 pub spec fn wash_price(item: Item, laundry: Int) -> Int {

@@ -1,6 +1,6 @@
 // Small seasons for the tests.
 import time
-import ./season { Day, DayCount, Item, Laundry, Pieces, Season, Stay }
+import ./season { Day, DayCount, Item, Laundry, Pieces, Season, Start, Stay }
 
 // Sheets of 1 kg cost 10.00 to buy, 4.00 a week to rent, 1.00 to wash slowly and 2.00 by express.
 // One that's dirty at the close costs 1.00. The season opens on a Saturday. The van runs, and the
@@ -11,6 +11,7 @@ pub fn plain_season(day_count: DayCount, owned: Pieces, take stays: List<Stay>) 
     name: "sheet",
     grams: 1000,
     owned,
+    start: Start { clean: owned },
     buy_price: 1000,
     weekly_rent: 400,
     wash_prices: [100, 200],

@@ -13,11 +13,29 @@ pub type PriceCents = Int where 0 <= it <= 1_000_000
 pub type PieceGrams = Int where 1 <= it <= 100_000
 pub type Grams = Int where 0 <= it <= 1_000_000_000
 
+// Pieces that were sent to a laundry before the first day.
+pub data Away { laundry: Size, back: Day, pieces: Pieces }
+
+// The pieces on the beds of a stay that arrived before the first day.
+pub data InUse { villa: Text, depart: Day, own: Pieces, rented: Pieces }
+
+// Where an item's pieces are on the first morning, before the van comes or anything is bought.
+pub data Start { clean: Pieces, dirty: Pieces = 0, away: List<Away> = [], in_use: List<InUse> = [] }
+
+// How many of the pieces are ours.
+pub fn Start.stock(self) -> Int {
+  @clean + @dirty + @away.sum(load => load.pieces) + @in_use.sum(stay => stay.own)
+}
+
+// How many of our pieces are dirty, or will be when they come off the beds.
+pub fn Start.unwashed(self) -> Int { @dirty + @in_use.sum(stay => stay.own) }
+
 // A kind of linen, such as a double sheet. Prices are for one piece.
 pub data Item {
   name: Text,
   grams: PieceGrams,
-  owned: Pieces,
+  owned: Pieces,  // This is only shown. A plan goes by `start`.
+  start: Start,
   buy_price: PriceCents,
   weekly_rent: PriceCents?,        // This is none if the item can't be rented.
   wash_prices: List<PriceCents?>,  // There's one for each laundry, or none if it won't take it.
@@ -51,6 +69,8 @@ pub data Season {
   where van_runs.size == day_count,
     laundries.all(laundry => laundry.is_open.size == day_count),
     items.all(item => item.wash_prices.size == laundries.size and item.grams <= bag_grams),
+    items.all(item => item.start.away.all(load => load.back < day_count)),
+    items.all(item => item.start.in_use.all(stay => stay.depart < day_count)),
     stays.all(stay => stay.needs.size == items.size and stay.depart < day_count)
 
 pub fn Season.date(self, day: Day) -> time.Date {

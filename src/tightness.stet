@@ -18,6 +18,7 @@ fn pinches(approved: Approved, item: Size) -> List<Pinch> {
 
   plan = approved.plans[item]
   for wash in plan.washes { days[wash.trip.back].just_back += wash.pieces }
+  for load in approved.season.items[item].start.away { days[load.back].just_back += load.pieces }
   for fitting in plan.fittings {
     days[fitting.arrive].needed += fitting.own + fitting.rented
     days[fitting.arrive].rented += fitting.rented

@@ -1,6 +1,6 @@
 import ./planner
 import ./samples { plain_season, stay, with_item }
-import ./season { Item }
+import ./season { Item, Start }
 
 test "a day that rents is tighter than an empty shelf, and that than a shelf with spares" {
   stays = [stay(0, 1, 2), stay(7, 8, 4), stay(14, 15, 5), stay(21, 22, 3)]
@@ -21,7 +21,7 @@ test "equal days go by the larger need, and then by date" {
 
 test "a day is listed once, for the item with the fewest spares for its need" {
   sheets = plain_season(2, owned: 3, stays: [stay(0, 1, 2)])
-  var season = with_item(sheets, Item { ..sheets.items[0], owned: 12 })
+  var season = with_item(sheets, Item { ..sheets.items[0], start: Start { clean: 12 } })
   season.stays[0].needs[1] = 10
   expect tightest_days(planner.plan_season(season).approved)
     == [Pinch { day: 0, item: 1, needed: 10, rented: 0, just_back: 0, left_clean: 2 }]
