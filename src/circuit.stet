@@ -5,12 +5,14 @@
 // back to shelves. It can do that in three ways:
 // - by a trip to a laundry
 // - from the stay's own pile straight back to its own shelf, which stands for renting
-// - through the stock, from the season's end to its start, as each piece owned or bought does once.
+// - through the stock, from the season's end to its start, as each clean or bought piece does once.
+//
+// A piece that starts dirty, away or in use joins at its pile or shelf, and leaves from the stock.
 import graph
 import ./cost
 import ./floor { Worth }
 import ./plan { Fitting, ItemPlan, Wash }
-import ./season { Day, Item, Pieces, Season, max_pieces }
+import ./season { Day, Item, Season, Start, max_pieces }
 import ./timetable { Trip }
 
 // The flow's costs are in ticks. A cent has more ticks than a season has days, so a tick for each
@@ -22,7 +24,7 @@ pub const units_per_tick = floor.units_per_cent / ticks_per_cent
 // `purchase`, `rentals` and `washes` have the numbers of the edges that a plan is read from.
 type Circuit {
   day_count: Int,
-  demand: Pieces = 0,
+  demand: Int = 0,
   purchase: Size = 0,
   rentals: List<((Day, Day), Size)> = [],
   washes: List<(Trip, Size)> = [],
@@ -35,8 +37,8 @@ const source = 0
 const sink = 1
 const stock = 2
 
-// No flow fills an edge with this capacity.
-const unlimited = max_pieces + 1
+// No flow fills an edge with this capacity, which is above all the needs and all the stock.
+const unlimited = 2 * max_pieces + 1
 
 fn shelf(day: Int) -> Int { 3 + 2 * day }
 fn pile(morning: Int) -> Int { 4 + 2 * morning }
@@ -47,6 +49,20 @@ fn Circuit.connect(edit self, from: Int, to: Int, most: Int = unlimited, ticks: 
   @capacities.push(u32(most))
   @costs.push(u32(ticks))
   @ends.size - 1
+}
+
+// Adds the pieces that aren't on the shelf at the start.
+fn Circuit.add_start(edit self, start: Start) {
+  var joining = Map.of_pairs([(pile(0), Int(start.dirty))])
+  for load in start.away { joining.get_or_insert(shelf(load.back), 0) += load.pieces }
+  for stay in start.in_use { joining.get_or_insert(pile(stay.depart + 1), 0) += stay.own }
+
+  for node, pieces in joining {
+    if pieces == 0 { continue }
+    @demand += pieces
+    _ = @connect(source, node, pieces)
+    _ = @connect(stock, sink, pieces)
+  }
 }
 
 // Returns the number of pieces on each edge.
@@ -177,6 +193,7 @@ fn build(
   _ = circuit.connect(shelf(season.day_count), stock)
   _ = circuit.connect(stock, shelf(0), item.start.clean)
   circuit.purchase = circuit.connect(stock, shelf(0), ticks: item.buy_price * ticks_per_cent)
+  circuit.add_start(item.start)
 
   // Nothing that's dearer than one more piece is worth an edge, which keeps the costs in an i32.
   new_piece_ticks = closing_ticks + item.buy_price * ticks_per_cent

@@ -1,5 +1,5 @@
 import ./audit
-import ./model { Cheap, Extension, Tiny }
+import ./model { Cheap, Extension, Tiny, TinyStart }
 import ./samples { plain_season, stay }
 import ./timetable
 
@@ -64,6 +64,22 @@ test "no plan for one item is cheaper, with stays of up to 15 nights" (
 
 test "no plan for one item is cheaper, at any closing price" (tiny: Tiny, price: Cheap) {
   season = model.with_few_pieces(model.with_closing_prices(tiny.season(1), [price]))
+  expect cost.of_item(season.items[0], plan_alone(season)).total() == model.lowest_cost(season)
+}
+
+test "no plan for one item is cheaper, wherever its pieces start" (tiny: Tiny, start: TinyStart) {
+  season = model.with_few_pieces(model.with_starts(tiny.season(1), [start]))
+  expect cost.of_item(season.items[0], plan_alone(season)).total() == model.lowest_cost(season)
+}
+
+// The start's pieces have a last wash to choose too, so there's only one stay.
+test "no plan for one item is cheaper, from any start and at any closing price" (
+  tiny: Tiny,
+  start: TinyStart,
+  price: Cheap,
+) {
+  var season = model.with_closing_prices(model.with_starts(tiny.season(1), [start]), [price])
+  season.stays = [season.stays[1]]
   expect cost.of_item(season.items[0], plan_alone(season)).total() == model.lowest_cost(season)
 }
 

@@ -3,7 +3,7 @@
 // Say that every stay buys its pieces from the shelf at what they're worth clean, and sells them
 // back dirty. The linen room can't make money by that, except on washes whose price is less than
 // the worth that they add, and a trip only holds so many of those. So a plan costs at least what
-// the stays would pay, less the worth of what's owned and the most that the trips could gain.
+// the stays would pay, less the worth of what's held and the most that the trips could gain.
 //
 // That's true of any guess (it's weak duality), so the search that makes the guess needs no proof.
 // A poor one only gives a lower floor.
@@ -12,7 +12,7 @@ part proofs/floor
 import ./cost
 import ./plan { Fitting, ItemPlan, Wash }
 import ./rules
-import ./season { Item, Season, Stay }
+import ./season { Item, Season, Start, Stay }
 import ./timetable { Trip }
 
 pub const units_per_cent = 1_000_000
@@ -45,7 +45,20 @@ fn wash_gain(item: Item, worth: Worth, trip: Trip) -> Int {
   max(saved + worth.clean[trip.back] - worth.dirty[trip.sent], 0)
 }
 
-// What all the stays would pay for an item, less the worth of the pieces that are owned.
+// What our pieces are worth where they start. Those that are dirty or in use still owe a wash.
+fn start_worth(item: Item, worth: Worth) -> i128 {
+  claim result == exact_start_worth(item, worth)
+
+  start = item.start
+  var away: i128 = 0, in_use: i128 = 0
+  for load in start.away { away += i128(load.pieces) * worth.clean[load.back] }
+  for stay in start.in_use { in_use += i128(stay.own) * worth.dirty[stay.depart + 1] }
+
+  owed = i128(start.unwashed()) * item.closing_price * units_per_cent
+  i128(start.clean) * worth.clean[0] + away + i128(start.dirty) * worth.dirty[0] + in_use - owed
+}
+
+// What all the stays would pay for an item, less the worth of the pieces that it starts with.
 fn item_price(season: Season, index: Size, worth: Worth) -> i128 {
   require index < season.items.size
   claim result == exact_item_price(season, index, worth)
@@ -56,7 +69,7 @@ fn item_price(season: Season, index: Size, worth: Worth) -> i128 {
     price += i128(stay.needs[index]) * stay_price(item, worth, stay)
   }
 
-  price - i128(item.owned) * worth.clean[0]
+  price - start_worth(item, worth)
 }
 
 // The most that a trip can gain: a full load at `toll` units a gram, and for each item, what a load

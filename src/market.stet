@@ -58,8 +58,9 @@ fn play_round(season: Season, trips: [Trip], tolls: [Size]) -> Round {
   Round { loads: answers.map(answer => answer.0), floor: units }
 }
 
-fn grams_needed(season: Season) -> Int {
-  var grams = 0
+// The weight of all that the stays need, and of what's still to be washed at the start.
+fn grams_handled(season: Season) -> Int {
+  var grams = season.items.sum(item => item.start.unwashed() * item.grams)
   for stay in season.stays {
     for item, pieces in stay.needs { grams += pieces * season.items[item].grams }
   }
@@ -74,7 +75,7 @@ pub fn Market.open(season: Season, trips: [Trip]) -> Market {
   Market {
     tolls: List.filled(trips.size, Toll {}),
     // It's at least a cent, or the tolls would never start to move where washing is free.
-    usual_rate: max(F64(first.floor) / F64(max(grams_needed(season), 1)), F64(ticks_per_cent)),
+    usual_rate: max(F64(first.floor) / F64(max(grams_handled(season), 1)), F64(ticks_per_cent)),
     average_loads: first.loads.map(load => load.map(grams => F64(grams))),
     highest_floor: first.floor,
     best_rates: no_tolls,

@@ -1,4 +1,4 @@
-import ./model { Extension, Tiny }
+import ./model { Extension, Tiny, TinyStart }
 
 type Rounds = Int where 0 <= it <= 30
 
@@ -6,9 +6,11 @@ type Rounds = Int where 0 <= it <= 30
 test "the proved floor is as high as the search's estimate" (
   tiny: Tiny,
   extensions: [Extension; 3],
+  starts: [TinyStart; 2]?,
   rounds: Rounds,
 ) {
-  season = model.with_long_stays(tiny.season(2), extensions)
+  var season = model.with_long_stays(tiny.season(2), extensions)
+  if starts is some(drawn) { season = model.with_starts(season, drawn) }
   trips = timetable.trips(season)
   var market = Market.open(season, trips)
   for _ in 0..rounds { market.trade(season, trips) }

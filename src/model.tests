@@ -1,7 +1,7 @@
 // Tiny seasons, and their lowest cost as found by trying everything. This is written from the rules
 // in NOTES.md, and calls none of the program's code.
 import time
-import ./season { Item, Laundry, Season, Start, Stay }
+import ./season { Away, InUse, Item, Laundry, Season, Start, Stay }
 
 type Few = Int where 0 <= it <= 2
 type Short = Int where 1 <= it <= 2
@@ -68,6 +68,22 @@ pub fn with_closing_prices(take season: Season, prices: [Cheap]) -> Season {
   season
 }
 
+// Up to one piece that's dirty, one that's away until a day, and one that's in use until a day.
+pub data TinyStart { is_dirty: Bool, back: TinyDay?, depart: TinyDay?, rented: Few }
+
+pub fn with_starts(take season: Season, starts: [TinyStart]) -> Season {
+  for at, edit item in season.items {
+    drawn = starts[at]
+    if drawn.is_dirty { item.start.dirty = 1 }
+    if drawn.back is some(back) { item.start.away.push(Away { laundry: 0, back, pieces: 1 }) }
+    if drawn.depart is some(depart) {
+      item.start.in_use.push(InUse { villa: "Brisa", depart, own: 1, rented: drawn.rented })
+    }
+  }
+
+  season
+}
+
 // Returns the season with its last two stays, and at most two pieces in each. A closing price above
 // a laundry's makes every piece's last wash a choice, and more pieces would take too long to try.
 pub fn with_few_pieces(season: Season) -> Season {
@@ -129,11 +145,20 @@ pub fn lowest_cost(season: Season) -> Int {
     }
   }
 
-  lowest_from(season, needed, [], List.filled(season.items.size, 0), Map())
+  // A piece that starts dirty is like one that came off a bed on the day before.
+  var soiled = List<Use>()
+  for item, entry in season.items {
+    for _ in 0..entry.start.dirty { soiled.push(Use { item, arrive: -2, depart: -1 }) }
+    for stay in entry.start.in_use {
+      for _ in 0..stay.own { soiled.push(Use { item, arrive: -1, depart: stay.depart }) }
+    }
+  }
+
+  lowest_from(season, needed, soiled, List.filled(season.items.size, 0), Map())
 }
 
 // Each use gets a rented piece, an unused one, or one that an earlier use soiled and that's washed
-// in between.
+// in between. `taken` counts each item's unused pieces that didn't have to be bought.
 fn lowest_from(
   season: Season,
   needed: [Use],
@@ -146,8 +171,10 @@ fn lowest_from(
   rest = needed[1..]
 
   var more_taken = copy taken
-  more_taken[use.item] += 1
-  price = if taken[use.item] < item.start.clean { 0 } else { item.buy_price }
+  fetched = item.start.away.filter(load => load.back <= use.arrive).sum(load => load.pieces)
+  is_free = taken[use.item] < item.start.clean + fetched
+  if is_free { more_taken[use.item] += 1 }
+  price = if is_free { 0 } else { item.buy_price }
   var best = price + lowest_from(season, rest, soiled + [use], more_taken, grams)
   if item.weekly_rent is some(weekly) {
     var rent = 0

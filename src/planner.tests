@@ -1,6 +1,6 @@
-import ./model { Cheap, Extension, Tiny }
+import ./model { Cheap, Extension, Tiny, TinyStart }
 import ./samples { plain_season, stay, with_item }
-import ./season { Item, max_pieces }
+import ./season { Away, InUse, Item, Start, max_pieces }
 
 test "every season gets an approved plan, and no plan is under the floor" (tiny: Tiny) {
   season = tiny.season(2)
@@ -37,6 +37,22 @@ test "at any closing price, a plan meets the floor if the laundries have room" (
   prices: [Cheap; 2],
 ) {
   var season = model.with_closing_prices(model.with_long_stays(tiny.season(2), extensions), prices)
+  for edit laundry in season.laundries { laundry.daily_grams = 100 }
+  expect plan_season(season).is_cheapest()
+}
+
+test "wherever the pieces start, no plan is under the floor" (tiny: Tiny, starts: [TinyStart; 2]) {
+  season = model.with_few_pieces(model.with_starts(tiny.season(2), starts))
+  outcome = plan_season(season)
+  expect outcome.floor <= model.lowest_cost(season) <= outcome.total()
+}
+
+test "wherever the pieces start, a plan meets the floor if the laundries have room" (
+  tiny: Tiny,
+  starts: [TinyStart; 2],
+  prices: [Cheap; 2],
+) {
+  var season = model.with_closing_prices(model.with_starts(tiny.season(2), starts), prices)
   for edit laundry in season.laundries { laundry.daily_grams = 100 }
   expect plan_season(season).is_cheapest()
 }
@@ -86,6 +102,25 @@ test "the largest counts, prices and weights don't overflow" {
 
   outcome = plan_season(season)
   expect outcome.floor <= outcome.total()
+}
+
+test "a billion pieces that aren't there in time, and a billion more to buy, don't overflow" {
+  var season = plain_season(3, owned: 0, stays: [stay(0, 1, max_pieces)])
+  in_use = InUse { villa: "Brisa", depart: 0, own: max_pieces, rented: 0 }
+  season.items[0] = Item {
+    ..season.items[0],
+    start: each(
+      Start { clean: 0, dirty: max_pieces },
+      Start { clean: 0, away: [Away { laundry: 0, back: 1, pieces: max_pieces }] },
+      Start { clean: 0, in_use: [in_use] },
+    ),
+    buy_price: 1_000_000,
+    weekly_rent: none,
+    closing_price: 1_000_000,
+  }
+
+  outcome = plan_season(season)
+  expect outcome.approved.plans[0].bought == max_pieces and outcome.is_cheapest()
 }
 
 test "an agency with no items needs no plan" {

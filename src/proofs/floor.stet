@@ -26,12 +26,30 @@ spec fn exact_wash_gain(item: Item, worth: Worth, trip: Trip) -> Int {
   max(saved * units_per_cent + on_day(worth.clean, trip.back) - on_day(worth.dirty, trip.sent), 0)
 }
 
+// The worth of the pieces that start on the shelf or on their way to it.
+spec fn shelf_worth(start: Start, worth: Worth) -> Int {
+  start.clean * on_day(worth.clean, 0)
+    + start.away.sum(load => load.pieces * on_day(worth.clean, load.back))
+}
+
+// The same for the dirty pile.
+spec fn pile_worth(start: Start, worth: Worth) -> Int {
+  start.dirty * on_day(worth.dirty, 0)
+    + start.in_use.sum(stay => stay.own * on_day(worth.dirty, stay.depart + 1))
+}
+
+spec fn exact_start_worth(item: Item, worth: Worth) -> Int {
+  shelf_worth(item.start, worth)
+    + pile_worth(item.start, worth)
+    - rules.unwashed(item.start) * item.closing_price * units_per_cent
+}
+
 spec fn exact_item_price(season: Season, index: Int, worth: Worth) -> Int {
   if not (0 <= index < season.items.size) { return 0 }
   item = season.items[index]
   season.stays.sum(
     stay => stay.needs[index] * exact_stay_price(item, worth, stay.arrive, stay.depart)
-  ) - item.owned * on_day(worth.clean, 0)
+  ) - exact_start_worth(item, worth)
 }
 
 spec fn beyond_toll(gain: Int, grams: Int, capacity: Int, toll: Int) -> Int {
@@ -100,13 +118,16 @@ spec fn fits(season: Season, index: Int, worth: Worth) -> Bool {
 proof fn shelf_never_gains(season: Season, index: Int, plan: ItemPlan, worth: Worth) {
   require rules.is_workable_alone(season, index, plan), fits(season, index, worth)
   claim plan.fittings.sum(stay => stay.own * on_day(worth.clean, stay.arrive))
-    <= (season.items[index].owned + plan.bought) * on_day(worth.clean, 0)
+    <= shelf_worth(season.items[index].start, worth)
+      + plan.bought * on_day(worth.clean, 0)
       + plan.washes.sum(wash => wash.pieces * on_day(worth.clean, wash.trip.back))
 
-  added = plan.washes.map(wash => Move { day: wash.trip.back, pieces: wash.pieces })
+  start = season.items[index].start
+  added = start.away.map(load => Move { day: load.back, pieces: load.pieces })
+    + plan.washes.map(wash => Move { day: wash.trip.back, pieces: wash.pieces })
   taken = plan.fittings.map(stay => Move { day: stay.arrive, pieces: stay.own })
   last = season.day_count - 1
-  store_never_gains(season.items[index].owned + plan.bought, added, taken, worth.clean, last)
+  store_never_gains(start.clean + plan.bought, added, taken, worth.clean, last)
   prove every wash in plan.washes { wash.trip.back <= last }
   prove every stay in plan.fittings { stay.arrive <= last }
   prove worth_by(taken, worth.clean, last)
@@ -116,13 +137,16 @@ proof fn shelf_never_gains(season: Season, index: Int, plan: ItemPlan, worth: Wo
 proof fn pile_never_gains(season: Season, index: Int, plan: ItemPlan, worth: Worth) {
   require rules.is_workable_alone(season, index, plan), fits(season, index, worth)
   claim plan.washes.sum(wash => wash.pieces * on_day(worth.dirty, wash.trip.sent))
-    <= plan.fittings.sum(stay => stay.own * on_day(worth.dirty, stay.depart + 1))
+    <= pile_worth(season.items[index].start, worth)
+      + plan.fittings.sum(stay => stay.own * on_day(worth.dirty, stay.depart + 1))
 
-  added = plan.fittings.map(stay => Move { day: stay.depart + 1, pieces: stay.own })
+  start = season.items[index].start
+  added = start.in_use.map(stay => Move { day: stay.depart + 1, pieces: stay.own })
+    + plan.fittings.map(stay => Move { day: stay.depart + 1, pieces: stay.own })
   taken = plan.washes.map(wash => Move { day: wash.trip.sent, pieces: wash.pieces })
   last = season.day_count - 1
 
-  store_never_gains(0, added, taken, worth.dirty, last)
+  store_never_gains(start.dirty, added, taken, worth.dirty, last)
   prove worth_by(taken, worth.dirty, last)
     == plan.washes.sum(wash => wash.pieces * on_day(worth.dirty, wash.trip.sent))
 }
@@ -130,7 +154,7 @@ proof fn pile_never_gains(season: Season, index: Int, plan: ItemPlan, worth: Wor
 // Each stay pays at least its price, however its need is split between our pieces and rented ones.
 proof fn stays_pay(season: Season, index: Int, plan: ItemPlan, worth: Worth) {
   require rules.covers_bookings(season, index, plan.fittings)
-  claim exact_item_price(season, index, worth) + season.items[index].owned * on_day(worth.clean, 0)
+  claim exact_item_price(season, index, worth) + exact_start_worth(season.items[index], worth)
     <= rules.rental_cost(season.items[index], plan) * units_per_cent
       + plan.fittings.sum(stay => stay.own) * season.items[index].closing_price * units_per_cent
       + plan.fittings.sum(stay => stay.own * on_day(worth.clean, stay.arrive))
