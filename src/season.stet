@@ -57,6 +57,11 @@ pub data Stay {
   needs: List<Pieces>,  // There's one for each item.
 } where arrive < depart
 
+// After a stocktake, a season is just what's left of the agency's, and opens on the stocktake's
+// day. The stays that are under way then aren't among its `stays`, since their beds are already
+// made.
+pub type Origin = opening_day | stocktake(stays_under_way: Size)
+
 pub data Season {
   opens: time.Date,
   day_count: DayCount,
@@ -65,6 +70,7 @@ pub data Season {
   items: List<Item>,
   laundries: List<Laundry>,
   stays: List<Stay>,
+  origin: Origin = :opening_day,
 }
   where van_runs.size == day_count,
     laundries.all(laundry => laundry.is_open.size == day_count),

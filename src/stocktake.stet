@@ -1,0 +1,66 @@
+// What's really there on one morning, and the rest of the season that it leaves to plan.
+import ./season { Away, Day, InUse, Item, Laundry, Pieces, Season, Start, Stay }
+
+// A load that's at a laundry. `pieces` has an entry for each item.
+pub data Load { laundry: Size, back: Day, pieces: List<Pieces> }
+
+// Its days count from the day that the season opens. Each list of pieces has an entry for each
+// item.
+pub data Stocktake {
+  day: Day,
+  clean: List<Pieces>,
+  dirty: List<Pieces>,
+  away: List<Load>,
+  rented: Map<Text, List<Pieces>>,  // This has the villas whose beds hold rented pieces.
+}
+
+// Whether the stay's linen is on the beds that morning.
+pub fn is_under_way(stay: Stay, day: Day) -> Bool { stay.arrive < day <= stay.depart }
+
+fn Stocktake.rented_in(self, stay: Stay, item: Size) -> Pieces {
+  pieces = @rented.get(stay.villa) else return 0
+  pieces[item]
+}
+
+// Returns where the item's pieces are, with days that count from the stocktake.
+fn Stocktake.start(self, stays: [Stay], item: Size) -> Start {
+  Start {
+    clean: @clean[item],
+    dirty: @dirty[item],
+    away: @away.map(load => Away {
+      laundry: load.laundry,
+      back: load.back - @day,
+      pieces: load.pieces[item],
+    }),
+    in_use: stays.filter(stay => is_under_way(stay, @day)).map(stay => InUse {
+      villa: stay.villa,
+      depart: stay.depart - @day,
+      own: stay.needs[item] - @rented_in(stay, item),
+      rented: @rented_in(stay, item),
+    }),
+  }
+}
+
+// Returns a season that opens on the stocktake's day. Its closing prices are the whole season's.
+pub fn Stocktake.rest_of(self, season: Season) -> Season {
+  require @day < season.day_count
+
+  Season {
+    opens: season.date(@day),
+    day_count: season.day_count - @day,
+    bag_grams: season.bag_grams,
+    van_runs: season.van_runs[@day..],
+    items: List.filled_by(season.items.size, item => Item {
+      ..season.items[item],
+      start: @start(season.stays, item),
+    }),
+    laundries: season.laundries.map(laundry => Laundry {
+      ..laundry,
+      is_open: laundry.is_open[@day..],
+    }),
+    stays: season.stays
+      .filter(stay => stay.arrive >= @day)
+      .map(stay => Stay { ..stay, arrive: stay.arrive - @day, depart: stay.depart - @day }),
+    origin: :stocktake(season.stays.count(stay => is_under_way(stay, @day))),
+  }
+}
