@@ -73,16 +73,22 @@ fn LaundryEntry.is_open_on(self, date: time.Date) -> Bool {
 // space at either end, and an accented letter is one character.
 pub fn tidy_name(name: Str) -> Text { unicode.nfc(unicode.trim(name)) }
 
-fn with_tidy_names<T: Copy>(entries: Map<Text, T>, owner: Str) -> Map<Text, T> {
+// Returns the name in its tidy form. `owner` is the list or the field that has it.
+pub fn checked_name(typed: Str, owner: Str) -> Text {
+  name = tidy_name(typed)
+
+  // Names are printed in the report, where a control character could garble it.
+  if name.is_empty() or typed.chars.any(char => char.is_unsafe_to_print()) {
+    fail Mistake { message: "a name in \"{owner}\" is blank or has a control character" }
+  }
+
+  name
+}
+
+pub fn with_tidy_names<T: Copy>(entries: Map<Text, T>, owner: Str) -> Map<Text, T> {
   var tidied = Map<Text, T>()
   for typed, entry in entries {
-    name = tidy_name(typed)
-
-    // Names are printed in the report, where a control character could garble it.
-    if name.is_empty() or typed.chars.any(char => char.is_unsafe_to_print()) {
-      fail Mistake { message: "a name in \"{owner}\" is blank or has a control character" }
-    }
-
+    name = checked_name(typed, owner)
     if tidied.has(name) {
       fail Mistake { message: "\"{owner}\" lists \"{name}\" twice" }
     }
@@ -182,7 +188,7 @@ fn AgencyFile.item(self, name: Str, entry: ItemEntry, season: Season) -> Item {
 }
 
 // An error's own text is meant for a log, and leaves out the names of items and villas.
-fn json_mistake(text: Str, error: json.Error) -> Mistake {
+pub fn json_mistake(text: Str, error: json.Error) -> Mistake {
   message = if error.path.is_empty() { "{error.reason}" } else { "{error.path}: {error.reason}" }
   at = error.offset else return Mistake { message }
   line = "line {scan.position(text, at).line}"

@@ -82,3 +82,11 @@ pub data Season {
 pub fn Season.date(self, day: Day) -> time.Date {
   @opens.plus_days(day) else panic("every day of a season has a date")
 }
+
+// Returns none if the date is outside the season.
+pub fn Season.day_of(self, date: time.Date) -> Day? {
+  claim if result is some(day) { day < @day_count }
+
+  day = time.days_between(@opens, date)
+  if 0 <= day < @day_count { day } else { none }
+}
