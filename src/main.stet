@@ -1,4 +1,4 @@
-// linen [--counts] AGENCY BOOKINGS
+// linen [--stocktake FILE] [--counts] AGENCY BOOKINGS
 //
 // Exits with 1 for a mistake in a file, with 2 for a wrong command line or a file that can't be
 // read, and with 3 if output was lost.
@@ -11,12 +11,14 @@ import ./daily_counts
 import ./planner
 import ./report
 import ./season { Season }
+import ./stocktake_file
 
 // Plans a season's sheets and towels for rental villas.
 data Options {
-  agency: cli.File,    // a JSON file of the season's dates, items, villas, laundries and van days
-  bookings: cli.File,  // a CSV file with the columns villa, arrive, depart and maybe status
-  counts: Bool,        // print each day's counts as CSV, in place of the plan
+  agency: cli.File,      // a JSON file of the season's dates, items, villas, laundries and van days
+  bookings: cli.File,    // a CSV file with the columns villa, arrive, depart and maybe status
+  stocktake: cli.File?,  // plan the rest of the season from this JSON file of what's there
+  counts: Bool,          // print each day's counts as CSV, in place of the plan
 }
 
 Options is cli.Cli { agency as "AGENCY", bookings as "BOOKINGS" }
@@ -34,8 +36,11 @@ fn bad_file(file: cli.File, mistake: agency.Mistake) -> Failure {
 fn read_season(options: Options) -> Season {
   agency_text = read_text(options.agency)
   bookings_text = read_text(options.bookings)
+  stocktake = options.stocktake.map(file => (file, read_text(file)))
   setup = agency.read(agency_text) catch e { fail bad_file(options.agency, e) }
-  bookings.read(setup, bookings_text) catch e { fail bad_file(options.bookings, e) }
+  whole = bookings.read(setup, bookings_text) catch e { fail bad_file(options.bookings, e) }
+  (file, text) = stocktake else return whole
+  stocktake_file.read(setup, whole, text) catch e { fail bad_file(file, e) }
 }
 
 fn run(options: Options) {

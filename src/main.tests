@@ -300,3 +300,161 @@ test "cancelled bookings get no linen" with scenarios {
     expect run_on(one_villa, each(one_cancelled, rows)) == printed(one_villa_report)
   })
 }
+
+const two_items = """
+  \{
+    "opens": "2027-06-05", "closes": "2027-07-05", "bag_kg": 10,
+    "van": \{"weekdays": ["mon", "fri"]},
+    "items": \{
+      "sheet": \{"grams": 1000, "owned": 4, "buy": 10, "rent_per_week": 4.5},
+      "towel": \{"grams": 500, "owned": 7, "buy": 3}
+    },
+    "laundries": \{
+      "Slow": \{"turnaround_days": 5, "kg_per_day": 50, "prices": \{"sheet": 1, "towel": 0.5}},
+      "Express": \{"turnaround_days": 1, "kg_per_day": 50, "prices": \{"sheet": 2.2, "towel": 1.2}}
+    },
+    "villas": \{"Azul": \{"sheet": 3, "towel": 2}, "Brisa": \{"sheet": 2, "towel": 1}}
+  }
+  """
+
+const five_stays = """
+  villa,arrive,depart
+  Azul,2027-06-05,2027-06-12
+  Brisa,2027-06-05,2027-06-15
+  Azul,2027-06-12,2027-06-19
+  Brisa,2027-06-15,2027-06-22
+  Azul,2027-06-19,2027-06-26
+  """
+
+// This is what the plan for `two_items` and `five_stays` expects.
+const on_the_18th = """
+  \{
+    "date": "2027-06-18",
+    "clean": \{"sheet": 0, "towel": 1},
+    "dirty": \{"sheet": 2, "towel": 1},
+    "away": [
+      \{"laundry": "Express", "back": "2027-06-18", "pieces": \{"sheet": 2, "towel": 1}},
+      \{"laundry": "Slow", "back": "2027-06-21", "pieces": \{"towel": 1}}
+    ],
+    "rented": \{
+      "Azul": \{"sheet": 3},
+      "Brisa": \{"sheet": 2}
+    }
+  }
+  """
+
+fn run_from(
+  agency_text: Str,
+  bookings_text: Str,
+  stocktake: Str,
+  options: Str = "",
+) -> CommandResult {
+  write_file("agency.json", agency_text)
+  write_file("bookings.csv", bookings_text)
+  write_file("stocktake.json", stocktake)
+  run_command("--stocktake stocktake.json {options} agency.json bookings.csv")
+}
+
+const as_expected_report: [u8] = embed "../test/as_expected_report.txt"
+const late_load_report: [u8] = embed "../test/late_load_report.txt"
+
+test "a plan from a stocktake has just what's still to do and to spend" with scenarios {
+  with_tool(() => {
+    expect run_from(two_items, five_stays, on_the_18th) == printed(as_expected_report)
+  })
+}
+
+test "a lost towel and a late load are made up for by buying and renting" with scenarios {
+  corrected = on_the_18th
+    .replace(`"sheet": 0, "towel": 1`, `"sheet": 0, "towel": 0`)
+    .replace(`"back": "2027-06-18"`, `"back": "2027-06-21"`)
+  with_tool(() => {
+    expect run_from(two_items, five_stays, corrected) == printed(late_load_report)
+  })
+}
+
+const small_express = """
+  \{
+    "opens": "2027-06-05", "closes": "2027-06-28", "bag_kg": 10,
+    "van": \{"weekdays": ["mon", "fri"]},
+    "items": \{"sheet": \{"grams": 1000, "owned": 4, "buy": 10, "rent_per_week": 4.5}},
+    "laundries": \{
+      "Slow": \{"turnaround_days": 5, "kg_per_day": 50, "prices": \{"sheet": 1}},
+      "Express": \{"turnaround_days": 1, "kg_per_day": 2, "prices": \{"sheet": 2.2}}
+    },
+    "villas": \{"Azul": \{"sheet": 4}, "Brisa": \{"sheet": 2}}
+  }
+  """
+
+const four_stays = """
+  villa,arrive,depart
+  Azul,2027-06-05,2027-06-12
+  Azul,2027-06-14,2027-06-21
+  Azul,2027-06-21,2027-06-26
+  Brisa,2027-06-25,2027-06-28
+  """
+
+// Azul changes over that day, and the load that's due is more than Express takes in a day.
+const on_the_21st = """
+  \{
+    "date": "2027-06-21", "clean": \{"sheet": 1}, "dirty": \{"sheet": 3},
+    "away": [\{"laundry": "Express", "back": "2027-06-21", "pieces": \{"sheet": 3}}],
+    "rented": \{"Azul": \{"sheet": 1}}
+  }
+  """
+
+test "the daily counts begin at the stocktake" with scenarios {
+  rows = """
+    date,item,clean,in_use,dirty,at_laundry,held,rented
+    2027-06-21,sheet,0,4,3,3,10,0
+    2027-06-22,sheet,0,4,3,3,10,0
+    2027-06-23,sheet,0,4,3,3,10,0
+    2027-06-24,sheet,0,4,3,3,10,0
+    2027-06-25,sheet,0,6,3,1,10,0
+    2027-06-26,sheet,0,2,7,1,10,0
+    2027-06-27,sheet,0,2,7,1,10,0
+    2027-06-28,sheet,1,0,9,0,10,0
+    """
+  with_tool(() => {
+    expect run_from(small_express, four_stays, on_the_21st, "--counts") == printed("{rows}\n")
+  })
+}
+
+test "a load that was away counts as back that morning" with scenarios {
+  with_tool(() => {
+    lines = run_from(small_express, four_stays, on_the_21st).stdout.lines()
+    expect lines.any(
+      line => line.words().list() == ["Mon", "2027-06-21", "sheet", "4", "0", "3", "0"]
+    )
+  })
+}
+
+test "a mistake in a stocktake names its file, and no plan is printed" with scenarios {
+  with_tool(() => {
+    no_van = on_the_21st.replace(`"Express", "back": "2027-06-21"`, `"Slow", "back": "2027-06-23"`)
+    expect run_from(small_express, four_stays, no_van) == CommandResult {
+      exit_code: 1,
+      stderr: "linen: stocktake.json: the load that's back from \"Slow\" on 2027-06-23 is on a day"
+        + " when the van doesn't run\n",
+    }
+
+    expect run_from(small_express, four_stays, on_the_21st.replace("Azul", "Brisa"))
+      == CommandResult {
+        exit_code: 1,
+        stderr: "linen: stocktake.json: \"rented\" lists \"Brisa\", which has no stay under way\n",
+      }
+
+    expect run_command("--stocktake x agency.json bookings.csv")
+      == CommandResult { exit_code: 2, stderr: "linen: x: no such file or folder\n" }
+  })
+}
+
+test "a stay that ended before the stocktake is still checked" with scenarios {
+  with_tool(() => {
+    expect run_from(small_express, four_stays + "\nAzul,2027-06-06,2027-06-07", on_the_21st)
+      == CommandResult {
+        exit_code: 1,
+        stderr: "linen: bookings.csv: line 6: the stay overlaps the one on line 2\n",
+      }
+  })
+}

@@ -37,18 +37,27 @@ fn columns(headings: List<Text>, left: Size, rows: List<List<Text>>) -> Text {
 
 fn heading(season: Season) -> Text {
   span = "{date(season, 0)} to {date(season, season.day_count - 1)}"
-  "Linen plan for {season.stays.size.with_noun("stay")}, {span}\n"
+  under_way = if season.origin is :stocktake(stays) { stays } else { 0 }
+  "Linen plan for {(under_way + season.stays.size).with_noun("stay")}, {span}\n"
 }
 
 fn purchase(approved: Approved) -> Text {
+  is_counted = approved.season.origin is :stocktake(_)
   var rows = List<List<Text>>()
   for index, item in approved.season.items {
     plan = approved.plans[index]
     price = euros(cost.of_item(item, plan).purchase)
-    rows.push([item.name, "{item.owned}", "{plan.bought}", "{item.owned + plan.bought}", price])
+    stock = item.start.stock()
+    var row: List<Text> = [item.name, "{item.owned}"]
+    if is_counted { row.push("{stock}") }
+    rows.push(row + ["{plan.bought}", "{stock + plan.bought}", price])
   }
 
-  section("BUY BEFORE THE SEASON", columns(["Item", "Owned", "Buy", "Stock", "Cost"], 1, rows))
+  if is_counted {
+    section("BUY NOW", columns(["Item", "Owned", "Counted", "Buy", "Stock", "Cost"], 1, rows))
+  } else {
+    section("BUY BEFORE THE SEASON", columns(["Item", "Owned", "Buy", "Stock", "Cost"], 1, rows))
+  }
 }
 
 fn tightest_dates(approved: Approved) -> Text {
