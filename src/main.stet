@@ -1,27 +1,35 @@
-// linen [--stocktake FILE] [--counts] AGENCY BOOKINGS
+// linen [--stocktake FILE] [--counts | --expect DATE] AGENCY BOOKINGS
 //
 // Exits with 1 for a mistake in a file, with 2 for a wrong command line or a file that can't be
 // read, and with 3 if output was lost.
 import cli
 import io
 import system
+import time
 import ./agency
 import ./bookings
 import ./daily_counts
+import ./expectation
 import ./planner
 import ./report
-import ./season { Season }
+import ./season { Day, Season }
 import ./stocktake_file
 
 // Plans a season's sheets and towels for rental villas.
 data Options {
-  agency: cli.File,      // a JSON file of the season's dates, items, villas, laundries and van days
-  bookings: cli.File,    // a CSV file with the columns villa, arrive, depart and maybe status
+  agency: cli.File,  // a JSON file of the season's dates, items, villas, laundries and van days
+  bookings: cli.File,  // a CSV file with the columns villa, arrive, depart and maybe status
   stocktake: cli.File?,  // plan the rest of the season from this JSON file of what's there
-  counts: Bool,          // print each day's counts as CSV, in place of the plan
-}
+  counts: Bool,  // print each day's counts as CSV, in place of the plan
+  expect_on: time.Date?,  // print the stocktake that the plan expects that morning, in place of it
+} where not counts or expect_on is none, "--counts and --expect can't be used together"
 
-Options is cli.Cli { agency as "AGENCY", bookings as "BOOKINGS" }
+Options is cli.Cli {
+  agency as "AGENCY",
+  bookings as "BOOKINGS",
+  stocktake as "--stocktake FILE",
+  expect_on as "--expect DATE"
+}
 
 data Failure { exit_code: u8, message: Text }
 
@@ -43,9 +51,26 @@ fn read_season(options: Options) -> Season {
   stocktake_file.read(setup, whole, text) catch e { fail bad_file(file, e) }
 }
 
+fn expected_day(season: Season, date: time.Date) -> Day {
+  season.day_of(date) else fail Failure {
+    exit_code: 2,
+    message: "--expect {date} is outside the plan's days, which are {season.date(0)} to"
+      + " {season.date(season.day_count - 1)}",
+  }
+}
+
 fn run(options: Options) {
-  outcome = planner.plan_season(read_season(options))
-  output = if options.counts { daily_counts.as_csv(outcome.approved) } else { report.text(outcome) }
+  season = read_season(options)
+  morning = options.expect_on.map(date => expected_day(season, date))
+  outcome = planner.plan_season(season)
+  output = if morning is some(day) {
+    expectation.as_json(outcome.approved, day)
+  } else if options.counts {
+    daily_counts.as_csv(outcome.approved)
+  } else {
+    report.text(outcome)
+  }
+
   io.with_stdout(add => add(output)) catch e {
     fail Failure { exit_code: 3, message: "the output is incomplete: {e.text()}" }
   }

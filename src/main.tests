@@ -458,3 +458,80 @@ test "a stay that ended before the stocktake is still checked" with scenarios {
       }
   })
 }
+
+fn expected_on(date: Str, agency_text: Str, bookings_text: Str) -> CommandResult {
+  write_file("agency.json", agency_text)
+  write_file("bookings.csv", bookings_text)
+  run_command("--expect {date} agency.json bookings.csv")
+}
+
+test "the expected stocktake has the loads that are away, and the rentals under way"
+    with scenarios {
+  with_tool(() => {
+    expect expected_on("2027-06-18", two_items, five_stays) == printed("{on_the_18th}\n")
+  })
+}
+
+test "a plan from one stocktake expects the next" with scenarios {
+  next = """
+    \{
+      "date": "2027-06-27",
+      "clean": \{"sheet": 0},
+      "dirty": \{"sheet": 7},
+      "away": [
+        \{"laundry": "Slow", "back": "2027-06-28", "pieces": \{"sheet": 1}}
+      ],
+      "rented": \{}
+    }
+    """
+  with_tool(() => {
+    expect run_from(small_express, four_stays, on_the_21st, "--expect 2027-06-27")
+      == printed("{next}\n")
+  })
+}
+
+test "what the plan buys is expected on its first day" with scenarios {
+  first = """
+    \{
+      "date": "2027-06-05",
+      "clean": \{"sheet": 4},
+      "dirty": \{"sheet": 0},
+      "away": [],
+      "rented": \{}
+    }
+    """
+  with_tool(() => {
+    expect expected_on("2027-06-05", one_villa, two_stays) == printed("{first}\n")
+
+    // One sheet is counted on the shelf, and nothing is away, so three are bought.
+    short = `{"date": "2027-06-19", "clean": {"sheet": 1}, "dirty": {"sheet": 0}}`
+    expect run_from(one_villa, two_stays, short, "--expect 2027-06-19")
+      == printed("{first.replace("06-05", "06-19")}\n")
+  })
+}
+
+test "an expected stocktake can be read back, whatever the names hold" with scenarios {
+  odd = two_items.replace("towel", `55\" toalla \\ baño`).replace("Slow", `\"Río\"`)
+  with_tool(() => {
+    stocktake = expected_on("2027-06-18", odd, five_stays).stdout
+    expect stocktake.contains("baño") and stocktake.contains("Río")
+    expect run_from(odd, five_stays, stocktake, "--expect 2027-06-18") == printed(stocktake)
+  })
+}
+
+test "a date outside the plan's days, or --counts with it, is a wrong command line" with scenarios {
+  with_tool(() => {
+    date = each("2027-06-20", "2027-06-29")
+    expect run_from(small_express, four_stays, on_the_21st, "--expect {date}") == CommandResult {
+      exit_code: 2,
+      stderr: "linen: --expect {date} is outside the plan's days, which are 2027-06-21 to 2027-06-28\n",
+    }
+
+    for words in ["2027-06-04", "2027-07-03", "2027-06-31", "soon", "2027-06-18 --counts"] {
+      result = expected_on(words, one_villa, two_stays)
+      expect result.exit_code == 2 and result.stdout == "" and result.stderr.contains("--expect")
+    }
+
+    expect expected_on("2027-07-02", one_villa, two_stays).exit_code == 0
+  })
+}
