@@ -3,6 +3,7 @@
 
 It works from the input files and the report's text alone, so it also covers the code that reads
 and prints, which the proofs don't. Given VILLAS ITEMS DAYS, it tries just a season of that size.
+Some seasons are then planned again, from the stocktake that's expected and from a changed one.
 Given --gaps, it measures how far plans are above the floor, for the table in README.md.
 """
 import csv
@@ -12,7 +13,7 @@ import random
 import re
 import subprocess
 import sys
-from collections import Counter, defaultdict
+from collections import Counter, defaultdict, namedtuple
 from datetime import date, timedelta
 from decimal import Decimal
 from fractions import Fraction
@@ -20,6 +21,12 @@ from fractions import Fraction
 DAY = timedelta(days=1)
 WEEKDAYS = ["mon", "tue", "wed", "thu", "fri", "sat", "sun"]
 DATE = r"\w{3} (\d{4}-\d\d-\d\d)"
+
+# Pieces that are at a laundry, or are rented for a villa, from one day to another.
+Spell = namedtuple("Spell", "first last place item pieces price")
+
+# `counts` has each item's for each day, and for the day before the first.
+Plan = namedtuple("Plan", "total floor closing counts loads rentals")
 
 
 def run(*arguments):
@@ -55,11 +62,14 @@ def is_open(laundry, day):
             and str(day) not in laundry.get("closed_dates", []))
 
 
+def days_from(first, agency):
+    day = date.fromisoformat(first)
+    return [day + n * DAY for n in range((date.fromisoformat(agency["closes"]) - day).days + 1)]
+
+
 def is_reachable(agency, laundry):
     """Whether a load that's dropped off on the van's first call is ready by its last."""
-    opens = date.fromisoformat(agency["opens"])
-    days = [opens + n * DAY for n in range((date.fromisoformat(agency["closes"]) - opens).days + 1)]
-    open_days = [day for day in days if is_open(laundry, day)]
+    open_days = [day for day in days_from(agency["opens"], agency) if is_open(laundry, day)]
     calls = [at for at, day in enumerate(open_days) if van_runs(agency["van"], day)]
     return bool(calls) and calls[-1] - calls[0] >= laundry["turnaround_days"]
 
@@ -75,30 +85,29 @@ def closing_price(agency, name):
 
 
 def read_rentals(agency, lines):
-    """Returns the pieces that are rented for each villa, stay and item, and their price."""
-    rented, price = Counter(), 0
+    rentals = []
     for heading, rows in groups(lines):
         arrive, depart = map(date.fromisoformat, re.findall(DATE, heading))
         weeks = ((depart - arrive).days + 6) // 7
         for total, item, villas in rows:
             parts = [part.split(" for ") for part in villas.split(", ")]
             assert sum(int(pieces) for pieces, _ in parts) == int(total)
-            for pieces, villa in parts:
-                rented[villa, arrive, depart, item] += int(pieces)
-            price += int(total) * weeks * agency["items"][item]["rent_per_week"]
-    return rented, price
+            price = weeks * agency["items"][item]["rent_per_week"]
+            rentals += [Spell(arrive, depart, villa, item, int(pieces), int(pieces) * price)
+                        for pieces, villa in parts]
+    return rentals
 
 
-def read_loads(agency, lines, moves):
-    """Checks each load's days, weight and bags, adds it to the moves, and returns the price."""
-    price, seen = 0, set()
+def read_loads(agency, first, lines):
+    """Checks each load's days, weight and bags."""
+    loads, seen = [], set()
     for heading, rows in groups(lines):
         match = re.fullmatch(rf"{DATE} to (.+): ([\d,]+) bags?, ([\d.]+) kg, back {DATE}", heading)
         sent, back = date.fromisoformat(match[1]), date.fromisoformat(match[5])
         assert (sent, match[2]) not in seen, heading
         seen.add((sent, match[2]))
         laundry = agency["laundries"][match[2]]
-        assert agency["opens"] <= str(sent) and str(back) <= agency["closes"], heading
+        assert first <= str(sent) and str(back) <= agency["closes"], heading
         assert all(van_runs(agency["van"], day) and is_open(laundry, day) for day in (sent, back))
         worked = sum(is_open(laundry, sent + (n + 1) * DAY) for n in range((back - sent).days))
         assert worked >= laundry["turnaround_days"], heading
@@ -111,16 +120,17 @@ def read_loads(agency, lines, moves):
             assert all(int(each) * weight <= agency["bag_kg"] * 1000 for _, each in bags), heading
             bag_count += sum(int(count) for count, _ in bags)
             grams += int(pieces) * weight
-            price += int(pieces) * laundry["prices"][item]
-            moves[sent, item]["sent"] += int(pieces)
-            moves[back, item]["back"] += int(pieces)
+            price = int(pieces) * laundry["prices"][item]
+            loads.append(Spell(sent, back, match[2], item, int(pieces), price))
         assert bag_count == int(match[3].replace(",", "")), heading
         assert grams == Decimal(match[4]) * 1000 <= laundry["kg_per_day"] * 1000, heading
-    return price
+    return loads
 
 
-def add_stays(agency, bookings, rented, moves):
-    has_own = set()
+def add_stays(agency, bookings, rentals, moves):
+    has_own, rented = set(), Counter()
+    for rental in rentals:
+        rented[rental.place, rental.first, rental.last, rental.item] += rental.pieces
     for booking in sorted(bookings, key=lambda booking: booking["villa"]):
         arrive, depart = date.fromisoformat(booking["arrive"]), date.fromisoformat(booking["depart"])
         for item, need in agency["villas"][booking["villa"]].items():
@@ -134,11 +144,40 @@ def add_stays(agency, bookings, rented, moves):
     assert not rented, "these are rented for no booking"
 
 
-def follow(agency, item, stock, moves):
+def under_way(bookings, day):
+    return [booking for booking in bookings if booking["arrive"] < day <= booking["depart"]]
+
+
+def counted(agency, bookings, stocktake, item):
+    """Returns the item's clean, own in-use, dirty, away and rented pieces at the stocktake."""
+    needed = sum(agency["villas"][booking["villa"]].get(item, 0)
+                 for booking in under_way(bookings, stocktake["date"]))
+    rented = sum(linen.get(item, 0) for linen in stocktake["rented"].values())
+    away = sum(load["pieces"].get(item, 0) for load in stocktake["away"])
+    return stocktake["clean"][item], needed - rented, stocktake["dirty"][item], away, rented
+
+
+def add_stocktake(agency, bookings, stocktake, loads, rentals, moves):
+    """Adds the loads that are away and the stays that are under way, which are already paid for."""
+    eve = date.fromisoformat(stocktake["date"]) - DAY
+    for load in stocktake["away"]:
+        loads += [Spell(eve, date.fromisoformat(load["back"]), load["laundry"], item, pieces, 0)
+                  for item, pieces in load["pieces"].items()]
+    for booking in under_way(bookings, stocktake["date"]):
+        villa, depart = booking["villa"], date.fromisoformat(booking["depart"])
+        for item, need in agency["villas"][villa].items():
+            hired = stocktake["rented"].get(villa, {}).get(item, 0)
+            rentals.append(Spell(eve, depart, villa, item, hired, 0))
+            moves[depart, item].update(own_off=need - hired, rented_off=hired)
+
+
+def follow(days, item, start, bought, moves):
     """Returns the item's clean, in-use, dirty, at-laundry, held and rented counts for each day."""
-    clean, own, dirty, away, rented, counts = stock, 0, 0, 0, 0, {}
-    day = date.fromisoformat(agency["opens"])
-    while str(day) <= agency["closes"]:
+    clean, own, dirty, away, rented = start
+    clean += bought
+    stock, eve = clean + own + dirty + away, str(days[0] - DAY)
+    counts = {(eve, item): [clean, own + rented, dirty, away, stock + rented, rented]}
+    for day in days:
         moved = moves[day, item]
         assert moved["sent"] <= dirty, f"{day}: {item} is sent before it's dirty"
         assert moved["own_on"] <= clean + moved["back"], f"{day}: {item} is used before it's back"
@@ -148,7 +187,6 @@ def follow(agency, item, stock, moves):
         away += moved["sent"] - moved["back"]
         rented += moved["rented_on"] - moved["rented_off"]
         counts[str(day), item] = [clean, own + rented, dirty, away, stock + rented, rented]
-        day += DAY
     return counts
 
 
@@ -164,47 +202,145 @@ def tightest_rows(agency, moves, counts):
     return [row for _, row in sorted(map(min, by_day.values()))[:10]]
 
 
-def replay(agency_path, bookings_path):
-    """Returns the plan's cost and the floor."""
+def read_files(agency_path, bookings_path):
     with open(agency_path, encoding="utf-8") as file:
         agency = json.load(file, parse_float=Decimal)
     with open(bookings_path, encoding="utf-8") as file:
-        bookings = list(csv.DictReader(file))
-    parts = [part.splitlines() for part in run(agency_path, bookings_path).split("\n\n")]
+        return agency, list(csv.DictReader(file))
+
+
+def stocktake_options(stocktake):
+    if stocktake is None:
+        return []
+    with open("stocktake.json", "w") as file:
+        json.dump(stocktake, file)
+    return ["--stocktake", "stocktake.json"]
+
+
+def replay(agency_path, bookings_path, stocktake=None):
+    agency, bookings = read_files(agency_path, bookings_path)
+    arguments = [*stocktake_options(stocktake), agency_path, bookings_path]
+    parts = [part.splitlines() for part in run(*arguments).split("\n\n")]
     report = {part[0]: part[1:] for part in parts}
+    start = stocktake or {
+        "date": agency["opens"], "dirty": Counter(), "away": [], "rented": {},
+        "clean": {name: item["owned"] for name, item in agency["items"].items()}}
+    first = start["date"]
+    assert re.findall(DATE, parts[0][0]) == [first, agency["closes"]]
+    stay_count = sum(booking["depart"] >= first for booking in bookings)
+    assert int(parts[0][0].split()[3].replace(",", "")) == stay_count
 
     moves = defaultdict(Counter)
-    rented, renting = read_rentals(agency, report["RENT"])
-    washing = read_loads(agency, report["BAGS TO SEND"], moves)
-    add_stays(agency, bookings, rented, moves)
+    rentals = read_rentals(agency, report["RENT"])
+    loads = read_loads(agency, first, report["BAGS TO SEND"])
+    add_stays(agency, [stay for stay in bookings if stay["arrive"] >= first], rentals, moves)
+    add_stocktake(agency, bookings, start, loads, rentals, moves)
+    for load in loads:
+        moves[load.first, load.item]["sent"] += load.pieces
+        moves[load.last, load.item]["back"] += load.pieces
 
     buying, closing, counts = 0, 0, {}
-    purchases = {name: row for name, *row in map(cells, report["BUY BEFORE THE SEASON"][1:])}
+    table = report["BUY NOW" if stocktake else "BUY BEFORE THE SEASON"]
+    purchases = {name: row for name, *row in map(cells, table[1:])}
     for name, item in agency["items"].items():
-        owned, bought, stock = map(int, purchases[name][:3])
-        assert (owned, stock) == (item["owned"], owned + bought), name
-        assert euros(purchases[name][3]) == bought * item["buy"], name
-        counts.update(follow(agency, name, stock, moves))
+        pieces = counted(agency, bookings, start, name)
+        *shown, bought, stock = map(int, purchases[name][:-1])
+        assert shown == [item["owned"], *([sum(pieces[:4])] if stocktake else [])], name
+        assert stock == shown[-1] + bought, name
+        assert euros(purchases[name][-1]) == bought * item["buy"], name
+        counts.update(follow(days_from(first, agency), name, pieces, bought, moves))
         buying += bought * item["buy"]
         closing += counts[agency["closes"], name][2] * closing_price(agency, name)
 
-    printed = list(csv.reader(run("--counts", agency_path, bookings_path).splitlines()))[1:]
-    assert {(day, item): list(map(int, row)) for day, item, *row in printed} == counts
+    printed = list(csv.reader(run("--counts", *arguments).splitlines()))[1:]
+    assert ({(day, item): list(map(int, row)) for day, item, *row in printed}
+            == {(day, item): row for (day, item), row in counts.items() if day >= first})
 
     assert list(map(cells, report["TIGHTEST DATES"][1:])) == tightest_rows(agency, moves, counts)
 
     *lines, verdict = report["COST"]
+    renting, washing = (sum(spell.price for spell in spells) for spells in (rentals, loads))
     total = buying + renting + washing + closing
     assert list(map(euros, lines)) == [buying, renting, washing, closing, total]
     floor = total if verdict == "No plan is cheaper." else euros(verdict)
     assert floor < total or verdict == "No plan is cheaper."
-    return total, floor
+    return Plan(total, floor, closing, counts, loads, rentals)
+
+
+def check_expected(agency, plan, day, arguments):
+    """Checks that --expect prints what the plan has that morning, in order, and returns that."""
+    def pieces_by(key, spells):
+        found = defaultdict(Counter)
+        for spell in sorted(spells, key=lambda spell: list(agency["items"]).index(spell.item)):
+            if spell.first < day <= spell.last and spell.pieces:
+                found[key(spell)][spell.item] += spell.pieces
+        return sorted(found.items())
+
+    laundries = list(agency["laundries"])
+    away = pieces_by(lambda load: (load.last, laundries.index(load.place)), plan.loads)
+    expected = {
+        "date": str(day),
+        "clean": {item: plan.counts[str(day - DAY), item][0] for item in agency["items"]},
+        "dirty": {item: plan.counts[str(day - DAY), item][2] for item in agency["items"]},
+        "away": [{"laundry": laundries[at], "back": str(back), "pieces": pieces}
+                 for (back, at), pieces in away],
+        "rented": dict(pieces_by(lambda rental: rental.place, plan.rentals))}
+    printed = json.loads(run("--expect", str(day), *arguments))
+    assert json.dumps(printed) == json.dumps(expected), (printed, expected)
+    return printed
+
+
+def upset(agency, bookings, stocktake, draw):
+    """Loses and soils pieces, moves and repeats loads, and changes what's rented."""
+    for item in agency["items"]:
+        soiled = draw.randint(0, stocktake["clean"][item])
+        stocktake["clean"][item] = draw.randint(0, stocktake["clean"][item] - soiled)
+        stocktake["dirty"][item] = draw.randint(0, stocktake["dirty"][item]) + soiled
+    stocktake["away"] += map(dict, stocktake["away"][:draw.randint(0, 1)])
+    for load in stocktake["away"]:
+        laundry = agency["laundries"][load["laundry"]]
+        calls = [day for day in days_from(stocktake["date"], agency)
+                 if van_runs(agency["van"], day) and is_open(laundry, day)]
+        load["back"] = str(draw.choice(calls[:4]))
+    stocktake["rented"] = {
+        stay["villa"]: {item: draw.randint(0, need)
+                        for item, need in agency["villas"][stay["villa"]].items()
+                        if "rent_per_week" in agency["items"][item]}
+        for stay in under_way(bookings, stocktake["date"]) if draw.random() < 0.5}
+
+
+def replay_again(agency_path, bookings_path, plan, seed):
+    """Goes through the weekly round on a drawn day. Returns the plan from the upset stocktake."""
+    agency, bookings = read_files(agency_path, bookings_path)
+    paths, draw = [agency_path, bookings_path], random.Random(f"stocktake {seed}")
+    day = draw.choice(days_from(agency["opens"], agency))
+    stocktake = check_expected(agency, plan, day, paths)
+
+    # The rest of the first plan is one way to go on, and any way to go on completes the first plan.
+    left = plan.closing + sum(spell.price for spell in plan.loads + plan.rentals
+                              if spell.first >= day)
+    rest = replay(*paths, stocktake)
+    assert rest.floor <= left and plan.floor <= plan.total - left + rest.total
+
+    upset(agency, bookings, stocktake, draw)
+    for item in agency["items"]:
+        if sum(counted(agency, bookings, stocktake, item)[:4]) > 10**9:
+            expect_exit_1([*stocktake_options(stocktake), *paths], [item, "stock"])
+            for pieces in [stocktake["clean"], stocktake["dirty"],
+                           *(load["pieces"] for load in stocktake["away"])]:
+                pieces[item] = 0
+    rest = replay(*paths, stocktake)
+    later = draw.choice(days_from(str(day), agency)[:10])
+    check_expected(agency, rest, later, [*stocktake_options(stocktake), *paths])
+    return rest
 
 
 def replay_within(agency_path, bookings_path, widest_gap):
-    total, floor = replay(agency_path, bookings_path)
-    print(f"{bookings_path} costs {total}, and the floor is {floor}")
-    assert (total - floor) / total <= widest_gap
+    whole = replay(agency_path, bookings_path)
+    rest = replay_again(agency_path, bookings_path, whole, seed=0)
+    for title, plan in [(bookings_path, whole), ("the rest of it", rest)]:
+        print(f"{title} costs {plan.total}, and the floor is {plan.floor}")
+        assert (plan.total - plan.floor) / plan.total <= widest_gap
 
 
 def write_busy_season(villa_count, item_count, day_count, seed=1):
@@ -320,13 +456,17 @@ def with_closing_washes(write_season, prices):
     return write
 
 
-def expect_refusal(agency, *words):
-    with open("refused.json", "w") as file:
-        json.dump(agency, file)
-    ended = subprocess.run([os.environ["PROGRAM"], "refused.json", "bookings.csv"],
+def expect_exit_1(arguments, words):
+    ended = subprocess.run([os.environ["PROGRAM"], *arguments],
                            capture_output=True, encoding="utf-8")
     assert (ended.returncode, ended.stdout) == (1, ""), ended
     assert all(word in ended.stderr for word in words), ended
+
+
+def expect_refusal(agency, *words):
+    with open("refused.json", "w") as file:
+        json.dump(agency, file)
+    expect_exit_1(["refused.json", "bookings.csv"], words)
 
 
 def mend_mistakes():
@@ -351,18 +491,20 @@ def mend_mistakes():
         json.dump(agency, file)
 
 
-def replay_many(title, count, write_season):
+def replay_many(title, count, write_season, again=False):
     """Replays a season for each seed, and returns how far each plan is above its floor, sorted."""
     gaps = []
     for seed in range(count):
         write_season(seed)
         try:
             mend_mistakes()
-            total, floor = replay("agency.json", "bookings.csv")
+            plan = replay("agency.json", "bookings.csv")
+            if again:
+                plan = replay_again("agency.json", "bookings.csv", plan, seed)
         except Exception:
             print(f"{title}: seed {seed} failed", file=sys.stderr)
             raise
-        gaps.append(total / floor - 1 if total > floor else 0)
+        gaps.append(plan.total / plan.floor - 1 if plan.total > plan.floor else 0)
     gaps.sort()
     print(f"{title}: {count} seasons, median {gaps[count // 2]:.1%}, worst {gaps[-1]:.1%}")
     return gaps
@@ -385,5 +527,7 @@ if len(sys.argv) == 1:
                 with_closing_washes(write_small_season, [0, 0.4, 1, 2.5, 6, 30]))
     replay_many("extreme seasons with closing washes", 100,
                 with_closing_washes(write_extreme_season, [0, 0.01, 9999.99, 10_000]))
+    replay_many("small seasons from a stocktake", 100, write_small_season, again=True)
+    replay_many("extreme seasons from a stocktake", 100, write_extreme_season, again=True)
 write_busy_season(*(list(map(int, sys.argv[1:])) or [100, 6, 183]))
 replay_within("agency.json", "bookings.csv", widest_gap=0.02)
