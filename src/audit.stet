@@ -109,14 +109,14 @@ pub fn approve(season: Season, take plans: List<ItemPlan>) -> Approved {
 pub proof fn guests_have_linen(approved: Approved, item: Size, day: Day) {
   require item < approved.season.items.size, day < approved.season.day_count
   claim approved.counts[item][day].in_use
-    == approved.season.stays.sum(stay => if stay.arrive <= day < stay.depart {
-      stay.needs[item]
+    == rules.needed_on(approved.season.stays, item, day)
+      + rules.still_in_use(approved.season.items[item].start, day)
+
+  fittings = approved.plans[item].fittings
+  prove rules.needed_on(approved.season.stays, item, day)
+    == fittings.sum(stay => if stay.arrive <= day < stay.depart {
+      stay.own + stay.rented
     } else {
       0
     })
-      + approved.season.items[item].start.in_use.sum(stay => if day < stay.depart {
-        stay.own + stay.rented
-      } else {
-        0
-      })
 }

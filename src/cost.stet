@@ -79,4 +79,11 @@ pub proof fn closing_wash_is_for_dirty_pile(approved: Approved, item: Size) {
   claim rules.closing_cost(approved.season.items[item], approved.plans[item])
     == approved.season.items[item].closing_price
       * approved.counts[item][approved.season.day_count - 1].dirty
+
+  start = approved.season.items[item].start
+  plan = approved.plans[item]
+  last = approved.season.day_count - 1
+  prove rules.soiled_by(start, last) == rules.unwashed(start)
+  prove rules.stripped_by(plan.fittings, last) == plan.fittings.sum(stay => stay.own)
+  prove rules.sent_by(plan.washes, last) == plan.washes.sum(wash => wash.pieces)
 }

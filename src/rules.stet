@@ -1,7 +1,8 @@
 // The rules in NOTES.md, as the claims state them. These are written from the notes, and call none
 // of the program's code, so that a slip in the code can't change what it's judged by. Keep it so.
 import ./plan { Fitting, ItemPlan, Wash }
-import ./season { Item, PriceCents, Season, Start }
+import ./season { Item, Pieces, PriceCents, Season, Start, Stay, max_days }
+import ./stocktake { Stocktake }
 import ./timetable { Trip }
 
 // Whether these plans, one for each item, can be carried out together.
@@ -197,4 +198,85 @@ pub spec fn is_lowest_price(cents: Int, season: Season, grams: Int, prices: [Pri
     and every at in 0..prices.size {
       if can_take(season, at, grams, prices[at]) { cents <= (prices[at] else 0) }
     }
+}
+
+// Rule 9: the start has just the item's pieces that were counted, and each comes to hand on the day
+// that the stocktake or the bookings give. Only the start's days count from the stocktake.
+pub spec fn is_as_counted(start: Start, counted: Stocktake, stays: [Stay], item: Int) -> Bool {
+  start.clean == entry(counted.clean, item)
+    and start.dirty == entry(counted.dirty, item)
+    and stock(start)
+      == start.clean
+        + start.dirty
+        + counted.away.sum(load => entry(load.pieces, item))
+        + stays.sum(stay => own_in_use(counted, stay, item))
+    and every day in 0..max_days {
+      shelved_by(start, day)
+          == start.clean + counted.away.sum(load => if load.back <= counted.day + day {
+            entry(load.pieces, item)
+          } else {
+            0
+          })
+        and soiled_by(start, day)
+          == start.dirty + stays.sum(stay => if stay.depart <= counted.day + day {
+            own_in_use(counted, stay, item)
+          } else {
+            0
+          })
+    }
+}
+
+// A stay that's under way has what its villa needs, and those pieces are ours unless they're
+// rented.
+pub spec fn own_in_use(counted: Stocktake, stay: Stay, item: Int) -> Int {
+  if stay.arrive >= counted.day or stay.depart < counted.day { return 0 }
+  rented = if counted.rented.get(stay.villa) is some(pieces) { entry(pieces, item) } else { 0 }
+  entry(stay.needs, item) - rented
+}
+
+// Every list of pieces has an entry for each item, so the zero never counts.
+pub spec fn entry(pieces: [Pieces], item: Int) -> Int {
+  if 0 <= item < pieces.size { pieces[item] } else { 0 }
+}
+
+// What the villas that are occupied on this night need.
+pub spec fn needed_on(stays: [Stay], item: Int, day: Int) -> Int {
+  stays.sum(stay => if stay.arrive <= day < stay.depart { entry(stay.needs, item) } else { 0 })
+}
+
+// What's still on the beds on this night, of the pieces that were in use at the start.
+pub spec fn still_in_use(start: Start, day: Int) -> Int {
+  start.in_use.sum(stay => if day < stay.depart { stay.own + stay.rented } else { 0 })
+}
+
+// From the day `first`, the two seasons have the same calendars, laundries and prices.
+pub spec fn has_same_terms(rest: Season, whole: Season, first: Int) -> Bool {
+  0 <= first
+    and rest.day_count == whole.day_count - first
+    and rest.bag_grams == whole.bag_grams
+    and rest.van_runs == whole.van_runs[first..]
+    and rest.laundries.size == whole.laundries.size
+    and (every at, laundry in rest.laundries {
+      laundry.turnaround == whole.laundries[at].turnaround
+        and laundry.daily_grams == whole.laundries[at].daily_grams
+        and laundry.is_open == whole.laundries[at].is_open[first..]
+    })
+    and rest.items.size == whole.items.size
+    and every at, item in rest.items {
+      item.grams == whole.items[at].grams
+        and item.buy_price == whole.items[at].buy_price
+        and item.weekly_rent == whole.items[at].weekly_rent
+        and item.wash_prices == whole.items[at].wash_prices
+        and item.closing_price == whole.items[at].closing_price
+    }
+}
+
+// The rest of the season has each stay that arrives on the day `first` or later, and no other.
+pub spec fn has_later_stays(rest: Season, whole: Season, first: Int) -> Bool {
+  later = whole.stays.filter(stay => stay.arrive >= first)
+  rest.stays.size == later.size and every at, stay in rest.stays {
+    first + stay.arrive == later[at].arrive
+      and first + stay.depart == later[at].depart
+      and stay.needs == later[at].needs
+  }
 }

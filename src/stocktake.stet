@@ -1,5 +1,6 @@
 // What's really there on one morning, and the rest of the season that it leaves to plan.
-import ./season { Away, Day, InUse, Item, Laundry, Pieces, Season, Start, Stay }
+import ./rules
+import ./season { Away, Day, InUse, Item, Laundry, Pieces, Season, Start, Stay, max_days }
 
 // A load that's at a laundry. `pieces` has an entry for each item.
 pub data Load { laundry: Size, back: Day, pieces: List<Pieces> }
@@ -24,6 +25,16 @@ fn Stocktake.rented_in(self, stay: Stay, item: Size) -> Pieces {
 
 // Returns where the item's pieces are, with days that count from the stocktake.
 fn Stocktake.start(self, stays: [Stay], item: Size) -> Start {
+  claim rules.is_as_counted(result, self, stays, item)
+  claim every day in 0..max_days {
+    rules.still_in_use(result, day)
+      == stays.sum(stay => if stay.arrive < @day and @day + day < stay.depart {
+        rules.entry(stay.needs, item)
+      } else {
+        0
+      })
+  }
+
   Start {
     clean: @clean[item],
     dirty: @dirty[item],
@@ -41,9 +52,37 @@ fn Stocktake.start(self, stays: [Stay], item: Size) -> Start {
   }
 }
 
+// Returns the stays that arrive that day or later, with days that count from it.
+fn still_to_come(stays: [Stay], first: Day) -> List<Stay> {
+  claim every item: Size {
+    every day in 0..max_days {
+      rules.needed_on(result, item, day)
+        == stays.sum(stay => if first <= stay.arrive <= first + day < stay.depart {
+          rules.entry(stay.needs, item)
+        } else {
+          0
+        })
+    }
+  }
+
+  stays
+    .filter(stay => stay.arrive >= first)
+    .map(stay => Stay { ..stay, arrive: stay.arrive - first, depart: stay.depart - first })
+}
+
 // Returns a season that opens on the stocktake's day. Its closing prices are the whole season's.
 pub fn Stocktake.rest_of(self, season: Season) -> Season {
   require @day < season.day_count
+  claim rules.has_same_terms(result, season, @day) and rules.has_later_stays(result, season, @day)
+  claim every at, item in result.items { rules.is_as_counted(item.start, self, season.stays, at) }
+
+  // No guest is forgotten or counted twice: each night needs what it did in the whole season.
+  claim every at, item in result.items {
+    every day in 0..result.day_count {
+      rules.needed_on(result.stays, at, day) + rules.still_in_use(item.start, day)
+        == rules.needed_on(season.stays, at, @day + day)
+    }
+  }
 
   Season {
     opens: season.date(@day),
@@ -58,9 +97,7 @@ pub fn Stocktake.rest_of(self, season: Season) -> Season {
       ..laundry,
       is_open: laundry.is_open[@day..],
     }),
-    stays: season.stays
-      .filter(stay => stay.arrive >= @day)
-      .map(stay => Stay { ..stay, arrive: stay.arrive - @day, depart: stay.depart - @day }),
+    stays: still_to_come(season.stays, @day),
     origin: :stocktake(season.stays.count(stay => is_under_way(stay, @day))),
   }
 }
