@@ -128,7 +128,6 @@ proof fn shelf_never_gains(season: Season, index: Int, plan: ItemPlan, worth: Wo
   taken = plan.fittings.map(stay => Move { day: stay.arrive, pieces: stay.own })
   last = season.day_count - 1
   store_never_gains(start.clean + plan.bought, added, taken, worth.clean, last)
-  prove every wash in plan.washes { wash.trip.back <= last }
   prove every stay in plan.fittings { stay.arrive <= last }
   prove worth_by(taken, worth.clean, last)
     == plan.fittings.sum(stay => stay.own * on_day(worth.clean, stay.arrive))
@@ -223,8 +222,6 @@ proof fn gains_by_trip(item: Item, worth: Worth, washes: [Wash], trips: [Trip]) 
     prove every trip in trips { gained(item, worth, [last], trip) >= 0 }
     prove gained(item, worth, [last], last.trip)
       == last.pieces * exact_wash_gain(item, worth, last.trip)
-    prove gained(item, worth, [last], last.trip)
-      <= trips.sum(trip => gained(item, worth, [last], trip))
   }
 }
 
@@ -251,8 +248,10 @@ proof fn load_is_limited(gain: Int, pieces: Int, grams: Int, capacity: Int, toll
   require grams > 0, 0 <= pieces, grams * pieces <= capacity
   claim gain * pieces <= toll * (grams * pieces) + beyond_toll(gain, grams, capacity, toll)
 
-  // Only whole pieces are sent, and none gains more than the others.
+  // Only whole pieces are sent.
   prove pieces <= capacity / grams
+
+  // None of them gains more than the others.
   prove pieces * max(gain - toll * grams, 0) <= (capacity / grams) * max(gain - toll * grams, 0)
 }
 
@@ -353,8 +352,6 @@ proof fn no_plan_is_cheaper(
         + runs.sum(run => gain_table(season, plans, worths, trips, at, run))
   } by {
     item_pays(season, at, plans[at], worths[at], trips)
-    prove runs.sum(run => gain_table(season, plans, worths, trips, at, run))
-      == trips.sum(trip => gained(season.items[at], worths[at], plans[at].washes, trip))
   }
 
   prove every run in runs {
