@@ -1,6 +1,6 @@
 # linen
 
-Plans a season's sheets and towels for rental villas. It weighs slow laundry, express laundry, renting and buying, and prints the cost, what to buy before the season, the tightest dates, what to rent, and the bags to send each day.
+Plans a season's sheets and towels for rental villas. It weighs slow laundry, express laundry, renting and buying, and prints the cost, what to buy before the season, the tightest dates, what to rent, and the bags to send each day. In mid-season, it plans again from a stocktake.
 
 Build it with `stet build -o tmp/linen`, and then:
 
@@ -15,8 +15,27 @@ The plan's list of bags begins like this:
 
 It exits with 1 for a mistake in a file, 2 for a wrong command line or a file that can't be read, and 3 if output was lost.
 
+## The weekly round
+Bookings change, towels go missing and loads run late. So each week, plan on from what's really there.
+
+1. **Expect.** Print the stocktake that your plan expects that morning. Give it the same files that the plan was made from, since it works that plan out again.
+
+       tmp/linen --expect 2027-07-10 agency.json bookings.csv > july-10.json
+
+2. **Correct.** Count the linen before the van comes or beds are changed, and edit july-10.json to match. It includes what the plan buys, so take off anything that you haven't bought. Then bring the bookings up to date.
+
+3. **Plan again.** The plan runs from that date to the close, and its cost is what's still to spend. Under `BUY NOW`, compare `Counted` with `Owned` and what you've bought, to see what's been lost.
+
+       tmp/linen --stocktake july-10.json agency.json bookings.csv
+
+A week later, start from that stocktake, and write the next to a new file:
+
+    tmp/linen --stocktake july-10.json --expect 2027-07-17 agency.json bookings.csv > july-17.json
+
+`--counts` also works with `--stocktake`, but not with `--expect`, whose date has to be one of the plan's days.
+
 ## The files
-Both are UTF-8, and dates are written as 2027-06-05.
+All are UTF-8, and dates are written as 2027-06-05.
 
 The **bookings** are CSV, with commas or semicolons, and the columns `villa`, `arrive` and `depart`. There may also be a column `status`, and any others are ignored.
 
@@ -35,16 +54,39 @@ The **agency** is JSON, as in [example/agency.json](example/agency.json). Prices
 
 Every date in `extra_dates`, `off_dates` and `closed_dates` has to be from `opens` to `closes`, or the file is refused. So one list can't serve several years.
 
-Each piece that's still dirty at the close is charged its item's `closing_wash`, from €0 to €10,000, if it has one. Otherwise it's charged the item's lowest price among the laundries that can take it: those that have a price for it, have a `kg_per_day` that holds one piece, and that the van can take a load to and fetch it from within the season. If there's no such laundry, the item needs a `closing_wash`.
+Each piece that's still dirty at the close is charged its item's `closing_wash`, from €0 to €10,000, if it has one. Otherwise it's charged the item's lowest price among the laundries that can take it: those that have a price for it, have a `kg_per_day` that holds one piece, and can be taken a load and have it fetched by the van within the season. That's judged over the whole season, even with a stocktake. If there's no such laundry, the item needs a `closing_wash`.
 
 A small cheap laundry, such as your own machine, still sets that price, and the plan then leaves the last loads unsent rather than pay more for them. To get them sent, give a `closing_wash` above the price of the laundry that should wash them.
 
 The whole `buy` price is charged to this season. If linen lasts you three seasons, you may want to give a third of it. [NOTES.md](NOTES.md) has the other assumptions, such as that the van comes before the beds are changed.
 
+A **stocktake** is JSON, with the agency's rules for fields, names and numbers:
+
+    {
+      "date": "2027-06-18",
+      "clean": {"sheet": 0, "towel": 1},
+      "dirty": {"sheet": 2, "towel": 1},
+      "away": [
+        {"laundry": "Slow", "back": "2027-06-21", "pieces": {"towel": 1}}
+      ],
+      "rented": {
+        "Azul": {"sheet": 3}
+      }
+    }
+
+| Field | What it holds |
+|-|-|
+| `date` | The morning that it shows, which has to be in the season. |
+| `clean`, `dirty` | The pieces of every item. The dirty ones can go on that day's van. |
+| `away` | Optionally, the loads at laundries. Each is `back` on a day from `date` to the close when the van runs and its laundry is open, whatever the turnaround. It may only hold pieces that its laundry has a price for, and uses no capacity. |
+| `rented` | Optionally, the rented pieces in each villa that has a stay under way, up to what it needs. They have to be items that can be rented. |
+
+A stay is under way if it arrived before `date` and departs on or after it. Its beds hold what its villa needs, and those pieces are ours unless they're in `rented`. The stock is our clean, dirty, away and in-use pieces, whatever `owned` says, up to a billion of each item. Loads away and rentals under way are already paid for, and aren't listed in the plan. Stays that ended earlier are checked, and otherwise left out.
+
 ## How cheap it is
 Where the laundries have room for everything, the plan is the cheapest there is. Where items compete for capacity it may not be, so the report also gives a cost that no plan can beat, which we call the floor.
 
-In trials, plans for 100 villas were within about 1% of the floor. Smaller seasons can be much further from it, since a few whole pieces then fill a load. slow/gaps.sh measures these figures, on drawn seasons and not on real ones. They aren't limits.
+In trials, plans for 100 villas were within about 1% of the floor. Smaller seasons can be much further from it, since a few whole pieces then fill a load. slow/gaps.sh measures these figures, on whole seasons that are drawn and not real. They aren't limits.
 
 | Seasons | How many | Above the floor: median | Worst |
 |-|-:|-:|-:|
@@ -59,28 +101,30 @@ The best plan may itself be above the floor, so not all of a gap can be saved. B
 On four cores the example takes a tenth of a second, 100 villas with overloaded laundries take 3 seconds for six months, and 500 take half a minute for a year.
 
 ## What's proved, checked and tested
-The proofs start from the season as it was read, and end at the numbers that the report is given. They use [src/rules.stet](src/rules.stet), which states the rules apart from the code. They're about runs that finish, and don't show that every run does.
+The proofs start from the season and any stocktake as they were read, and end at the numbers that the report is given. They use [src/rules.stet](src/rules.stet), which states the rules apart from the code. They're about runs that finish, and don't show that every run does.
 
 **Proved**
-- Clean, in-use, dirty and at-laundry counts add up to the stock held, for each item on each day. The in-use and at-laundry counts are just the pieces that the plan has on beds and away that day.
+- Clean, in-use, dirty and at-laundry counts add up to the stock held, for each item on each day. The in-use and at-laundry counts are just the pieces that the plan and the stocktake have on beds and away that day.
+- A plan from a stocktake starts with just the clean, dirty, away and in-use pieces that were counted. Each comes back, or off its bed, on the day that the stocktake or its booking gives.
+- The rest of the season has the whole season's calendars, capacities and prices, and just the stays that are still to arrive. With the stays under way, each night needs what it did before.
 - The timetable has every trip that can be made, and no others. A trip leaves and returns on days when the van runs and the laundry is open, and is back on the first such day after the whole turnaround.
 - Each day's bags for each laundry hold exactly what the plan sends of each item, and none is empty or too heavy. The load's weight is right, and its return day is the one that the plan counts on.
-- The total cost, and each of its four parts, is what the rules charge for the plan. The closing wash is for just the pieces that are dirty on the last day.
+- The total cost, and each of its four parts, is what the rules charge for the plan. The closing wash is for just the pieces that are dirty on the last day. From a stocktake, nothing is charged for loads away or rentals under way.
 - An item's closing price is its `closing_wash`, or else its lowest price among the laundries that can take it. Reading those laundries' prices and open days, and which items are refused, are only tested.
-- At any closing price, no plan that keeps the rules costs less than the floor, and the report is only told that no plan is cheaper when none is.
+- At any closing price and from any stocktake, no plan that keeps the rules costs less than the floor, and the report is only told that no plan is cheaper when none is.
 - A season that's read has calendars, prices and needs of matching lengths, no stay that ends after the close, and no piece that's too heavy for a bag.
 
 **Checked on every run.** It's proved that a plan is approved if it keeps these rules, and only then, and the report can only be made from an approved plan.
-- Nothing goes on a bed before it's back from washing, or in the van before it's off the bed, and no count is negative.
+- Nothing goes on a bed before it's back from washing, or in the van before it's off the bed, and no count is negative. That includes the pieces that a stocktake has as dirty, away or in use.
 - Every booking gets just what its villa needs, so each night's pieces in use are what the occupied villas need.
-- Every load is on one of the timetable's trips, to a laundry that takes the item, and no laundry is sent more in a day than it takes.
+- Every load that the plan sends is on one of the timetable's trips, to a laundry that takes the item, and no laundry is sent more in a day than it takes.
 
 The floor is worked out from the search's guess at what a piece is worth on each day. Its proof needs that worth never to rise, and a clean piece to be worth no more than a new one costs, and that's checked on every run too. If any of these checks failed, the program would stop and print no plan.
 
 **Only tested**
 - That the search's answers always pass those checks.
-- How cheap the plan is, including that it's the cheapest where the laundries have room, and how close the floor is to it. Tiny seasons, with stays of up to 15 nights, are compared with a search of every choice, and seasons of up to four pieces at a range of closing prices.
-- That the season which is read is what the files say, however a name is spaced and whatever other columns hold, and that bad files are refused, including those with a date outside the season.
+- How cheap the plan is, including that it's the cheapest where the laundries have room, and how close the floor is to it. Tiny seasons, with stays of up to 15 nights, are compared with a search of every choice, and seasons of a few pieces at a range of closing prices and from a range of stocktakes.
+- That the season and the stocktake which are read are what the files say, however a name is spaced and whatever other columns hold, and that bad files are refused, including those with a date outside the season.
 - That the stays, and so the plan, are the same as if the cancelled rows weren't in the file.
 - That a laundry which can't take a single piece changes nothing in the report.
-- The tightest dates, the list of rentals, and how everything is printed. test/replay.py follows the printed report day by day, and checks it against the input files, for a large season and 400 small ones, half of them at the limits of each number. test/report_time.py checks that a very large season's report is quick to write.
+- The stocktake that `--expect` prints, the tightest dates, the list of rentals, and how everything is printed. test/replay.py follows the printed report day by day, and checks it against the input files, for a large season and 400 small ones, half of them at the limits of each number. It goes through the weekly round for the large one and 200 small ones. test/report_time.py checks that a very large season's report is quick to write.
