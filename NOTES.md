@@ -1,8 +1,8 @@
 # Notes
 
 ## Open questions about the spec
-- **Does "villas are sorted as for rentals" mean by name alone?** `--expect` sorts them so, in the order of names that decides which villas rent. The alternative is the order of the report's RENT section, which goes by the stays' dates first.
-- **Should a plan be allowed to take an item's stock over a billion?** It is, since the limit is on what's counted. So if nearly a billion are counted and more are bought, `--expect` prints a stocktake that `--stocktake` refuses.
+- **Must a light load's pieces wait for that same laundry, even if guests need them sooner?** They don't, since rules 2 and 3 come first. They're planned again, so they go with its next load if that's as cheap and there's room. Otherwise the plan uses another laundry, rents, buys, or tops the load up to `min_kg` with other dirty pieces, whichever it finds cheapest.
+- **Should a `min_kg` above `kg_per_day` be refused?** It isn't. A laundry whose limits no load of whole pieces can meet is treated like one with a `kg_per_day` of 0, by rule 7. So it sets no closing price, and an item that no other laundry can take needs a `closing_wash`.
 
 ## Rules that must always hold
 1. No linen appears or vanishes: clean, in-use, dirty and at-laundry counts add up to the stock held, item by item, every day.
@@ -14,6 +14,8 @@
 7. A laundry that can't take a single piece changes nothing in the plan or its cost.
 8. The plan is the same as if the cancelled rows weren't in the file.
 9. A plan from a stocktake starts from just what I counted, whatever `owned` says. No piece that's dirty, away or in use goes on a bed until it's back from washing.
+10. No load that the plan sends is lighter than its laundry's `min_kg`. A load is all that goes to one laundry on one day. One that's away at a stocktake may be any weight.
+11. Where no laundry has a minimum, every answer is what it was before there were minimums.
 
 ## Other rules
 - The van runs in the morning, before the beds are changed. What it brings back on Saturday can go on Saturday's beds, and what's stripped on Saturday waits for the next van.
@@ -27,7 +29,9 @@
 - A load is only sent if it's back by the day that the season closes.
 - A laundry only sets the closing price if the van can take it a load and fetch it within the season. That's judged over the whole season, even with a stocktake.
 - The van carries any weight at no cost, and calls at every laundry. An off date wins over an extra date.
-- Linen is sent as early as it can be without costing more, given the capacity that its item has.
+- Linen is sent as early as it can be without costing more, given the capacity that its item has and the loads that are held back.
+- A light load is only topped up if that's cheaper than holding it back.
+- A laundry with a minimum still sets the closing price, however few pieces are dirty at the close, so long as some load could meet its limits.
 - A bag holds one kind of item. All of an item's bags in a load are full, apart from the last.
 - No spare linen is held back, so a cheap plan often empties the shelf. To keep a reserve, give a lower `owned`, or in a stocktake a lower `clean`.
 - The ten tightest dates are listed, of those on which beds are made. An item's slack is its clean pieces left, less those rented that day, for each piece needed. A date is ranked by its item with the least slack, then by the larger need, and then by the earlier date.
@@ -42,6 +46,7 @@
 - In a stocktake, a zero is no pieces, so it may be given for an item that the laundry has no price for, or that can't be rented. A load with no pieces still needs a sound laundry and date, and a villa in `rented` still needs a stay under way.
 - A stocktake may list several loads for one laundry and date, which add up, and a load at a laundry that has no room for more.
 - A load that was away at the stocktake counts in the tightest dates' "Back that morning".
+- `--expect` sorts villas by name alone, in the order that decides which villas rent.
 - `--expect` lists a load that's due back that morning as away, since the van hasn't come yet.
 - A mistake in a file is reported before an `--expect` date that's outside the plan's days.
-- So that sums stay exact, there are limits: 731 days in a season or a turnaround, €10,000 for a price, 100 kg for a piece, 1,000 tonnes for a bag or a day's capacity, and a billion pieces owned or counted of an item, or needed over all stays.
+- So that sums stay exact, there are limits: 731 days in a season or a turnaround, €10,000 for a price, 100 kg for a piece, 1,000 tonnes for a bag, a day's capacity or a minimum, and a billion pieces owned or counted of an item, or needed over all stays. A plan may buy past a billion, and `--expect` then prints a stocktake that `--stocktake` refuses.
