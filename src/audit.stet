@@ -6,7 +6,11 @@ import ./rules
 import ./season { Day, Season }
 import ./timetable
 
-pub type Breach = wrong_linen | impossible_trip | overload(laundry: Size, day: Day)
+pub type Breach =
+  | wrong_linen
+  | impossible_trip
+  | overload(laundry: Size, day: Day)
+  | light_load(laundry: Size, day: Day)
 
 // `plans` and `counts` have an entry for each item, and each entry of `counts` has one for each
 // day.
@@ -74,15 +78,15 @@ fn check_item(season: Season, item: Size, plan: ItemPlan) -> List<Counts> {
   ledger.follow(season.items[item].start, plan, season.day_count)
 }
 
-fn check_capacity(season: Season, plans: [ItemPlan]) {
+fn check_weights(season: Season, plans: [ItemPlan]) {
   require plans.size == season.items.size
-  claim succeeds == rules.keeps_capacity(season, plans)
+  claim succeeds == (rules.keeps_capacity(season, plans) and rules.keeps_minimums(season, plans))
 
   for index, laundry in season.laundries {
     for day in 0..season.day_count {
-      if grams_sent(season, plans, index, day) > laundry.daily_grams {
-        fail Breach.overload(index, day)
-      }
+      grams = grams_sent(season, plans, index, day)
+      if grams > laundry.daily_grams { fail Breach.overload(index, day) }
+      if 0 < grams < laundry.min_grams { fail Breach.light_load(index, day) }
     }
   }
 }
@@ -100,7 +104,7 @@ pub fn approve(season: Season, take plans: List<ItemPlan>) -> Approved {
     counts.push(check_item(season, item, plan))
   }
 
-  check_capacity(season, plans)
+  check_weights(season, plans)
   Approved { season, plans, counts }
 }
 

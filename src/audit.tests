@@ -74,6 +74,15 @@ test "a laundry's capacity is shared by all items, and by all of a day's loads" 
   expect approve(season, [sound_plan(), split]) fails Breach.overload(0, 2)
 }
 
+test "a laundry's minimum is met by all items together, and not on days when nothing is sent" {
+  var season = with_item(two_stays(), two_stays().items[0])
+  season.laundries[1].min_grams = 50_000
+  season.laundries[0].min_grams = 6000
+  _ = approve(season, [sound_plan(), sound_plan()])
+  season.laundries[0].min_grams = 6001
+  expect approve(season, [sound_plan(), sound_plan()]) fails Breach.light_load(0, 2)
+}
+
 test "a plan that needs more pieces than there are is refused" {
   var season = two_stays()
   season.items[0].start.clean = 2

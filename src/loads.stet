@@ -38,6 +38,12 @@ pub fn find(approved: Approved, laundry: Size, day: Day) -> Load? {
       }
   }
 
+  // The van is never sent with a load that the laundry would turn away.
+  claim if result is some(load) {
+    limits = approved.season.laundries[laundry]
+    limits.min_grams <= load.grams <= limits.daily_grams
+  }
+
   // The day that's given for its return is the one that the plan counts on.
   claim if result is some(load) {
     every plan in approved.plans {

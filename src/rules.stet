@@ -10,9 +10,10 @@ pub spec fn is_workable(season: Season, plans: [ItemPlan]) -> Bool {
   plans.size == season.items.size
     and (every item, plan in plans { is_workable_alone(season, item, plan) })
     and keeps_capacity(season, plans)
+    and keeps_minimums(season, plans)
 }
 
-// This has all the rules but the laundries' capacity, which the items share.
+// This has all the rules but the laundries' capacity and minimums, which the items share.
 pub spec fn is_workable_alone(season: Season, item: Int, plan: ItemPlan) -> Bool {
   0 <= item < season.items.size
     and covers_bookings(season, item, plan.fittings)
@@ -106,6 +107,16 @@ pub spec fn keeps_capacity(season: Season, plans: [ItemPlan]) -> Bool {
   every laundry in 0..season.laundries.size {
     every day in 0..season.day_count {
       grams_sent(season, plans, laundry, day) <= season.laundries[laundry].daily_grams
+    }
+  }
+}
+
+// Rule 10: on each day, a laundry is sent nothing, or at least its minimum.
+pub spec fn keeps_minimums(season: Season, plans: [ItemPlan]) -> Bool {
+  every laundry in 0..season.laundries.size {
+    every day in 0..season.day_count {
+      grams_sent(season, plans, laundry, day) == 0
+        or grams_sent(season, plans, laundry, day) >= season.laundries[laundry].min_grams
     }
   }
 }
@@ -259,6 +270,7 @@ pub spec fn has_same_terms(rest: Season, whole: Season, first: Int) -> Bool {
     and (every at, laundry in rest.laundries {
       laundry.turnaround == whole.laundries[at].turnaround
         and laundry.daily_grams == whole.laundries[at].daily_grams
+        and laundry.min_grams == whole.laundries[at].min_grams
         and laundry.is_open == whole.laundries[at].is_open[first..]
     })
     and rest.items.size == whole.items.size

@@ -46,7 +46,8 @@ pub data Laundry {
   name: Text,
   turnaround: DayCount,  // This counts the days that it's open, after the day of the drop-off.
   daily_grams: Grams,
-  is_open: List<Bool>,  // There's one for each day.
+  min_grams: Grams = 0,  // It accepts no load that's lighter.
+  is_open: List<Bool>,   // There's one for each day.
 }
 
 // A booking. Its linen goes on the beds on the day of arrival, and comes off on departure.
