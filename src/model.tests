@@ -5,7 +5,7 @@ import ./season { Away, InUse, Item, Laundry, Season, Start, Stay }
 
 type Few = Int where 0 <= it <= 2
 type Short = Int where 1 <= it <= 2
-type Capacity = Int where 0 <= it <= 3
+pub type Capacity = Int where 0 <= it <= 3
 pub type Cheap = Int where 0 <= it <= 6
 type TinyDay = Int where 0 <= it < day_count
 
@@ -65,6 +65,11 @@ pub fn Tiny.season(self, item_count: Short) -> Season {
 
 pub fn with_closing_prices(take season: Season, prices: [Cheap]) -> Season {
   for at, edit item in season.items { item.closing_price = prices[at] }
+  season
+}
+
+pub fn with_minimums(take season: Season, grams: [Capacity]) -> Season {
+  for at, edit laundry in season.laundries { laundry.min_grams = grams[at] }
   season
 }
 
@@ -200,8 +205,17 @@ fn lowest_from(
   best
 }
 
-// After its last use, each piece is charged the closing price, or is washed for less by the close.
+// This is above the cost of any plan for a tiny season.
+const not_allowed = 1_000_000
+
+// After its last use, each piece is charged the closing price, or is washed by the close. A wash
+// that costs as much can only help by making up a laundry's minimum.
 fn lowest_at_close(season: Season, soiled: [Use], grams: Map<(Int, Int), Int>) -> Int {
+  // No piece weighs over 2 g, so this gives up once the rest can't make up the light loads.
+  var missing = 0
+  for (index, _), load in grams { missing += max(season.laundries[index].min_grams - load, 0) }
+  if missing > 2 * soiled.size { return not_allowed }
+
   use = soiled.first() else return 0
   item = season.items[use.item]
   last_day = season.day_count - 1
@@ -209,7 +223,7 @@ fn lowest_at_close(season: Season, soiled: [Use], grams: Map<(Int, Int), Int>) -
   var best = item.closing_price + lowest_at_close(season, soiled[1..], grams)
   for index, laundry in season.laundries {
     wash = item.wash_prices[index] else continue
-    if wash >= item.closing_price { continue }
+    if wash >= item.closing_price and laundry.min_grams == 0 { continue }
     for sent in use.depart + 1..last_day {
       if not is_back_in_time(season, laundry, sent, last_day) { continue }
       var more_grams = copy grams

@@ -1,8 +1,10 @@
-// Plans all of a season's items together. They only compete for the laundries' capacity.
+// Plans all of a season's items together. They compete for the laundries' capacity, and make up
+// their minimum loads between them.
 import ./audit { Approved }
 import ./circuit
 import ./cost { Cost, is_true_cost }
 import ./market { Market }
+import ./minimums
 import ./plan { ItemPlan }
 import ./rules
 import ./season { Season }
@@ -25,7 +27,7 @@ const rounds_per_attempt = 25
 fn is_close_enough(total: Int, floor: Int) -> Bool { total - floor <= total / 1000 }
 
 // Gives each item in turn its cheapest plan, within its share and whatever no other item holds.
-// Light items go last, since they can fill the gaps. A second pass hands out what the first left.
+// A second pass hands out what the first left.
 fn plan_by_shares(season: Season, trips: [Trip], market: Market) -> List<ItemPlan> {
   var free = timetable.capacities(season, trips)
   var held = market.shares(season, trips)
@@ -33,11 +35,9 @@ fn plan_by_shares(season: Season, trips: [Trip], market: Market) -> List<ItemPla
     for at, grams in share { free[at] -= grams }
   }
 
-  items = List.filled_by(season.items.size, item => item)
-  heaviest_first = items.sorted_by(item => -season.items[item].grams)
-  var plans = List.filled(items.size, ItemPlan { bought: 0, fittings: [], washes: [] })
+  var plans = List.filled(season.items.size, ItemPlan { bought: 0, fittings: [], washes: [] })
   for _ in 0..2 {
-    for item in heaviest_first {
+    for item in season.heaviest_first() {
       for at, grams in held[item] { free[at] += grams }
       plans[item] = circuit.cheapest(season, item, trips, free)
       held[item] = plans[item].load(trips, season.items[item].grams)
@@ -63,6 +63,7 @@ pub fn plan_season(season: Season) -> Outcome {
     if cost.of_season(season, plans).total() < best_cost { best = plans }
   }
 
+  best = minimums.keep(season, trips, best)
   approved = audit.approve(season, best) catch e { panic("the planner broke a rule: {e}") }
   Outcome {
     cost: cost.of_season(season, approved.plans),

@@ -1,4 +1,4 @@
-import ./model { Cheap, Extension, Tiny, TinyStart }
+import ./model { Capacity, Cheap, Extension, Tiny, TinyStart }
 import ./samples { plain_season, stay, with_item }
 import ./season { Away, InUse, Item, Start, max_pieces }
 
@@ -55,6 +55,30 @@ test "wherever the pieces start, a plan meets the floor if the laundries have ro
   var season = model.with_closing_prices(model.with_starts(tiny.season(2), starts), prices)
   for edit laundry in season.laundries { laundry.daily_grams = 100 }
   expect plan_season(season).is_cheapest()
+}
+
+test "with any minimums, there's an approved plan, and no plan is under the floor" (
+  tiny: Tiny,
+  grams: [Capacity; 2],
+) {
+  season = model.with_few_pieces(model.with_minimums(tiny.season(2), grams))
+  outcome = plan_season(season)
+  expect outcome.floor <= model.lowest_cost(season) <= outcome.total()
+}
+
+test "minimums that every load meets change nothing" (tiny: Tiny, starts: [TinyStart; 2]) {
+  var season = model.with_starts(tiny.season(2), starts)
+  before = plan_season(season)
+  for index, edit laundry in season.laundries {
+    loads = List.filled_by(before.approved.season.day_count, day => {
+      audit.grams_sent(before.approved.season, before.approved.plans, index, day)
+    })
+
+    laundry.min_grams = loads.filter(grams => grams > 0).min() else 0
+  }
+
+  after = plan_season(season)
+  expect after.approved.plans == before.approved.plans and after.floor == before.floor
 }
 
 // Two items are each needed twice. Only one express load, of 10 kg, can be back in between.

@@ -91,3 +91,8 @@ pub fn Season.day_of(self, date: time.Date) -> Day? {
   day = time.days_between(@opens, date)
   if 0 <= day < @day_count { day } else { none }
 }
+
+// Returns the items' positions. Light items go last, since they can fill the gaps in a load.
+pub fn Season.heaviest_first(self) -> List<Int> {
+  List.filled_by(@items.size, item => item).sorted_by(item => -@items[item].grams)
+}
