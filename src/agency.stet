@@ -52,6 +52,7 @@ data ItemEntry {
 data LaundryEntry {
   turnaround_days: DayCount,
   kg_per_day: Kilograms,
+  min_kg: Kilograms = 0,
   closed_weekdays: List<Weekday> = [],
   closed_dates: List<time.Date> = [],
   prices: Map<Text, Price>,
@@ -224,6 +225,7 @@ pub fn read(text: Str) -> Agency {
     name,
     turnaround: entry.turnaround_days,
     daily_grams: entry.kg_per_day.units,
+    min_grams: entry.min_kg.units,
     is_open: dates.map(date => entry.is_open_on(date)),
   })
 

@@ -40,6 +40,20 @@ test "prices become cents, weights become grams, and what's left out is none" {
   expect agency.villas.values() == [[4, 6], [6, 0]]
 }
 
+test "a minimum is read like a day's capacity, and is 0 if it's left out" {
+  (kg, grams) = each(("0", 0), ("0.001", 1), ("12.5", 12_500), ("1000000", 1_000_000_000))
+  season = read(small_agency.replace(`"min_kg": 0`, "\"min_kg\": {kg}")).season
+  expect season.laundries.map(laundry => Int(laundry.min_grams)) == [grams, 0]
+}
+
+test "a bad minimum is refused in the same words as a bad capacity" {
+  kg = each("-1", "0.0001", "1000000.001", `"four"`, "null", "true")
+  message = mistake(`"min_kg": 0`, "\"min_kg\": {kg}")
+  expect message.contains("Slow.min_kg")
+  expect message.replace("min_kg", "kg_per_day")
+    == mistake(`"kg_per_day": 20`, "\"kg_per_day\": {kg}")
+}
+
 test "a closing wash that's given is used, whether it's above or below the laundries' prices" {
   (euros, cents) = each(("0", 0), ("0.25", 25), ("1.5", 150), ("10000", 1_000_000))
   text = small_agency.replace(`"closing_wash": 0.5`, "\"closing_wash\": {euros}")

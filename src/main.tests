@@ -535,3 +535,145 @@ test "a date outside the plan's days, or --counts with it, is a wrong command li
     expect expected_on("2027-07-02", one_villa, two_stays).exit_code == 0
   })
 }
+
+const light_loads = """
+  \{
+    "opens": "2027-06-05", "closes": "2027-06-26", "bag_kg": 15,
+    "van": \{"weekdays": ["mon", "thu"]},
+    "items": \{
+      "sheet": \{"grams": 750, "owned": 4, "buy": 16},
+      "towel": \{"grams": 500, "owned": 2, "buy": 9}
+    },
+    "laundries": \{"Slow": \{
+      "turnaround_days": 2, "kg_per_day": 50, "min_kg": 4, "prices": \{"sheet": 1.1, "towel": 0.65}
+    }},
+    "villas": \{"Azul": \{"sheet": 2, "towel": 2}, "Brisa": \{"sheet": 2}}
+  }
+  """
+
+fn with_minimum(kg: Str) -> Text { light_loads.replace(`"min_kg": 4`, "\"min_kg\": {kg}") }
+
+// The first stay soils 2.5 kg, and the second 1.5 kg.
+const three_stays = """
+  villa,arrive,depart
+  Azul,2027-06-05,2027-06-08
+  Brisa,2027-06-05,2027-06-12
+  Azul,2027-06-19,2027-06-22
+  """
+
+const held_load_report: [u8] = embed "../test/held_load_report.txt"
+const no_load_report: [u8] = embed "../test/no_load_report.txt"
+const two_minimums_report: [u8] = embed "../test/two_minimums_report.txt"
+const held_from_stocktake_report: [u8] = embed "../test/held_from_stocktake_report.txt"
+const no_minimum_report: [u8] = embed "../test/no_minimum_report.txt"
+
+test "a light load goes with the next, which weighs just the minimum" with scenarios {
+  with_tool(() => {
+    expect run_on(light_loads, three_stays) == printed(held_load_report)
+  })
+}
+
+test "pieces that never make up a load are charged for at the close" with scenarios {
+  rows = three_stays.lines()[..3].join("\n")
+  with_tool(() => {
+    expect run_on(with_minimum("4.001"), rows) == printed(no_load_report)
+  })
+}
+
+test "each laundry has its own minimum" with scenarios {
+  express =
+    `"Express": {"turnaround_days": 1, "kg_per_day": 20, "min_kg": 1, "prices": {"towel": 1.25}}`
+  text = with_laundry(with_minimum("3").replace(`, "towel": 0.65`, ""), express)
+  with_tool(() => {
+    expect run_on(text, three_stays) == printed(two_minimums_report)
+  })
+}
+
+test "a minimum of 0 is no minimum, and one below that is refused" with scenarios {
+  text = each(with_minimum("0"), light_loads.replace(`"min_kg": 4, `, ""))
+  with_tool(() => {
+    expect run_on(text, three_stays) == printed(no_minimum_report)
+    expect run_on(with_minimum("-1"), three_stays) == CommandResult {
+      exit_code: 1,
+      stderr: "linen: agency.json: line 9: laundries.Slow.min_kg: must be 0 to 1000000\n",
+    }
+  })
+}
+
+test "the daily counts and the expected stocktake have held pieces as dirty" with scenarios {
+  rows = """
+    date,item,clean,in_use,dirty,at_laundry,held,rented
+    2027-06-05,sheet,0,4,0,0,4,0
+    2027-06-05,towel,0,2,0,0,2,0
+    2027-06-06,sheet,0,4,0,0,4,0
+    2027-06-06,towel,0,2,0,0,2,0
+    2027-06-07,sheet,0,4,0,0,4,0
+    2027-06-07,towel,0,2,0,0,2,0
+    2027-06-08,sheet,0,2,2,0,4,0
+    2027-06-08,towel,0,0,2,0,2,0
+    2027-06-09,sheet,0,2,2,0,4,0
+    2027-06-09,towel,0,0,2,0,2,0
+    2027-06-10,sheet,0,2,2,0,4,0
+    2027-06-10,towel,0,0,2,0,2,0
+    2027-06-11,sheet,0,2,2,0,4,0
+    2027-06-11,towel,0,0,2,0,2,0
+    2027-06-12,sheet,0,0,4,0,4,0
+    2027-06-12,towel,0,0,2,0,2,0
+    2027-06-13,sheet,0,0,4,0,4,0
+    2027-06-13,towel,0,0,2,0,2,0
+    2027-06-14,sheet,0,0,0,4,4,0
+    2027-06-14,towel,0,0,0,2,2,0
+    2027-06-15,sheet,0,0,0,4,4,0
+    2027-06-15,towel,0,0,0,2,2,0
+    2027-06-16,sheet,0,0,0,4,4,0
+    2027-06-16,towel,0,0,0,2,2,0
+    2027-06-17,sheet,4,0,0,0,4,0
+    2027-06-17,towel,2,0,0,0,2,0
+    2027-06-18,sheet,4,0,0,0,4,0
+    2027-06-18,towel,2,0,0,0,2,0
+    2027-06-19,sheet,2,2,0,0,4,0
+    2027-06-19,towel,0,2,0,0,2,0
+    2027-06-20,sheet,2,2,0,0,4,0
+    2027-06-20,towel,0,2,0,0,2,0
+    2027-06-21,sheet,2,2,0,0,4,0
+    2027-06-21,towel,0,2,0,0,2,0
+    2027-06-22,sheet,2,0,2,0,4,0
+    2027-06-22,towel,0,0,2,0,2,0
+    2027-06-23,sheet,2,0,2,0,4,0
+    2027-06-23,towel,0,0,2,0,2,0
+    2027-06-24,sheet,2,0,2,0,4,0
+    2027-06-24,towel,0,0,2,0,2,0
+    2027-06-25,sheet,2,0,2,0,4,0
+    2027-06-25,towel,0,0,2,0,2,0
+    2027-06-26,sheet,2,0,2,0,4,0
+    2027-06-26,towel,0,0,2,0,2,0
+    """
+  stocktake = """
+    \{
+      "date": "2027-06-12",
+      "clean": \{"sheet": 0, "towel": 0},
+      "dirty": \{"sheet": 2, "towel": 2},
+      "away": [],
+      "rented": \{}
+    }
+    """
+  with_tool(() => {
+    expect expected_on("2027-06-12", light_loads, three_stays) == printed("{stocktake}\n")
+    expect run_command("--counts agency.json bookings.csv") == printed("{rows}\n")
+  })
+}
+
+test "a light load is held back after a stocktake, but one that's away may be light"
+    with scenarios {
+  stocktake = """
+    \{
+      "date": "2027-06-10", "clean": \{"sheet": 0, "towel": 1}, "dirty": \{"sheet": 2, "towel": 0},
+      "away": [\{"laundry": "Slow", "back": "2027-06-14", "pieces": \{"towel": 1}}],
+      "rented": \{}
+    }
+    """
+  with_tool(() => {
+    expect run_from(with_minimum("3"), three_stays, stocktake)
+      == printed(held_from_stocktake_report)
+  })
+}

@@ -63,7 +63,7 @@ pub const small_agency = """
     "laundries": \{
       "Slow": \{
         "turnaround_days": 3,
-        "kg_per_day": 20,
+        "kg_per_day": 20, "min_kg": 0,
         "closed_weekdays": ["sun"],
         "closed_dates": ["2027-06-16"],
         "prices": \{"sheet": 0.90, "towel": 0.50}

@@ -4,6 +4,7 @@
 It works from the input files and the report's text alone, so it also covers the code that reads
 and prints, which the proofs don't. Given VILLAS ITEMS DAYS, it tries just a season of that size.
 Some seasons are then planned again, from the stocktake that's expected and from a changed one.
+Given --minimums, it tries seasons whose laundries have a `min_kg`.
 Given --gaps, it measures how far plans are above the floor, for the table in README.md.
 """
 import csv
@@ -124,6 +125,7 @@ def read_loads(agency, first, lines):
             loads.append(Spell(sent, back, match[2], item, int(pieces), price))
         assert bag_count == int(match[3].replace(",", "")), heading
         assert grams == Decimal(match[4]) * 1000 <= laundry["kg_per_day"] * 1000, heading
+        assert grams >= laundry.get("min_kg", 0) * 1000, heading
     return loads
 
 
@@ -456,6 +458,20 @@ def with_closing_washes(write_season, prices):
     return write
 
 
+def with_minimums(write_season, percents):
+    """Returns a writer of the same seasons, with minimums that are these shares of the capacities."""
+    def write(seed):
+        write_season(seed)
+        with open("agency.json") as file:
+            agency, draw = json.load(file), random.Random(f"minimums {seed}")
+        for laundry in agency["laundries"].values():
+            grams = round(laundry["kg_per_day"] * 10 * draw.choice(percents))
+            laundry["min_kg"] = min(grams, 10**9) / 1000
+        with open("agency.json", "w") as file:
+            json.dump(agency, file)
+    return write
+
+
 def expect_exit_1(arguments, words):
     ended = subprocess.run([os.environ["PROGRAM"], *arguments],
                            capture_output=True, encoding="utf-8")
@@ -515,6 +531,12 @@ if sys.argv[1:] == ["--gaps"]:
     for villas, weeks in [(6, 10), (20, 20), (50, 20), (100, 26)]:
         replay_many(f"{villas} villas, {weeks} weeks, overloaded", 30,
                     lambda seed: write_busy_season(villas, 5, 7 * weeks, seed))
+    sys.exit()
+
+if sys.argv[1:] == ["--minimums"]:
+    for title, write in [("small", write_small_season), ("extreme", write_extreme_season)]:
+        replay_many(f"{title} seasons with minimums, and from a stocktake", 100,
+                    with_minimums(write, [0, 10, 25, 50, 75, 100]), again=True)
     sys.exit()
 
 if len(sys.argv) == 1:
