@@ -6,6 +6,7 @@ import scan
 import time
 import unicode
 import ./rules
+import ./scales
 import ./season {
   DayCount, Grams, Item, Laundry, PieceGrams, Pieces, PriceCents, Season, Start, max_days,
 }
@@ -125,6 +126,17 @@ fn AgencyFile.check_in_season(self, dates: [time.Date], list: Str) {
   }
 }
 
+// A laundry whose minimum leaves it no load that it could accept has no room. So like any other
+// that can't take a single piece, it sets no closing price, and doesn't lower the floor.
+fn AgencyFile.daily_grams(self, laundry: LaundryEntry) -> Grams {
+  claim result == laundry.kg_per_day.units or (result == 0 and laundry.min_kg.units > 0)
+
+  most = laundry.kg_per_day.units
+  if laundry.min_kg == 0 { return most }
+  weights = laundry.prices.keys().filter_map(name => @items.get(name)?.grams)
+  if scales.can_weigh(weights, laundry.min_kg.units, most) { most } else { 0 }
+}
+
 // Returns an item's lowest price among the laundries that can take it, or none if none can.
 fn lowest_price(season: Season, grams: PieceGrams, prices: [PriceCents?]) -> PriceCents? {
   require prices.size == season.laundries.size
@@ -224,7 +236,7 @@ pub fn read(text: Str) -> Agency {
   laundries = file.laundries.map((name, entry) => Laundry {
     name,
     turnaround: entry.turnaround_days,
-    daily_grams: entry.kg_per_day.units,
+    daily_grams: file.daily_grams(entry),
     min_grams: entry.min_kg.units,
     is_open: dates.map(date => entry.is_open_on(date)),
   })

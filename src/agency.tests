@@ -42,7 +42,8 @@ test "prices become cents, weights become grams, and what's left out is none" {
 
 test "a minimum is read like a day's capacity, and is 0 if it's left out" {
   (kg, grams) = each(("0", 0), ("0.001", 1), ("12.5", 12_500), ("1000000", 1_000_000_000))
-  season = read(small_agency.replace(`"min_kg": 0`, "\"min_kg\": {kg}")).season
+  roomy = small_agency.replace(`"kg_per_day": 20`, `"kg_per_day": 1000000`)
+  season = read(roomy.replace(`"min_kg": 0`, "\"min_kg\": {kg}")).season
   expect season.laundries.map(laundry => Int(laundry.min_grams)) == [grams, 0]
 }
 
@@ -68,6 +69,13 @@ test "a laundry sets the closing price if it has room for just one piece, on jus
   once = "{weekdays}, \"closed_dates\": [\"2027-06-{closed}\"]"
   text = small_agency.replace(`2.5, "prices"`, "{kg}, {once}, \"prices\"").replace("2.00", "0.10")
   expect read(text).season.items[0].closing_price == cents
+}
+
+// Express only takes sheets, of which three weigh 2.4 kg. Five towels would weigh 2.5 kg.
+test "a laundry with a minimum sets the closing price if some load can meet its limits" {
+  (kg, cents) = each(("2.4", 10), ("2.401", 90))
+  text = small_agency.replace(`2.5, "prices"`, "2.5, \"min_kg\": {kg}, \"prices\"")
+  expect read(text.replace("2.00", "0.10")).season.items[0].closing_price == cents
 }
 
 // The van runs on the season's first day, and on its last, which is 16 days later.

@@ -677,3 +677,15 @@ test "a light load is held back after a stocktake, but one that's away may be li
       == printed(held_from_stocktake_report)
   })
 }
+
+// Sheets weigh 1 kg, so no number of them is from 2.1 to 2.9 kg.
+test "a laundry whose minimum rules out every load doesn't lower the bill" with scenarios {
+  limits = each(`"kg_per_day": 3, "min_kg": 3.001`, `"kg_per_day": 2.9, "min_kg": 2.1`)
+  picky = "\"Picky\": \{\"turnaround_days\": 1, {limits}, \"prices\": \{\"sheet\": 0.1}}"
+  with_tool(() => {
+    expect run_on(with_laundry(one_villa, picky), two_stays) == printed(one_villa_report)
+
+    alone = run_on(one_villa.replace(`"kg_per_day": 50`, limits), two_stays)
+    expect alone.exit_code == 1 and alone.stderr.contains(`"sheet" needs a "closing_wash"`)
+  })
+}

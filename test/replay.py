@@ -9,6 +9,7 @@ Given --gaps, it measures how far plans are above the floor, for the table in RE
 """
 import csv
 import json
+import math
 import os
 import random
 import re
@@ -75,13 +76,30 @@ def is_reachable(agency, laundry):
     return bool(calls) and calls[-1] - calls[0] >= laundry["turnaround_days"]
 
 
+def accepts_some_load(agency, laundry):
+    """Whether whole pieces can weigh from its minimum to its capacity."""
+    least, most = (int(Decimal(str(laundry.get(key, 0))) * 1000) for key in ["min_kg", "kg_per_day"])
+    weights = [agency["items"][name]["grams"] for name in laundry["prices"]]
+    if least > most or any(most - most % grams >= max(least, 1) for grams in weights):
+        return least <= most
+    unit = math.gcd(*weights) or 1
+    least, most = -(-least // unit), most // unit
+    totals = 1  # This has a bit for each number of units that the pieces can weigh.
+    for grams in weights:
+        units = grams // unit
+        while units <= most:
+            totals |= (totals << units) & ((2 << most) - 1)
+            units *= 2
+    return totals >> max(least, 1) > 0
+
+
 def closing_price(agency, name):
     """Returns None if the item has no closing wash, and no laundry can take it."""
     item = agency["items"][name]
     prices = [laundry["prices"][name] for laundry in agency["laundries"].values()
               if name in laundry["prices"]
               and item["grams"] <= Decimal(str(laundry["kg_per_day"])) * 1000
-              and is_reachable(agency, laundry)]
+              and is_reachable(agency, laundry) and accepts_some_load(agency, laundry)]
     return item.get("closing_wash", min(prices, default=None))
 
 
@@ -536,7 +554,7 @@ if sys.argv[1:] == ["--gaps"]:
 if sys.argv[1:] == ["--minimums"]:
     for title, write in [("small", write_small_season), ("extreme", write_extreme_season)]:
         replay_many(f"{title} seasons with minimums, and from a stocktake", 100,
-                    with_minimums(write, [0, 10, 25, 50, 75, 100]), again=True)
+                    with_minimums(write, [0, 10, 25, 50, 75, 100, 110]), again=True)
     sys.exit()
 
 if len(sys.argv) == 1:
