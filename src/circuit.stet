@@ -21,13 +21,15 @@ pub const ticks_per_cent = 1000
 
 pub const units_per_tick = floor.units_per_cent / ticks_per_cent
 
-// `purchase`, `rentals` and `washes` have the numbers of the edges that a plan is read from.
+// `purchase`, `rentals`, `washes` and `top_ups` have the numbers of the edges that a plan is read
+// from.
 type Circuit {
   day_count: Int,
   demand: Int = 0,
   purchase: Size = 0,
   rentals: List<((Day, Day), Size)> = [],
   washes: List<(Trip, Size)> = [],
+  top_ups: List<(Wash, Size)> = [],
   ends: List<(Int, Int)> = [],
   capacities: List<u32> = [],
   costs: List<u32> = [],
@@ -63,6 +65,15 @@ fn Circuit.add_start(edit self, start: Start) {
     _ = @connect(source, node, pieces)
     _ = @connect(stock, sink, pieces)
   }
+}
+
+// Takes this wash as made. Each piece that it can't have is carried back, for these ticks.
+fn Circuit.add_top_up(edit self, wash: Wash, missed_ticks: Int) {
+  @demand += wash.pieces
+  _ = @connect(pile(wash.trip.sent), sink, wash.pieces)
+  _ = @connect(source, shelf(wash.trip.back), wash.pieces)
+  missed = @connect(shelf(wash.trip.back), pile(wash.trip.sent), wash.pieces, missed_ticks)
+  @top_ups.push((wash, missed))
 }
 
 // Returns the number of pieces on each edge.
@@ -132,6 +143,33 @@ pub fn cheapest(season: Season, index: Size, trips: [Trip], room: [Int]) -> Item
   plan_by_flow(season, index, build(season, index, trips, room, no_tolls, dirty_day_ticks: 1))
 }
 
+// Returns the cheapest plan that also sends `wanted` grams on each trip, or as much of that as the
+// item has room and dirty pieces for.
+pub fn cheapest_with_top_ups(
+  season: Season,
+  index: Size,
+  trips: [Trip],
+  room: [Int],
+  wanted: [Int],
+) -> ItemPlan {
+  item = season.items[index]
+  var top_ups = List<Wash>(), room_left = copy room
+  for at, trip in trips {
+    pieces = min(wanted[at].ceil_div(item.grams), room[at] / item.grams)
+    if pieces == 0 or item.wash_prices[trip.laundry] is none { continue }
+    top_ups.push(Wash { trip, pieces })
+    room_left[at] -= pieces * item.grams
+  }
+
+  no_tolls = List.filled(trips.size, 0)
+  var circuit = build(season, index, trips, room_left, no_tolls, dirty_day_ticks: 1)
+
+  // Missing a piece costs more than buying one to use and wash.
+  missed_ticks = (item.closing_price + item.buy_price + 1) * ticks_per_cent
+  for wash in top_ups { circuit.add_top_up(wash, missed_ticks) }
+  plan_by_flow(season, index, circuit)
+}
+
 // Returns the cheapest plan if each trip also charged a toll, in ticks for each piece. It settles
 // no ties, since a tick for that could outweigh a difference in tolls.
 pub fn cheapest_with_tolls(
@@ -158,6 +196,8 @@ pub fn worth(season: Season, index: Size, trips: [Trip], room: [Int], tolls: [In
 
 fn plan_by_flow(season: Season, index: Size, circuit: Circuit) -> ItemPlan {
   flows = circuit.solve()
+  washes = circuit.washes.map(((trip, edge)) => Wash { trip, pieces: flows[edge] })
+    + circuit.top_ups.map(((wash, missed)) => Wash { ..wash, pieces: wash.pieces - flows[missed] })
   ItemPlan {
     bought: flows[circuit.purchase],
     fittings: fittings(
@@ -165,9 +205,7 @@ fn plan_by_flow(season: Season, index: Size, circuit: Circuit) -> ItemPlan {
       index,
       Map.of(circuit.rentals, ((dates, edge)) => (dates, Int(flows[edge]))),
     ),
-    washes: circuit.washes
-      .map(((trip, edge)) => Wash { trip, pieces: flows[edge] })
-      .filter(wash => wash.pieces > 0),
+    washes: washes.filter(wash => wash.pieces > 0),
   }
 }
 

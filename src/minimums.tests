@@ -1,5 +1,6 @@
+import ./model { Capacity, Tiny }
 import ./planner
-import ./samples { plain_season, stay }
+import ./samples { plain_season, stay, with_item }
 import ./season { Grams }
 
 // Returns the season with these minimums at the slow and express laundries.
@@ -38,4 +39,35 @@ test "pieces that were held back don't overload the next load" {
   var season = plain_season(12, owned: 5, stays: [stay(0, 1, 2), stay(0, 3, 3)])
   season.laundries[0].daily_grams = 4000
   expect plan_sheets(with_minimums(season, slow: 3000, express: 0)).sends() == [(0, 4, 4)]
+}
+
+// Two of the first stay's four sheets are needed again before the slow laundry could return them.
+fn two_in_a_hurry() -> Season {
+  plain_season(10, owned: 4, stays: [stay(0, 1, 4), stay(3, 9, 2)])
+}
+
+test "a light load is topped up if that's cheaper than holding it back" {
+  season = with_minimums(two_in_a_hurry(), slow: 0, express: 2500)
+  expect plan_sheets(season).sends() == [(0, 2, 1), (1, 2, 3)]
+}
+
+test "a light load is held back if topping it up saves nothing" {
+  var season = with_minimums(two_in_a_hurry(), slow: 0, express: 2500)
+  season.items[0].weekly_rent = 250
+  expect plan_sheets(season).sends().all(send => send.0 == 0)
+}
+
+test "a load is topped up with the item that costs least to add, wherever it's listed" {
+  var season = with_minimums(two_in_a_hurry(), slow: 0, express: 5000)
+  season = with_item(season, season.items[0])
+  cheap = each(0, 1)
+  season.items[cheap].wash_prices[1] = 150
+  plans = planner.plan_season(season).approved.plans
+  expect plans[cheap].pieces_sent(laundry: 1, day: 2) == 3
+  expect plans[1 - cheap].pieces_sent(laundry: 1, day: 2) == 2
+}
+
+test "with minimums, no plan for one item is cheaper" (tiny: Tiny, grams: [Capacity; 2]) {
+  season = model.with_few_pieces(model.with_minimums(tiny.season(1), grams))
+  expect planner.plan_season(season).total() == model.lowest_cost(season)
 }
