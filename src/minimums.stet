@@ -96,27 +96,46 @@ fn Draft.topping_up(self, season: Season, trips: [Trip], trip: Size) -> Draft? {
   }
 }
 
-fn Draft.holding_all(self, season: Season, trips: [Trip]) -> Draft {
-  var draft = copy self
-  while draft.first_light(season, trips) is some(trip) {
-    draft = draft.holding(season, trips, trip)
+// Makes a choice for every light load at once, and guesses that held pieces will go with their
+// laundry's next load. A load that has this percentage of its minimum is topped up.
+fn Draft.sweep(edit self, season: Season, trips: [Trip], percent: Int) {
+  var waiting = List.filled(season.laundries.size, 0)
+  for at, trip in trips {
+    grams = waiting[trip.laundry] + @grams(at)
+    if grams == 0 or @choices[at] is :held { continue }
+
+    least = season.laundries[trip.laundry].min_grams
+    waiting[trip.laundry] = 0
+    if grams >= least { continue }
+    if @choices[at] is :undecided and 100 * grams >= percent * least {
+      @choices[at] = :topped_up
+    } else {
+      @choices[at] = :held
+      waiting[trip.laundry] = grams
+    }
   }
 
+  for item in season.heaviest_first() { @replan(season, trips, item) }
+}
+
+// This is rougher than the search, but only takes a few sweeps. It has to end, since each sweep
+// moves some trip's choice toward being held, and a trip that's held has no load.
+fn Draft.swept(self, season: Season, trips: [Trip], percent: Int) -> Draft {
+  var draft = copy self
+  while draft.first_light(season, trips) is not none { draft.sweep(season, trips, percent) }
   draft
 }
 
 // A step takes more time and memory in a larger season. These factors were found by trial.
-fn max_steps(season: Season) -> Int { 60_000 / (season.day_count + season.stays.size / 20) }
+pub fn max_steps(season: Season) -> Int { 60_000 / (season.day_count + season.stays.size / 20) }
 
-// Returns plans with no light load, which are the same plans if they had none.
-pub fn keep(season: Season, trips: [Trip], take plans: List<ItemPlan>) -> List<ItemPlan> {
-  loads = List.filled_by(plans.size, item => plans[item].load(trips, season.items[item].grams))
-  first = Draft { plans, loads, choices: List.filled(trips.size, Choice.undecided) }
-  var best = first.holding_all(season, trips)
-  var untried: List<Draft> = [first]
-  for _ in 0..max_steps(season) {
+// Returns the best draft that was finished, or else the one that the search had got to.
+fn Draft.searched(self, season: Season, trips: [Trip], steps: Int) -> Draft {
+  var best: Draft? = none
+  var untried: List<Draft> = [self]
+  for _ in 0..steps {
     draft = untried.pop() else break
-    if draft.rank(season) >= best.rank(season) { continue }
+    if best is some(found) and draft.rank(season) >= found.rank(season) { continue }
     trip = draft.first_light(season, trips) else {
       best = draft
       continue
@@ -127,5 +146,24 @@ pub fn keep(season: Season, trips: [Trip], take plans: List<ItemPlan>) -> List<I
     untried.append(next.sorted_by(option => option.rank(season)).reversed())
   }
 
+  best else untried.pop() else panic("an unfinished draft can always hold a load back")
+}
+
+// Returns plans with no light load, which are the same plans if they had none.
+pub fn keep(
+  season: Season,
+  trips: [Trip],
+  take plans: List<ItemPlan>,
+  steps: Int,
+) -> List<ItemPlan> {
+  loads = List.filled_by(plans.size, item => plans[item].load(trips, season.items[item].grams))
+  first = Draft { plans, loads, choices: List.filled(trips.size, Choice.undecided) }
+  if first.first_light(season, trips) is none { return first.plans }
+
+  // Sweeps finish what the search had no steps for. At 100%, they top nothing up.
+  finished = [first.searched(season, trips, steps), first].flat_map(
+    draft => [100, 60].map(percent => draft.swept(season, trips, percent))
+  )
+  best = finished.min_by(draft => draft.rank(season)) else panic("there are four")
   best.plans
 }

@@ -1,4 +1,5 @@
-import ./model { Capacity, Tiny }
+import ./audit
+import ./model { Capacity, Tiny, TinyStart }
 import ./planner
 import ./samples { plain_season, stay, with_item }
 import ./season { Grams }
@@ -70,4 +71,31 @@ test "a load is topped up with the item that costs least to add, wherever it's l
 test "with minimums, no plan for one item is cheaper" (tiny: Tiny, grams: [Capacity; 2]) {
   season = model.with_few_pieces(model.with_minimums(tiny.season(1), grams))
   expect planner.plan_season(season).total() == model.lowest_cost(season)
+}
+
+// Plans the first item with the laundries to itself, and then gives the search these steps.
+fn kept_within(season: Season, steps: Int) -> ItemPlan {
+  trips = timetable.trips(season)
+  plan = circuit.cheapest(season, 0, trips, timetable.capacities(season, trips))
+  audit.approve(season, keep(season, trips, [plan], steps)).plans[0]
+}
+
+test "light loads still add up when the search runs out of steps" {
+  season = plain_season(16, owned: 7, stays: List.filled_by(7, day => stay(day, day + 1, 1)))
+  expect kept_within(with_minimums(season, slow: 3000, express: 0), steps: each(0..8)).sends()
+    == [(0, 4, 3), (0, 7, 3)]
+}
+
+test "a load that's nearly enough is topped up even with no steps" {
+  season = with_minimums(two_in_a_hurry(), slow: 0, express: 2500)
+  expect kept_within(season, steps: 0).sends() == [(0, 2, 1), (1, 2, 3)]
+}
+
+test "the plan is approved, wherever its pieces start and whenever the search stops" (
+  tiny: Tiny,
+  start: TinyStart,
+  grams: [Capacity; 2],
+) {
+  season = model.with_minimums(model.with_starts(tiny.season(1), [start]), grams)
+  _ = kept_within(season, steps: each(0..5))
 }

@@ -63,7 +63,7 @@ pub fn plan_season(season: Season) -> Outcome {
     if cost.of_season(season, plans).total() < best_cost { best = plans }
   }
 
-  best = minimums.keep(season, trips, best)
+  best = minimums.keep(season, trips, best, minimums.max_steps(season))
   approved = audit.approve(season, best) catch e { panic("the planner broke a rule: {e}") }
   Outcome {
     cost: cost.of_season(season, approved.plans),
