@@ -4,7 +4,7 @@
 It works from the input files and the report's text alone, so it also covers the code that reads
 and prints, which the proofs don't. Given VILLAS ITEMS DAYS, it tries just a season of that size.
 Some seasons are then planned again, from the stocktake that's expected and from a changed one.
-Given --minimums, it tries seasons whose laundries have a `min_kg`.
+Given --minimums, it tries seasons whose laundries have a `min_kg`, or just one of a given size.
 Given --gaps, it measures how far plans are above the floor, for the table in README.md.
 """
 import csv
@@ -551,14 +551,28 @@ if sys.argv[1:] == ["--gaps"]:
                     lambda seed: write_busy_season(villas, 5, 7 * weeks, seed))
     sys.exit()
 
-if sys.argv[1:] == ["--minimums"]:
+example = os.path.join(os.path.dirname(os.path.abspath(__file__)), "..", "example")
+
+if sys.argv[1:2] == ["--minimums"]:
+    size = list(map(int, sys.argv[2:]))
+    with_minimums(lambda _: write_busy_season(*(size or [50, 4, 70])), [80])(0)
+    replay_within("agency.json", "bookings.csv", widest_gap=0.03)
+    if size:
+        sys.exit()
+
+    # README.md gives this cost.
+    with open(f"{example}/agency.json") as file:
+        ten_kg = file.read().replace('"kg_per_day"', '"min_kg": 10, "kg_per_day"')
+    with open("agency.json", "w") as file:
+        file.write(ten_kg)
+    assert replay("agency.json", f"{example}/bookings.csv").total == Decimal("7938.20")
+
     for title, write in [("small", write_small_season), ("extreme", write_extreme_season)]:
         replay_many(f"{title} seasons with minimums, and from a stocktake", 100,
                     with_minimums(write, [0, 10, 25, 50, 75, 100, 110]), again=True)
     sys.exit()
 
 if len(sys.argv) == 1:
-    example = os.path.join(os.path.dirname(os.path.abspath(__file__)), "..", "example")
     replay_within(f"{example}/agency.json", f"{example}/bookings.csv", widest_gap=0.001)
     small_gaps = replay_many("small seasons", 100, write_small_season)
     assert small_gaps.count(0) >= 80 and small_gaps[-1] <= 0.03
