@@ -29,6 +29,8 @@ fn Draft.rank(self, season: Season) -> (Int, Int) {
 
 // Returns the position of the first trip whose load is too light.
 fn Draft.first_light(self, season: Season, trips: [Trip]) -> Size? {
+  claim if season.laundries.all(laundry => laundry.min_grams == 0) { result is none }
+
   for at, trip in trips {
     if 0 < @grams(at) < season.laundries[trip.laundry].min_grams { return at }
   }
@@ -156,6 +158,9 @@ pub fn keep(
   take plans: List<ItemPlan>,
   steps: Int,
 ) -> List<ItemPlan> {
+  // Rule 11: with no minimums, nothing changes.
+  claim if season.laundries.all(laundry => laundry.min_grams == 0) { result == old plans }
+
   loads = List.filled_by(plans.size, item => plans[item].load(trips, season.items[item].grams))
   first = Draft { plans, loads, choices: List.filled(trips.size, Choice.undecided) }
   if first.first_light(season, trips) is none { return first.plans }
