@@ -30,13 +30,13 @@
 - A laundry only sets the closing price if the van can take it a load and fetch it within the season. That's judged over the whole season, even with a stocktake.
 - The van carries any weight at no cost, and calls at every laundry. An off date wins over an extra date.
 - Linen is sent as early as it can be without costing more, given the capacity that its item has and the loads that are held back.
-- A light load is only topped up if that's cheaper than holding it back.
+- Where the search finds that topping a light load up costs the same as holding it back, it's held back.
 - A laundry with a minimum still sets the closing price, however few pieces are dirty at the close, so long as some load could meet its limits.
 - A bag holds one kind of item. All of an item's bags in a load are full, apart from the last.
 - No spare linen is held back, so a cheap plan often empties the shelf. To keep a reserve, give a lower `owned`, or in a stocktake a lower `clean`.
 - The ten tightest dates are listed, of those on which beds are made. An item's slack is its clean pieces left, less those rented that day, for each piece needed. A date is ranked by its item with the least slack, then by the larger need, and then by the earlier date.
 - Among stays with the same dates, rented pieces go to the villas whose names sort first. Capitals sort before small letters, and accented letters after both.
-- The search stops when the plan is within 0.1% of the cost that no plan can beat, or after a fixed number of rounds. The same files always give the same plan.
+- The search stops when the plan is within 0.1% of the cost that no plan can beat, or after a fixed number of rounds. Light loads are dealt with after that, in a number of steps that's set by the season's size. The same files always give the same plan.
 - The bookings may also be separated by tabs or bars, and blank rows are skipped. They're refused if `villa`, `arrive`, `depart` or `status` heads two columns, or a row has more or fewer cells than the header, even if it's cancelled.
 - A cancelled row's villa and dates aren't checked, it overlaps nothing, and it isn't counted as a stay. Only a column headed `status`, in any capitals, can cancel a row, so one headed `Estado` is ignored.
 - A booking is refused if its villa is unknown, it has no night, it overlaps another for that villa, or it isn't wholly inside the season.

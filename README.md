@@ -49,12 +49,16 @@ The **agency** is JSON, as in [example/agency.json](example/agency.json). Prices
 | `bag_kg` | The most that a bag may weigh. |
 | `van` | The `weekdays` that it runs (`mon` to `sun`), and optionally `extra_dates` and `off_dates`. |
 | `items` | For each: its `grams`, how many are `owned`, the price to `buy`, `rent_per_week` if it can be rented, and optionally `closing_wash`. |
-| `laundries` | For each: `turnaround_days`, `kg_per_day`, `prices` for the items that it takes, and optionally `closed_weekdays` and `closed_dates`. |
+| `laundries` | For each: `turnaround_days`, `kg_per_day`, `prices` for the items that it takes, and optionally `min_kg`, `closed_weekdays` and `closed_dates`. |
 | `villas` | For each: the pieces of each item that one stay needs. |
 
 Every date in `extra_dates`, `off_dates` and `closed_dates` has to be from `opens` to `closes`, or the file is refused. So one list can't serve several years.
 
-Each piece that's still dirty at the close is charged its item's `closing_wash`, from €0 to €10,000, if it has one. Otherwise it's charged the item's lowest price among the laundries that can take it: those that have a price for it, have a `kg_per_day` that holds one piece, and can be taken a load and have it fetched by the van within the season. That's judged over the whole season, even with a stocktake. If there's no such laundry, the item needs a `closing_wash`.
+A laundry's `min_kg` is the lightest load that it accepts, over all items on one day. Like `kg_per_day`, it's from 0 to 1,000,000, to the gram. Without it, or with 0, any load will do. A lighter load isn't sent: its pieces stay on the dirty pile until there's enough, or until the close. If guests need them sooner, the plan uses another laundry, rents, buys, or tops the load up with pieces that could have waited.
+
+A minimum of 10 kg at both laundries raises the example's cost by €5.00, from €7,933.20 to €7,938.20. It then has 45 loads in place of 54, and the lightest weighs 10.05 kg.
+
+Each piece that's still dirty at the close is charged its item's `closing_wash`, from €0 to €10,000, if it has one. Otherwise it's charged the item's lowest price among the laundries that can take it: those that have a price for it, have a `kg_per_day` that holds one piece, have no `min_kg` that rules out every load of whole pieces, and can be taken a load and have it fetched by the van within the season. That's judged over the whole season, even with a stocktake. If there's no such laundry, the item needs a `closing_wash`.
 
 A small cheap laundry, such as your own machine, still sets that price, and the plan then leaves the last loads unsent rather than pay more for them. To get them sent, give a `closing_wash` above the price of the laundry that should wash them.
 
@@ -78,15 +82,15 @@ A **stocktake** is JSON, with the agency's rules for fields, names and numbers:
 |-|-|
 | `date` | The morning that it shows, which has to be in the season. |
 | `clean`, `dirty` | The pieces of every item. The dirty ones can go on that day's van. |
-| `away` | Optionally, the loads at laundries. Each is `back` on a day from `date` to the close when the van runs and its laundry is open, whatever the turnaround. It may only hold pieces that its laundry has a price for, and uses no capacity. |
+| `away` | Optionally, the loads at laundries. Each is `back` on a day from `date` to the close when the van runs and its laundry is open, whatever the turnaround. It may only hold pieces that its laundry has a price for. It may be any weight, and uses no capacity. |
 | `rented` | Optionally, the rented pieces in each villa that has a stay under way, up to what it needs. They have to be items that can be rented. |
 
 A stay is under way if it arrived before `date` and departs on or after it. Its beds hold what its villa needs, and those pieces are ours unless they're in `rented`. The stock is our clean, dirty, away and in-use pieces, whatever `owned` says, up to a billion of each item. Loads away and rentals under way are already paid for, and aren't listed in the plan. Stays that ended earlier are checked, and otherwise left out.
 
 ## How cheap it is
-Where the laundries have room for everything, the plan is the cheapest there is. Where items compete for capacity it may not be, so the report also gives a cost that no plan can beat, which we call the floor.
+Where the laundries have room for everything and no minimums, the plan is the cheapest there is. Otherwise it may not be, so the report also gives a cost that no plan can beat, which we call the floor.
 
-In trials, plans for 100 villas were within about 1% of the floor. Smaller seasons can be much further from it, since a few whole pieces then fill a load. slow/gaps.sh measures these figures, on whole seasons that are drawn and not real. They aren't limits.
+In trials, plans for 100 villas were within about 1% of the floor. Smaller seasons can be much further from it, since a few whole pieces then fill a load. slow/gaps.sh measures these figures, on whole seasons that are drawn and not real, and have no minimums. They aren't limits.
 
 | Seasons | How many | Above the floor: median | Worst |
 |-|-:|-:|-:|
@@ -98,7 +102,9 @@ In trials, plans for 100 villas were within about 1% of the floor. Smaller seaso
 
 The best plan may itself be above the floor, so not all of a gap can be saved. But some can, because the planner may leave the wrong piece out of a full load. Of 1,500 drawn seasons with one villa and one small load, 117 cost more than their best plan, by up to €17. The worst in proportion cost €45 where €32 would do. A `closing_wash` far above the laundries' prices widens the gap, since a piece that's left out of the last load costs that much: with 20 overloaded villas, the worst of ten plans was 2% above the floor at €30 a piece, and nearly seven times the floor at €10,000.
 
-On four cores the example takes a tenth of a second, 100 villas with overloaded laundries take 3 seconds for six months, and 500 take half a minute for a year.
+The floor doesn't count what minimums add, so with a high `min_kg` even the best plan can be far above it. The search for which light loads to top up has a limited number of steps. In a long or large season it decides the rest more roughly, which cost 3% more in one trial of two years. It may also miss a load that only a certain mix of items can make, when `min_kg` is within a piece or so of `kg_per_day`.
+
+On four cores the example takes a tenth of a second, 100 villas with overloaded laundries take 3 seconds for six months, and 500 take half a minute for a year. Light loads add about a second to the example, a few seconds for 100 villas, and up to half a minute for 300 over two years.
 
 ## What's proved, checked and tested
 The proofs start from the season and any stocktake as they were read, and end at the numbers that the report is given. They use [src/rules.stet](src/rules.stet), which states the rules apart from the code. They're about runs that finish, and don't show that every run does.
@@ -106,25 +112,27 @@ The proofs start from the season and any stocktake as they were read, and end at
 **Proved**
 - Clean, in-use, dirty and at-laundry counts add up to the stock held, for each item on each day. The in-use and at-laundry counts are just the pieces that the plan and the stocktake have on beds and away that day.
 - A plan from a stocktake starts with just the clean, dirty, away and in-use pieces that were counted. Each comes back, or off its bed, on the day that the stocktake or its booking gives.
-- The rest of the season has the whole season's calendars, capacities and prices, and just the stays that are still to arrive. With the stays under way, each night needs what it did before.
+- The rest of the season has the whole season's calendars, capacities, minimums and prices, and just the stays that are still to arrive. With the stays under way, each night needs what it did before.
 - The timetable has every trip that can be made, and no others. A trip leaves and returns on days when the van runs and the laundry is open, and is back on the first such day after the whole turnaround.
 - Each day's bags for each laundry hold exactly what the plan sends of each item, and none is empty or too heavy. The load's weight is right, and its return day is the one that the plan counts on.
 - The total cost, and each of its four parts, is what the rules charge for the plan. The closing wash is for just the pieces that are dirty on the last day. From a stocktake, nothing is charged for loads away or rentals under way.
-- An item's closing price is its `closing_wash`, or else its lowest price among the laundries that can take it. Reading those laundries' prices and open days, and which items are refused, are only tested.
+- An item's closing price is its `closing_wash`, or else its lowest price among the laundries that can take it. Reading those laundries' prices and open days, finding that a minimum rules out every load, and which items are refused, are only tested.
 - At any closing price and from any stocktake, no plan that keeps the rules costs less than the floor, and the report is only told that no plan is cheaper when none is.
+- Where no laundry has a minimum, the step that holds back light loads leaves the plan as it is.
 - A season that's read has calendars, prices and needs of matching lengths, no stay that ends after the close, and no piece that's too heavy for a bag.
 
 **Checked on every run.** It's proved that a plan is approved if it keeps these rules, and only then, and the report can only be made from an approved plan.
 - Nothing goes on a bed before it's back from washing, or in the van before it's off the bed, and no count is negative. That includes the pieces that a stocktake has as dirty, away or in use.
 - Every booking gets just what its villa needs, so each night's pieces in use are what the occupied villas need.
 - Every load that the plan sends is on one of the timetable's trips, to a laundry that takes the item, and no laundry is sent more in a day than it takes.
+- No load that the plan sends is lighter than its laundry's `min_kg`.
 
 The floor is worked out from the search's guess at what a piece is worth on each day. Its proof needs that worth never to rise, and a clean piece to be worth no more than a new one costs, and that's checked on every run too. If any of these checks failed, the program would stop and print no plan.
 
 **Only tested**
 - That the search's answers always pass those checks.
-- How cheap the plan is, including that it's the cheapest where the laundries have room, and how close the floor is to it. Tiny seasons, with stays of up to 15 nights, are compared with a search of every choice, and seasons of a few pieces at a range of closing prices and from a range of stocktakes.
+- How cheap the plan is, including that it's the cheapest where the laundries have room and no minimums, and how close the floor is to it. Tiny seasons, with stays of up to 15 nights, are compared with a search of every choice, and seasons of a few pieces at a range of closing prices and minimums, and from a range of stocktakes.
 - That the season and the stocktake which are read are what the files say, however a name is spaced and whatever other columns hold, and that bad files are refused, including those with a date outside the season.
 - That the stays, and so the plan, are the same as if the cancelled rows weren't in the file.
-- That a laundry which can't take a single piece changes nothing in the report.
-- The stocktake that `--expect` prints, the tightest dates, the list of rentals, and how everything is printed. test/replay.py follows the printed report day by day, and checks it against the input files, for a large season and 400 small ones, half of them at the limits of each number. It goes through the weekly round for the large one and 200 small ones. test/report_time.py checks that a very large season's report is quick to write.
+- That a laundry which can't take a single piece changes nothing in the report. One whose minimum rules out every load is read as having no room, and the floor's proof takes that as given.
+- The stocktake that `--expect` prints, the tightest dates, the list of rentals, and how everything is printed. test/replay.py follows the printed report day by day, and checks it against the input files, for a large season and 400 small ones, half of them at the limits of each number. It goes through the weekly round for the large one and 200 small ones. test/minimums.sh does both for 200 small seasons with minimums and a busy one. test/report_time.py checks that a very large season's report is quick to write.
