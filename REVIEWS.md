@@ -1,0 +1,28 @@
+# Reviews
+
+## 2027-01-08, after `min_kg` was added
+I found one small bug. No plan broke a rule, misstated its cost or panicked. The gaps that are listed for the owner could cost far more than the bug.
+
+### What I tried
+- About 2,000 newly drawn seasons with minimums, small or at the limits, each followed by test/replay.py's checks and taken through the weekly round.
+- 480 agencies of 1 to 10 villas, each at seven or eight minimums. A plan for a higher minimum also keeps a lower one, so it should never be the cheaper of the two.
+- Minimums up to `kg_per_day` and above it, six laundries, and up to 25 items or 100 villas for a year. The slowest run took 43 seconds.
+- Files that are cut short, doubled, shuffled or in other encodings and line endings, odd names and numbers, stocktakes on the first and last days, `--expect` piped into `--stocktake`, and a full disk.
+
+### Bugs
+1. **A blank row above the bookings' header gets the file refused.** This is minor, since it says so and prints no plan.
+   - Input: the example, with a first line of `,,` in bookings.csv. That's how a spreadsheet saves an empty first row. A line with just a space does the same.
+   - Right answer: the example's plan, at €7,933.20, since NOTES.md says that blank rows are skipped. It gives that plan if the `,,` is below the header, or the first line is wholly empty.
+   - What it did: exit 1, with `there's no column "villa"`, though there is one.
+
+### Gaps, for the owner to decide
+README.md or NOTES.md allows each of these, but a user could be hurt by it. The worst is first.
+
+1. **A laundry that only takes full loads is hardly used.** README.md says that the search may miss a load when `min_kg` is close to `kg_per_day`, but not that it can miss most of them.
+   - Give the example a `min_kg` of 110 at Slow and 40 at Express. The plan costs €16,318.95 and sends 12 loads, while up to 372 kg lies dirty. Simply sending a load of exactly that weight whenever the pile holds one, and renting or buying what's short, costs €10,045.15 with 39 loads.
+   - Take `write_busy_season(100, 8, 365)` from test/replay.py, and double each `kg_per_day`. With `min_kg` equal to it, the plan sends 2 loads all year and costs €441,018.41. With `min_kg` 1 kg lower, it sends 141 and costs €73,149.79.
+   - The only sign is the distance from the floor, which README.md says to expect with a high minimum.
+2. **A laundry whose minimum the agency never reaches still lowers the bill.** The example owns 365 kg of linen. Add a laundry with a turnaround of 3, a `kg_per_day` of 2000, a `min_kg` of 1000 and half of Slow's prices, rounded to the cent. It's sent nothing, but it sets the closing price. So the total falls from €7,933.20 to €7,682.56, while the plan buys €464 more, sends nothing after 13 September, and ends with all 902 pieces dirty. Their wash is charged at a price that the agency can't get. A `closing_wash` avoids this, but nothing prompts for one.
+3. **Minimums can make a small season's plan much dearer than it need be.** README.md warns of this for long or large seasons, and its one figure is 3%. Keep just Gaviota's nine bookings in the example, and set `owned` to 8, 11, 19, 13 and 8, in the file's order. With a `min_kg` of 20 at both laundries, the plan costs €350.90. With 25 it costs €301.60, and that plan also keeps a minimum of 20. A drawn year for two villas lost 9% in the same way. This comparison showed a loss of 1% or more for 17 of the 480 agencies.
+4. **Cancelled rows count as stays, without a word, unless the heading is just `status`.** With every tenth row of the example cancelled, `Status` gives 187 stays and €6,630.30. `Estado`, `Booking status`, and `status` followed by a no-break space each give 208 stays and €7,933.20. The last looks just like the right heading.
+5. **Two stray quotes in an ignored column can hide bookings.** Add a column of notes to the example, with `"VIP` on line 5 and `tv 55"` on line 52. That's valid CSV for one long note, so 47 bookings get no linen, and the only sign is "161 stays" in the heading. Ditto marks (`"`) on two rows running lose one booking. It takes a file that was edited by hand, or exported without quoting.
