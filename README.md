@@ -107,32 +107,33 @@ The floor doesn't count what minimums add, so with a high `min_kg` even the best
 On four cores the example takes a tenth of a second, 100 villas with overloaded laundries take 3 seconds for six months, and 500 take half a minute for a year. Light loads add about a second to the example, a few seconds for 100 villas, and up to half a minute for 300 over two years.
 
 ## What's proved, checked and tested
-The proofs start from the season and any stocktake as they were read, and end at the numbers that the report is given. They use [src/rules.stet](src/rules.stet), which states the rules apart from the code. They're about runs that finish, and don't show that every run does.
+The proofs start from the season and any stocktake as they were read, and end at the numbers that the report is given. So reading the files and printing are only tested, and so is that a run finishes with a plan. The rules are stated apart from the code, in [src/rules.stet](src/rules.stet).
 
 **Proved**
-- Clean, in-use, dirty and at-laundry counts add up to the stock held, for each item on each day. The in-use and at-laundry counts are just the pieces that the plan and the stocktake have on beds and away that day.
+- Clean, in-use, dirty and at-laundry counts add up to the stock held, for each item on each day. The in-use and at-laundry counts are just the pieces that are on beds and away that day.
 - A plan from a stocktake starts with just the clean, dirty, away and in-use pieces that were counted. Each comes back, or off its bed, on the day that the stocktake or its booking gives.
-- The rest of the season has the whole season's calendars, capacities, minimums and prices, and just the stays that are still to arrive. With the stays under way, each night needs what it did before.
-- The timetable has every trip that can be made, and no others. A trip leaves and returns on days when the van runs and the laundry is open, and is back on the first such day after the whole turnaround.
+- A stocktake changes no calendar, capacity, minimum or price. No guest is forgotten or counted twice: each night from then on needs the same linen as before.
+- The planner chooses from every trip to a laundry that can be made, and no others. A trip leaves and returns on days when the van runs and the laundry is open, and is back on the first such day after the whole turnaround.
 - Each day's bags for each laundry hold exactly what the plan sends of each item, and none is empty or too heavy. The load's weight is right, and its return day is the one that the plan counts on.
 - The total cost, and each of its four parts, is what the rules charge for the plan. The closing wash is for just the pieces that are dirty on the last day. From a stocktake, nothing is charged for loads away or rentals under way.
-- An item's closing price is its `closing_wash`, or else its lowest price among the laundries that can take it. Reading those laundries' prices and open days, finding that a minimum rules out every load, and which items are refused, are only tested.
-- At any closing price and from any stocktake, no plan that keeps the rules costs less than the floor, and the report is only told that no plan is cheaper when none is.
+- A piece that's dirty at the close is charged its `closing_wash`, or else its lowest price among the laundries that can take it. Whether a `min_kg` rules a laundry out is only tested.
+- No plan that keeps the rules costs less than the floor, and the report only says "No plan is cheaper" when none is. This takes it as given that a laundry which was ruled out by its `min_kg` can't be used.
 - Where no laundry has a minimum, the step that holds back light loads leaves the plan as it is.
-- A season that's read has calendars, prices and needs of matching lengths, no stay that ends after the close, and no piece that's too heavy for a bag.
 
-**Checked on every run.** It's proved that a plan is approved if it keeps these rules, and only then, and the report can only be made from an approved plan.
+**Checked on every run.** The search for a plan isn't proved, so its answer is checked before anything is printed. The check is proved to pass just the plans that keep these rules. If it failed, the program would stop and print no plan.
 - Nothing goes on a bed before it's back from washing, or in the van before it's off the bed, and no count is negative. That includes the pieces that a stocktake has as dirty, away or in use.
-- Every booking gets just what its villa needs, so each night's pieces in use are what the occupied villas need.
-- Every load that the plan sends is on one of the timetable's trips, to a laundry that takes the item, and no laundry is sent more in a day than it takes.
-- No load that the plan sends is lighter than its laundry's `min_kg`.
+- Every booking gets just what its villa needs, for the whole stay.
+- Every load goes on a trip that can be made, to a laundry that takes its items.
+- No load that the plan sends is heavier than its laundry's `kg_per_day`, or lighter than its `min_kg`.
 
-The floor is worked out from the search's guess at what a piece is worth on each day. Its proof needs that worth never to rise, and a clean piece to be worth no more than a new one costs, and that's checked on every run too. If any of these checks failed, the program would stop and print no plan.
+The floor is worked out from estimates that the search makes. What its proof needs of them is checked on every run too.
 
 **Only tested**
 - That the search's answers always pass those checks.
-- How cheap the plan is, including that it's the cheapest where the laundries have room and no minimums, and how close the floor is to it. Tiny seasons, with stays of up to 15 nights, are compared with a search of every choice, and seasons of a few pieces at a range of closing prices and minimums, and from a range of stocktakes.
-- That the season and the stocktake which are read are what the files say, however a name is spaced and whatever other columns hold, and that bad files are refused, including those with a date outside the season.
-- That the stays, and so the plan, are the same as if the cancelled rows weren't in the file.
-- That a laundry which can't take a single piece changes nothing in the report. One whose minimum rules out every load is read as having no room, and the floor's proof takes that as given.
-- The stocktake that `--expect` prints, the tightest dates, the list of rentals, and how everything is printed. test/replay.py follows the printed report day by day, and checks it against the input files, for a large season and 400 small ones, half of them at the limits of each number. It goes through the weekly round for the large one and 200 small ones. test/minimums.sh does both for 200 small seasons with minimums and a busy one. test/report_time.py checks that a very large season's report is quick to write.
+- How cheap the plan is, and how close the floor is to it. Tiny seasons are compared with a search of every choice. They have to get the cheapest plan where the laundries have room and no minimums, or where there are minimums and just one item. With minimums and several items, the tests limit the cost of only a few chosen seasons, and a plan can be far dearer than it need be. [REVIEWS.md](REVIEWS.md) has examples.
+- That the season and the stocktake which are read are what the files say, and that bad files are refused.
+- That the plan is the same as if the cancelled rows weren't in the file.
+- That a laundry which can't take a single piece changes nothing in the report.
+- The stocktake that `--expect` prints, the tightest dates, the list of rentals, and how everything is printed.
+
+test/replay.py follows the printed report day by day, and checks it against the input files, for a large season and 400 small ones, half of them at the limits of each number. It goes through the weekly round for the large one and 200 small ones. test/minimums.sh does both for 200 small seasons with minimums and a busy one. test/report_time.py checks that a very large season's report is quick to write.
