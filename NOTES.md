@@ -1,8 +1,7 @@
 # Notes
 
 ## Open questions about the spec
-- **Must a light load's pieces wait for that same laundry, even if guests need them sooner?** They don't, since rules 2 and 3 come first. They're planned again, so they go with its next load if that's as cheap and there's room. Otherwise the plan uses another laundry, rents, buys, or tops the load up to `min_kg` with other dirty pieces, whichever it finds cheapest.
-- **Should a `min_kg` above `kg_per_day` be refused?** It isn't. A laundry whose limits no load of whole pieces can meet is treated like one with a `kg_per_day` of 0, by rule 7. So it sets no closing price, and an item that no other laundry can take needs a `closing_wash`.
+None.
 
 ## Rules that must always hold
 1. No linen appears or vanishes: clean, in-use, dirty and at-laundry counts add up to the stock held, item by item, every day.
@@ -30,6 +29,8 @@
 - A laundry only sets the closing price if the van can take it a load and fetch it within the season. That's judged over the whole season, even with a stocktake.
 - The van carries any weight at no cost, and calls at every laundry. An off date wins over an extra date.
 - Linen is sent as early as it can be without costing more, given the capacity that its item has and the loads that are held back.
+- A light load's pieces needn't wait for that same laundry. They're planned again, so they go with its next load if that's as cheap and there's room. Otherwise the plan uses another laundry, rents, buys, or tops the load up, whichever it finds cheapest.
+- A `min_kg` that no load of whole pieces can meet isn't refused. By rule 7, its laundry is treated like one with a `kg_per_day` of 0.
 - Where the search finds that topping a light load up costs the same as holding it back, it's held back.
 - A laundry with a minimum still sets the closing price, however few pieces are dirty at the close, so long as some load could meet its limits.
 - A bag holds one kind of item. All of an item's bags in a load are full, apart from the last.
