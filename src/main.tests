@@ -125,10 +125,10 @@ fn with_laundry(agency_text: Str, entry: Str) -> Text {
   agency_text.replace("},\n  \"villas\"", ", {entry}},\n  \"villas\"")
 }
 
-fn run_on(agency_text: Str, bookings_text: Str) -> CommandResult {
+fn run_on(agency_text: Str, bookings_text: Str, options: Str = "") -> CommandResult {
   write_file("agency.json", agency_text)
   write_file("bookings.csv", bookings_text)
-  run_command("agency.json bookings.csv")
+  run_command("{options} agency.json bookings.csv")
 }
 
 fn printed(report: [u8]) -> CommandResult { CommandResult { stdout: report.utf8_lossy() } }
@@ -687,5 +687,33 @@ test "a laundry whose minimum rules out every load doesn't lower the bill" with 
 
     alone = run_on(one_villa.replace(`"kg_per_day": 50`, limits), two_stays)
     expect alone.exit_code == 1 and alone.stderr.contains(`"sheet" needs a "closing_wash"`)
+  })
+}
+
+const unused_laundry_counts: [u8] = embed "../test/unused_laundry_counts.csv"
+
+// Slow has room for the sheets or the towels. Sheets can be rented, so the towels should get it.
+test "a laundry that's sent nothing doesn't change which items get another's room" with scenarios {
+  text = """
+    \{
+      "opens": "2027-06-05", "closes": "2027-06-20", "bag_kg": 15,
+      "van": \{"weekdays": ["tue", "fri"]},
+      "items": \{
+        "sheet": \{"grams": 750, "owned": 4, "buy": 16, "rent_per_week": 2},
+        "towel": \{"grams": 500, "owned": 6, "buy": 9}
+      },
+      "laundries": \{
+        "Slow": \{"turnaround_days": 2, "kg_per_day": 3, "prices": \{"sheet": 1.1, "towel": 0.65}},
+        "Bulk": \{
+          "turnaround_days": 2, "kg_per_day": 2000, "min_kg": 1000,
+          "prices": \{"sheet": 1.1, "towel": 0.65}
+        }
+      },
+      "villas": \{"Azul": \{"sheet": 4, "towel": 6}}
+    }
+    """
+  rows = "villa,arrive,depart\nAzul,2027-06-05,2027-06-14\nAzul,2027-06-19,2027-06-20\n"
+  with_tool(() => {
+    expect run_on(text, rows, "--counts") == printed(unused_laundry_counts)
   })
 }

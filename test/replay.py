@@ -23,6 +23,7 @@ from fractions import Fraction
 DAY = timedelta(days=1)
 WEEKDAYS = ["mon", "tue", "wed", "thu", "fri", "sat", "sun"]
 DATE = r"\w{3} (\d{4}-\d\d-\d\d)"
+EXAMPLE = os.path.join(os.path.dirname(os.path.abspath(__file__)), "..", "example")
 
 # Pieces that are at a laundry, or are rented for a villa, from one day to another.
 Spell = namedtuple("Spell", "first last place item pieces price")
@@ -363,6 +364,18 @@ def replay_within(agency_path, bookings_path, widest_gap):
         assert (plan.total - plan.floor) / plan.total <= widest_gap
 
 
+def example_total(**changes):
+    """Replays the example with these fields for its laundries. A new one starts as Slow's copy."""
+    with open(f"{EXAMPLE}/agency.json") as file:
+        agency = json.load(file)
+    known = dict(agency["laundries"])
+    for name, fields in changes.items():
+        agency["laundries"][name] = {**known.get(name, known["Slow"]), **fields}
+    with open("agency.json", "w") as file:
+        json.dump(agency, file)
+    return replay("agency.json", f"{EXAMPLE}/bookings.csv").total
+
+
 def write_busy_season(villa_count, item_count, day_count, seed=1):
     """Writes a season whose laundries can't keep up. Most villas change over on Saturdays."""
     draw, opens = random.Random(seed), date(2027, 4, 3)
@@ -551,8 +564,6 @@ if sys.argv[1:] == ["--gaps"]:
                     lambda seed: write_busy_season(villas, 5, 7 * weeks, seed))
     sys.exit()
 
-example = os.path.join(os.path.dirname(os.path.abspath(__file__)), "..", "example")
-
 if sys.argv[1:2] == ["--minimums"]:
     size = list(map(int, sys.argv[2:]))
     with_minimums(lambda _: write_busy_season(*(size or [50, 4, 70])), [80])(0)
@@ -561,11 +572,12 @@ if sys.argv[1:2] == ["--minimums"]:
         sys.exit()
 
     # README.md gives this cost.
-    with open(f"{example}/agency.json") as file:
-        ten_kg = file.read().replace('"kg_per_day"', '"min_kg": 10, "kg_per_day"')
-    with open("agency.json", "w") as file:
-        file.write(ten_kg)
-    assert replay("agency.json", f"{example}/bookings.csv").total == Decimal("7938.20")
+    assert example_total(Slow={"min_kg": 10}, Express={"min_kg": 10}) == Decimal("7938.20")
+
+    bulk = {"kg_per_day": 2000, "min_kg": 1000}
+    assert example_total(Slow={"kg_per_day": 60}, Bulk=bulk) <= Decimal("8262.60")
+    assert example_total(Slow={"kg_per_day": 60, "min_kg": 10}, Express={"min_kg": 10},
+                         Bulk=bulk) <= Decimal("8270.30")
 
     for title, write in [("small", write_small_season), ("extreme", write_extreme_season)]:
         replay_many(f"{title} seasons with minimums, and from a stocktake", 100,
@@ -573,7 +585,7 @@ if sys.argv[1:2] == ["--minimums"]:
     sys.exit()
 
 if len(sys.argv) == 1:
-    replay_within(f"{example}/agency.json", f"{example}/bookings.csv", widest_gap=0.001)
+    replay_within(f"{EXAMPLE}/agency.json", f"{EXAMPLE}/bookings.csv", widest_gap=0.001)
     small_gaps = replay_many("small seasons", 100, write_small_season)
     assert small_gaps.count(0) >= 80 and small_gaps[-1] <= 0.03
     replay_many("extreme seasons", 100, write_extreme_season)
