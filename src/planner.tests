@@ -1,6 +1,6 @@
 import ./model { Capacity, Cheap, Extension, Tiny, TinyStart }
 import ./samples { plain_season, stay, with_item }
-import ./season { Away, InUse, Item, Start, max_pieces }
+import ./season { Away, InUse, Item, Laundry, PriceCents, Start, max_pieces }
 
 test "every season gets an approved plan, and no plan is under the floor" (tiny: Tiny) {
   season = tiny.season(2)
@@ -79,6 +79,45 @@ test "minimums that every load meets change nothing" (tiny: Tiny, starts: [TinyS
 
   after = plan_season(season)
   expect after.approved.plans == before.approved.plans and after.floor == before.floor
+}
+
+type Place = Int where 0 <= it <= 2
+type Grams = Int where 0 <= it <= 12
+
+// `above` is how far its minimum is above all the others', and `spare` its capacity above that.
+data Newcomer { place: Place, above: Grams, spare: Grams, is_quick: Bool, prices: [Cheap?; 2] }
+
+fn Newcomer.added_to(self, take season: Season) -> Season {
+  min_grams = 1 + @above + (season.laundries.map(known => Int(known.min_grams)).max() else 0)
+  laundry = Laundry {
+    name: "newcomer",
+    turnaround: if @is_quick { 1 } else { 2 },
+    daily_grams: min_grams + @spare,
+    min_grams,
+    is_open: List.filled(season.day_count, true),
+  }
+
+  Season {
+    ..season,
+    laundries: season.laundries[..@place] + [laundry] + season.laundries[@place..],
+    items: List.filled_by(season.items.size, at => {
+      var item = copy season.items[at]
+      item.wash_prices.insert(@place, @prices[at].map(cents => PriceCents(cents)))
+      item
+    }),
+  }
+}
+
+test "adding a laundry whose minimum is the highest never raises the total" (
+  tiny: Tiny,
+  grams: [Capacity; 2]?,
+  starts: [TinyStart; 2]?,
+  newcomer: Newcomer,
+) {
+  var season = tiny.season(2)
+  if grams is some(drawn) { season = model.with_minimums(season, drawn) }
+  if starts is some(drawn) { season = model.with_starts(season, drawn) }
+  expect plan_season(newcomer.added_to(season)).total() <= plan_season(season).total()
 }
 
 // Two items are each needed twice. Only one express load, of 10 kg, can be back in between.

@@ -538,6 +538,25 @@ def mend_mistakes():
         json.dump(agency, file)
 
 
+def check_newcomers(seed):
+    """Adds laundries with ever higher minimums to a busy season, none of which may cost anything."""
+    draw = random.Random(f"newcomers {seed}")
+    write_busy = with_closing_washes(lambda seed: write_busy_season(6, 3, 42, seed), [0.5, 1, 3])
+    with_minimums(write_busy, [0, 0, 50])(seed)
+    agency, _ = read_files("agency.json", "bookings.csv")
+    total = replay("agency.json", "bookings.csv").total
+    for name in ["Bulk", "Plant"]:
+        laundries = list(agency["laundries"].items())
+        least = max(laundry["min_kg"] for _, laundry in laundries) + draw.choice([1, 10, 30, 1000])
+        newcomer = {**draw.choice(laundries)[1], "min_kg": least, "kg_per_day": 2 * least}
+        laundries.insert(draw.randint(0, len(laundries)), (name, newcomer))
+        agency["laundries"] = dict(laundries)
+        with open("agency.json", "w") as file:
+            json.dump(agency, file, default=float)
+        before, total = total, replay("agency.json", "bookings.csv").total
+        assert total <= before, f"seed {seed}: {name} raises the total from {before} to {total}"
+
+
 def replay_many(title, count, write_season, again=False):
     """Replays a season for each seed, and returns how far each plan is above its floor, sorted."""
     gaps = []
@@ -578,6 +597,8 @@ if sys.argv[1:2] == ["--minimums"]:
     assert example_total(Slow={"kg_per_day": 60}, Bulk=bulk) <= Decimal("8262.60")
     assert example_total(Slow={"kg_per_day": 60, "min_kg": 10}, Express={"min_kg": 10},
                          Bulk=bulk) <= Decimal("8270.30")
+    for seed in range(15):
+        check_newcomers(seed)
 
     for title, write in [("small", write_small_season), ("extreme", write_extreme_season)]:
         replay_many(f"{title} seasons with minimums, and from a stocktake", 100,
