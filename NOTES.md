@@ -15,6 +15,7 @@ None.
 9. A plan from a stocktake starts from just what I counted, whatever `owned` says. No piece that's dirty, away or in use goes on a bed until it's back from washing.
 10. No load that the plan sends is lighter than its laundry's `min_kg`. A load is all that goes to one laundry on one day. One that's away at a stocktake may be any weight.
 11. Where no laundry has a minimum, every answer is what it was before there were minimums.
+12. Adding a laundry whose `min_kg` is higher than every other's never raises the total, if the closing prices stay the same.
 
 ## Other rules
 - The van runs in the morning, before the beds are changed. What it brings back on Saturday can go on Saturday's beds, and what's stripped on Saturday waits for the next van.
@@ -37,7 +38,7 @@ None.
 - No spare linen is held back, so a cheap plan often empties the shelf. To keep a reserve, give a lower `owned`, or in a stocktake a lower `clean`.
 - The ten tightest dates are listed, of those on which beds are made. An item's slack is its clean pieces left, less those rented that day, for each piece needed. A date is ranked by its item with the least slack, then by the larger need, and then by the earlier date.
 - Among stays with the same dates, rented pieces go to the villas whose names sort first. Capitals sort before small letters, and accented letters after both.
-- The search stops when the plan is within 0.1% of the cost that no plan can beat, or after a fixed number of rounds. Light loads are dealt with after that, in a number of steps that's set by the season's size. The same files always give the same plan.
+- The search stops when the plan is within 0.1% of the cost that no plan can beat, or after a fixed number of rounds. Light loads are dealt with after that, in a number of steps that's set by the season's size. All this is done again without the laundries whose minimum is highest, then without the next highest too, and so on. The cheapest plan wins, or in a tie the one that was found first. The same files always give the same plan.
 - The bookings may also be separated by tabs or bars, and blank rows are skipped. They're refused if `villa`, `arrive`, `depart` or `status` heads two columns, or a row has more or fewer cells than the header, even if it's cancelled.
 - A cancelled row's villa and dates aren't checked, it overlaps nothing, and it isn't counted as a stay. Only a column headed `status`, in any capitals, can cancel a row, so one headed `Estado` is ignored.
 - A booking is refused if its villa is unknown, it has no night, it overlaps another for that villa, or it isn't wholly inside the season.

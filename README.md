@@ -58,6 +58,8 @@ A laundry's `min_kg` is the lightest load that it accepts, over all items on one
 
 A minimum of 10 kg at both laundries raises the example's cost by €5.00, from €7,933.20 to €7,938.20. It then has 45 loads in place of 54, and the lightest weighs 10.05 kg.
 
+Adding a laundry whose `min_kg` is higher than every other's never raises the total, if the closing prices stay the same. Adding any other laundry can, even if it's sent nothing, so compare the totals with and without it.
+
 Each piece that's still dirty at the close is charged its item's `closing_wash`, from €0 to €10,000, if it has one. Otherwise it's charged the item's lowest price among the laundries that can take it: those that have a price for it, have a `kg_per_day` that holds one piece, have no `min_kg` that rules out every load of whole pieces, and can be taken a load and have it fetched by the van within the season. That's judged over the whole season, even with a stocktake. If there's no such laundry, the item needs a `closing_wash`.
 
 A small cheap laundry, such as your own machine, still sets that price, and the plan then leaves the last loads unsent rather than pay more for them. To get them sent, give a `closing_wash` above the price of the laundry that should wash them.
@@ -118,7 +120,7 @@ The proofs start from the season and any stocktake as they were read, and end at
 - The total cost, and each of its four parts, is what the rules charge for the plan. The closing wash is for just the pieces that are dirty on the last day. From a stocktake, nothing is charged for loads away or rentals under way.
 - A piece that's dirty at the close is charged its `closing_wash`, or else its lowest price among the laundries that can take it. Whether a `min_kg` rules a laundry out is only tested.
 - No plan that keeps the rules costs less than the floor, and the report only says "No plan is cheaper" when none is. This takes it as given that a laundry which was ruled out by its `min_kg` can't be used.
-- Where no laundry has a minimum, the step that holds back light loads leaves the plan as it is.
+- Where no laundry has a minimum, the steps that deal with light loads and try fewer laundries leave the plan as it is.
 
 **Checked on every run.** The search for a plan isn't proved, so its answer is checked before anything is printed. The check is proved to pass just the plans that keep these rules. If it failed, the program would stop and print no plan.
 - Nothing goes on a bed before it's back from washing, or in the van before it's off the bed, and no count is negative. That includes the pieces that a stocktake has as dirty, away or in use.
@@ -134,6 +136,7 @@ The floor is worked out from estimates that the search makes. What its proof nee
 - That the season and the stocktake which are read are what the files say, and that bad files are refused.
 - That the plan is the same as if the cancelled rows weren't in the file.
 - That a laundry which can't take a single piece changes nothing in the report.
+- That adding a laundry with the highest minimum never raises the total.
 - The stocktake that `--expect` prints, the tightest dates, the list of rentals, and how everything is printed.
 
 test/replay.py follows the printed report day by day, and checks it against the input files, for a large season and 400 small ones, half of them at the limits of each number. It goes through the weekly round for the large one and 200 small ones. test/minimums.sh does both for 200 small seasons with minimums and a busy one. test/report_time.py checks that a very large season's report is quick to write.

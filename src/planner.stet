@@ -48,11 +48,8 @@ fn plan_by_shares(season: Season, trips: [Trip], market: Market) -> List<ItemPla
   plans
 }
 
-pub fn plan_season(season: Season) -> Outcome {
-  claim result.approved.season == season
-
-  trips = timetable.trips(season)
-  var market = Market.open(season, trips)
+// Returns the cheapest plans that it finds on these trips, which the market was opened for.
+fn search(season: Season, trips: [Trip], edit market: Market) -> List<ItemPlan> {
   var best = plan_by_shares(season, trips, market)
   for _ in 0..max_attempts {
     best_cost = cost.of_season(season, best).total()
@@ -63,7 +60,39 @@ pub fn plan_season(season: Season) -> Outcome {
     if cost.of_season(season, plans).total() < best_cost { best = plans }
   }
 
-  best = minimums.keep(season, trips, best, minimums.max_steps(season))
+  minimums.keep(season, trips, best, minimums.max_steps(season))
+}
+
+// The market shares out capacity as if there were no minimums, so a laundry that turns out to be of
+// little use can mislead it. This searches again without the laundries whose minimum is highest,
+// then without the next highest too, and so on. Each search is just what it would be if those
+// laundries weren't listed, which is what keeps rule 12.
+fn try_fewer_laundries(season: Season, trips: [Trip], take best: List<ItemPlan>) -> List<ItemPlan> {
+  // Rule 11: with no minimums, nothing changes.
+  claim if season.laundries.all(laundry => laundry.min_grams == 0) { result == old best }
+
+  var left = copy trips
+  loop {
+    highest = left.map(trip => season.laundries[trip.laundry].min_grams).max() else 0
+    if highest == 0 { return best }
+    left.retain(trip => season.laundries[trip.laundry].min_grams < highest)
+
+    // If no plan on these trips can be cheaper, none on fewer can.
+    best_cost = cost.of_season(season, best).total()
+    var market = Market.open(season, left)
+    if market.estimated_floor() >= best_cost { return best }
+
+    plans = search(season, left, edit market)
+    if cost.of_season(season, plans).total() < best_cost { best = plans }
+  }
+}
+
+pub fn plan_season(season: Season) -> Outcome {
+  claim result.approved.season == season
+
+  trips = timetable.trips(season)
+  var market = Market.open(season, trips)
+  best = try_fewer_laundries(season, trips, search(season, trips, edit market))
   approved = audit.approve(season, best) catch e { panic("the planner broke a rule: {e}") }
   Outcome {
     cost: cost.of_season(season, approved.plans),

@@ -66,7 +66,10 @@ test "with any minimums, there's an approved plan, and no plan is under the floo
   expect outcome.floor <= model.lowest_cost(season) <= outcome.total()
 }
 
-test "minimums that every load meets change nothing" (tiny: Tiny, starts: [TinyStart; 2]) {
+test "minimums that every load meets change nothing, unless it's cheaper without the highest" (
+  tiny: Tiny,
+  starts: [TinyStart; 2],
+) {
   var season = model.with_starts(tiny.season(2), starts)
   before = plan_season(season)
   for index, edit laundry in season.laundries {
@@ -78,7 +81,13 @@ test "minimums that every load meets change nothing" (tiny: Tiny, starts: [TinyS
   }
 
   after = plan_season(season)
-  expect after.approved.plans == before.approved.plans and after.floor == before.floor
+  expect after.floor == before.floor
+
+  highest = season.laundries.map(laundry => laundry.min_grams).max() else 0
+  washes = after.approved.plans.flat_map(plan => plan.washes)
+  avoids_highest = washes.all(wash => season.laundries[wash.trip.laundry].min_grams < highest)
+  expect after.approved.plans == before.approved.plans
+    or (avoids_highest and after.total() < before.total())
 }
 
 type Place = Int where 0 <= it <= 2
