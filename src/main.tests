@@ -441,7 +441,8 @@ test "a mistake in a stocktake names its file, and no plan is printed" with scen
     expect run_from(small_express, four_stays, on_the_21st.replace("Azul", "Brisa"))
       == CommandResult {
         exit_code: 1,
-        stderr: "linen: stocktake.json: \"rented\" lists \"Brisa\", which has no stay under way\n",
+        stderr: "linen: stocktake.json: \"rented\" lists \"Brisa\", which has no stay under way."
+          + " The bookings must include stays under way\n",
       }
 
     expect run_command("--stocktake x agency.json bookings.csv")
@@ -481,7 +482,9 @@ test "a plan from one stocktake expects the next" with scenarios {
       "away": [
         \{"laundry": "Slow", "back": "2027-06-28", "pieces": \{"sheet": 1}}
       ],
-      "rented": \{}
+      "rented": \{
+        "Brisa": \{}
+      }
     }
     """
   with_tool(() => {
@@ -654,7 +657,9 @@ test "the daily counts and the expected stocktake have held pieces as dirty" wit
       "clean": \{"sheet": 0, "towel": 0},
       "dirty": \{"sheet": 2, "towel": 2},
       "away": [],
-      "rented": \{}
+      "rented": \{
+        "Brisa": \{}
+      }
     }
     """
   with_tool(() => {
@@ -715,5 +720,41 @@ test "a laundry that's sent nothing doesn't change which items get another's roo
   rows = "villa,arrive,depart\nAzul,2027-06-05,2027-06-14\nAzul,2027-06-19,2027-06-20\n"
   with_tool(() => {
     expect run_on(text, rows, "--counts") == printed(unused_laundry_counts)
+  })
+}
+
+const three_villas = """
+  \{
+    "opens": "2027-06-05", "closes": "2027-06-13", "bag_kg": 15,
+    "van": \{"weekdays": ["tue", "fri"]},
+    "items": \{"sheet": \{"grams": 750, "owned": 4, "buy": 16, "rent_per_week": 2}},
+    "laundries": \{"Slow": \{"turnaround_days": 2, "kg_per_day": 50, "prices": \{"sheet": 1.1}}},
+    "villas": \{"Azul": \{"sheet": 4}, "Brisa": \{"sheet": 2}, "Cala": \{"sheet": 1}}
+  }
+  """
+
+test "the expected stocktake lists a stay that rents nothing, so the bookings can't lose it"
+    with scenarios {
+  azul = "Azul,2027-06-05,2027-06-13\n"
+  rows = "villa,arrive,depart\n{azul}Brisa,2027-06-07,2027-06-10\nCala,2027-06-10,2027-06-13\n"
+  stocktake = """
+    \{
+      "date": "2027-06-10",
+      "clean": \{"sheet": 0},
+      "dirty": \{"sheet": 0},
+      "away": [],
+      "rented": \{
+        "Azul": \{},
+        "Brisa": \{"sheet": 2}
+      }
+    }
+    """
+  with_tool(() => {
+    expect expected_on("2027-06-10", three_villas, rows) == printed("{stocktake}\n")
+    expect run_from(three_villas, rows.replace(azul, ""), stocktake) == CommandResult {
+      exit_code: 1,
+      stderr: "linen: stocktake.json: \"rented\" lists \"Azul\", which has no stay under way."
+        + " The bookings must include stays under way\n",
+    }
   })
 }

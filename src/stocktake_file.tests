@@ -130,7 +130,8 @@ test "a load may only hold pieces that its laundry has a price for, but any weig
 }
 
 test "a villa only has rented pieces during a stay, if it needs them and they're for rent" {
-  no_stay = `"rented" lists "Brisa", which has no stay under way`
+  no_stay = `"rented" lists "Brisa", which has no stay under way.`
+    + " The bookings must include stays under way"
   expect refusal("2027-06-12", "2027-06-10") == no_stay
   expect refusal("2027-06-12", each("2027-06-11", "2027-06-14")) == "no mistake"
   expect refusal_of(sample.replace("06-14", "06-18").replace("06-12", "06-15")) == no_stay
