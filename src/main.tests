@@ -758,3 +758,49 @@ test "the expected stocktake lists a stay that rents nothing, so the bookings ca
     }
   })
 }
+
+type Arrival = Int where 5 <= it <= 12
+type JuneDay = Int where 5 <= it <= 13
+data DrawnStay { arrive: Arrival, depart: JuneDay }
+
+fn june(day: Int) -> Text { "2027-06-{day.zero_pad(2)}" }
+
+fn expected_for(season: Season, day: JuneDay) -> Text {
+  morning = season.day_of(time.Date.of(2027, 6, day) else panic("that's a date"))
+  expectation.as_json(planner.plan_season(season).approved, morning else panic("it's planned"))
+}
+
+// An agency with no items has no pieces in use to tell its stays by.
+test "an expected stocktake is refused if, and only if, the bookings lose a stay that's under way" (
+  drawn: [DrawnStay; 3],
+  days: [JuneDay; 2],
+  is_second_round: Bool,
+) {
+  no_items = three_villas
+    .replace(`"sheet": {"grams": 750, "owned": 4, "buy": 16, "rent_per_week": 2}`, "")
+    .replace(`"sheet": 1.1`, "")
+    .replace(`"sheet": 4`, "")
+    .replace(`"sheet": 2`, "")
+    .replace(`"sheet": 1`, "")
+  setup = agency.read(each(three_villas, no_items))
+  villas = ["Azul", "Brisa", "Cala"]
+  stays = drawn.map(stay => DrawnStay { ..stay, depart: max(stay.depart, stay.arrive + 1) })
+  rows = List.filled_by(3, at => "{villas[at]},{june(stays[at].arrive)},{june(stays[at].depart)}\n")
+  text = "villa,arrive,depart\n{rows.join("")}"
+
+  var season = bookings.read(setup, text)
+  if is_second_round {
+    season = stocktake_file.read(setup, season, expected_for(season, min(days[0], days[1])))
+  }
+
+  day = max(days[0], days[1])
+  stocktake = expected_for(season, day)
+  for at, stay in stays {
+    fewer = bookings.read(setup, text.replace(rows[at], ""))
+    if stay.arrive < day <= stay.depart {
+      expect stocktake_file.read(setup, fewer, stocktake) fails agency.Mistake { .. }
+    } else {
+      _ = stocktake_file.read(setup, fewer, stocktake)
+    }
+  }
+}

@@ -288,7 +288,7 @@ def replay(agency_path, bookings_path, stocktake=None):
     return Plan(total, floor, closing, counts, loads, rentals)
 
 
-def check_expected(agency, plan, day, arguments):
+def check_expected(agency, bookings, plan, day, arguments):
     """Checks that --expect prints what the plan has that morning, in order, and returns that."""
     def pieces_by(key, spells):
         found = defaultdict(Counter)
@@ -299,13 +299,15 @@ def check_expected(agency, plan, day, arguments):
 
     laundries = list(agency["laundries"])
     away = pieces_by(lambda load: (load.last, laundries.index(load.place)), plan.loads)
+    rented = {stay["villa"]: {} for stay in under_way(bookings, str(day))}
+    rented.update(pieces_by(lambda rental: rental.place, plan.rentals))
     expected = {
         "date": str(day),
         "clean": {item: plan.counts[str(day - DAY), item][0] for item in agency["items"]},
         "dirty": {item: plan.counts[str(day - DAY), item][2] for item in agency["items"]},
         "away": [{"laundry": laundries[at], "back": str(back), "pieces": pieces}
                  for (back, at), pieces in away],
-        "rented": dict(pieces_by(lambda rental: rental.place, plan.rentals))}
+        "rented": dict(sorted(rented.items()))}
     printed = json.loads(run("--expect", str(day), *arguments))
     assert json.dumps(printed) == json.dumps(expected), (printed, expected)
     return printed
@@ -335,7 +337,7 @@ def replay_again(agency_path, bookings_path, plan, seed):
     agency, bookings = read_files(agency_path, bookings_path)
     paths, draw = [agency_path, bookings_path], random.Random(f"stocktake {seed}")
     day = draw.choice(days_from(agency["opens"], agency))
-    stocktake = check_expected(agency, plan, day, paths)
+    stocktake = check_expected(agency, bookings, plan, day, paths)
 
     # The rest of the first plan is one way to go on, and any way to go on completes the first plan.
     left = plan.closing + sum(spell.price for spell in plan.loads + plan.rentals
@@ -352,7 +354,7 @@ def replay_again(agency_path, bookings_path, plan, seed):
                 pieces[item] = 0
     rest = replay(*paths, stocktake)
     later = draw.choice(days_from(str(day), agency)[:10])
-    check_expected(agency, rest, later, [*stocktake_options(stocktake), *paths])
+    check_expected(agency, bookings, rest, later, [*stocktake_options(stocktake), *paths])
     return rest
 
 
