@@ -16,6 +16,7 @@ None.
 10. No load that the plan sends is lighter than its laundry's `min_kg`. A load is all that goes to one laundry on one day. One that's away at a stocktake may be any weight.
 11. Where no laundry has a minimum, every answer is what it was before there were minimums.
 12. Adding a laundry whose `min_kg` is higher than every other's never raises the total, if the closing prices stay the same.
+13. A stocktake that `--expect` printed is refused if a villa that had a stay under way has none in the bookings.
 
 ## Other rules
 - The van runs in the morning, before the beds are changed. What it brings back on Saturday can go on Saturday's beds, and what's stripped on Saturday waits for the next van.

@@ -22,7 +22,7 @@ Bookings change, towels go missing and loads run late. So each week, plan on fro
 
        tmp/linen --expect 2027-07-10 agency.json bookings.csv > july-10.json
 
-2. **Correct.** Count the linen before the van comes or beds are changed, and edit july-10.json to match. It includes what the plan buys, so take off anything that you haven't bought. Then bring the bookings up to date.
+2. **Correct.** Count the linen before the van comes or beds are changed, and edit july-10.json to match. It includes what the plan buys, so take off anything that you haven't bought. Then bring the bookings up to date, and keep the stays that are under way, since their beds hold some of your linen.
 
 3. **Plan again.** The plan runs from that date to the close, and its cost is what's still to spend. Under `BUY NOW`, compare `Counted` with `Owned` and what you've bought, to see what's been lost.
 
@@ -76,7 +76,8 @@ A **stocktake** is JSON, with the agency's rules for fields, names and numbers:
         {"laundry": "Slow", "back": "2027-06-21", "pieces": {"towel": 1}}
       ],
       "rented": {
-        "Azul": {"sheet": 3}
+        "Azul": {"sheet": 3},
+        "Brisa": {}
       }
     }
 
@@ -88,6 +89,8 @@ A **stocktake** is JSON, with the agency's rules for fields, names and numbers:
 | `rented` | Optionally, the rented pieces in each villa that has a stay under way, up to what it needs. They have to be items that can be rented. |
 
 A stay is under way if it arrived before `date` and departs on or after it. Its beds hold what its villa needs, and those pieces are ours unless they're in `rented`. The stock is our clean, dirty, away and in-use pieces, whatever `owned` says, up to a billion of each item. Loads away and rentals under way are already paid for, and aren't listed in the plan. Stays that ended earlier are checked, and otherwise left out.
+
+`--expect` lists every villa with a stay under way in `rented`, with `{}` if it rents nothing. A stocktake is refused if it lists a villa that has no such stay in the bookings. You may leave villas out, but those aren't checked: if such a villa's stay is missing from the bookings, the linen on its beds looks lost.
 
 ## How cheap it is
 Where the laundries have room for everything and no minimums, the plan is the cheapest there is. Otherwise it may not be, so the report also gives a cost that no plan can beat, which we call the floor.
@@ -137,6 +140,7 @@ The floor is worked out from estimates that the search makes. What its proof nee
 - That the plan is the same as if the cancelled rows weren't in the file.
 - That a laundry which can't take a single piece changes nothing in the report.
 - That adding a laundry with the highest minimum never raises the total.
+- That an expected stocktake is refused if the bookings have lost a stay that's under way.
 - The stocktake that `--expect` prints, the tightest dates, the list of rentals, and how everything is printed.
 
 test/replay.py follows the printed report day by day, and checks it against the input files, for a large season and 400 small ones, half of them at the limits of each number. It goes through the weekly round for the large one and 200 small ones. test/minimums.sh does both for 200 small seasons with minimums and a busy one. test/report_time.py checks that a very large season's report is quick to write.

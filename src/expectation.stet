@@ -39,19 +39,30 @@ fn loads_away(approved: Approved, day: Day) -> Map<(Day, Size), List<Tally>> {
   loads
 }
 
-// Returns the rented pieces on each villa's beds. A villa has at most one stay under way.
+// Returns the villas that have a stay under way. None has more than one.
+fn occupied_villas(season: Season, day: Day) -> List<Text> {
+  var villas = season.stays.filter(stay => is_under_way(stay, day)).map(stay => stay.villa)
+  if season.origin is :stocktake(earlier) {
+    villas += earlier.filter(stay => day <= stay.depart).map(stay => stay.villa)
+  }
+
+  villas
+}
+
+// Returns the rented pieces on each occupied villa's beds. One that rents nothing is listed too, so
+// that the stocktake is refused if its stay goes missing from the bookings.
 fn rented_in_villas(approved: Approved, day: Day) -> Map<Text, List<Tally>> {
-  var villas = Map<Text, List<Tally>>()
+  var villas = Map.of(occupied_villas(approved.season, day), villa => (villa, List<Tally>()))
   for item, plan in approved.plans {
     for stay in approved.season.items[item].start.in_use {
       if stay.rented == 0 or stay.depart < day { continue }
-      villas.get_or_insert(stay.villa, []).push(Tally { item, pieces: stay.rented })
+      villas[stay.villa].push(Tally { item, pieces: stay.rented })
     }
 
     for at, stay in approved.season.stays {
       pieces = plan.fittings[at].rented
       if pieces == 0 or not is_under_way(stay, day) { continue }
-      villas.get_or_insert(stay.villa, []).push(Tally { item, pieces })
+      villas[stay.villa].push(Tally { item, pieces })
     }
   }
 

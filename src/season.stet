@@ -58,10 +58,13 @@ pub data Stay {
   needs: List<Pieces>,  // There's one for each item.
 } where arrive < depart
 
+// A stay that arrived before the first day.
+pub data UnderWay { villa: Text, depart: Day }
+
 // After a stocktake, a season is just what's left of the agency's, and opens on the stocktake's
 // day. The stays that are under way then aren't among its `stays`, since their beds are already
 // made.
-pub type Origin = opening_day | stocktake(stays_under_way: Size)
+pub type Origin = opening_day | stocktake(stays_under_way: List<UnderWay>)
 
 pub data Season {
   opens: time.Date,

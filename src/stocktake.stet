@@ -1,6 +1,6 @@
 // What's really there on one morning, and the rest of the season that it leaves to plan.
 import ./rules
-import ./season { Away, Day, InUse, Item, Laundry, Pieces, Season, Start, Stay, max_days }
+import ./season { Away, Day, InUse, Item, Laundry, Pieces, Season, Start, Stay, UnderWay, max_days }
 
 // A load that's at a laundry. `pieces` has an entry for each item.
 pub data Load { laundry: Size, back: Day, pieces: List<Pieces> }
@@ -12,7 +12,7 @@ pub data Stocktake {
   clean: List<Pieces>,
   dirty: List<Pieces>,
   away: List<Load>,
-  rented: Map<Text, List<Pieces>>,  // This has the villas whose beds hold rented pieces.
+  rented: Map<Text, List<Pieces>>,  // A villa that's left out rents nothing.
 }
 
 // Whether the stay's linen is on the beds that morning.
@@ -84,6 +84,7 @@ pub fn Stocktake.rest_of(self, season: Season) -> Season {
     }
   }
 
+  under_way = season.stays.filter(stay => is_under_way(stay, @day))
   Season {
     opens: season.date(@day),
     day_count: season.day_count - @day,
@@ -98,6 +99,9 @@ pub fn Stocktake.rest_of(self, season: Season) -> Season {
       is_open: laundry.is_open[@day..],
     }),
     stays: still_to_come(season.stays, @day),
-    origin: :stocktake(season.stays.count(stay => is_under_way(stay, @day))),
+    origin: :stocktake(under_way.map(stay => UnderWay {
+      villa: stay.villa,
+      depart: stay.depart - @day,
+    })),
   }
 }

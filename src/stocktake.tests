@@ -17,7 +17,9 @@ test "stays that ended are left out, those under way are in use, and the rest ar
 
   rest = stocktake.rest_of(season)
   expect rest.date(0) == season.date(4) and rest.day_count == 6
-  expect rest.stays == [stay(0, 2, 8)] and rest.origin == :stocktake(2)
+  expect rest.stays == [stay(0, 2, 8)]
+  expect rest.origin
+    == :stocktake([UnderWay { villa: "Azul", depart: 0 }, UnderWay { villa: "Brisa", depart: 5 }])
   expect rest.items[0].start == Start {
     clean: 16,
     dirty: 32,

@@ -101,8 +101,10 @@ fn read_rentals(
       fail mistake(`"rented"`, "lists \"{villa}\", which isn't one of the villas")
     }
 
-    needs = occupied.get(villa)
-      else fail mistake(`"rented"`, "lists \"{villa}\", which has no stay under way")
+    needs = occupied.get(villa) else fail mistake(
+      `"rented"`,
+      "lists \"{villa}\", which has no stay under way. The bookings must include stays under way",
+    )
     rented[villa] = read_rental(season, villa, needs, pieces)
   }
 
