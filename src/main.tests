@@ -804,3 +804,27 @@ test "an expected stocktake is refused if, and only if, the bookings lose a stay
     }
   }
 }
+
+const full_load_counts: [u8] = embed "../test/full_load_counts.csv"
+
+// Only two sheets and three towels weigh just 3 kg.
+test "a laundry that only takes full loads is sent the one mix that makes one" with scenarios {
+  text = """
+    \{
+      "opens": "2027-06-05", "closes": "2027-06-13", "bag_kg": 15,
+      "van": \{"weekdays": ["tue", "fri"]},
+      "items": \{
+        "sheet": \{"grams": 900, "owned": 4, "buy": 16},
+        "towel": \{"grams": 400, "owned": 5, "buy": 9}
+      },
+      "laundries": \{"Slow": \{
+        "turnaround_days": 2, "kg_per_day": 3, "min_kg": 3, "prices": \{"sheet": 1.1, "towel": 0.65}
+      }},
+      "villas": \{"Azul": \{"sheet": 4, "towel": 5}}
+    }
+    """
+  rows = "villa,arrive,depart\nAzul,2027-06-05,2027-06-07\nAzul,2027-06-12,2027-06-13\n"
+  with_tool(() => {
+    expect run_on(text, rows, "--counts") == printed(full_load_counts)
+  })
+}

@@ -5,6 +5,7 @@ It works from the input files and the report's text alone, so it also covers the
 and prints, which the proofs don't. Given VILLAS ITEMS DAYS, it tries just a season of that size.
 Some seasons are then planned again, from the stocktake that's expected and from a changed one.
 Given --minimums, it tries seasons whose laundries have a `min_kg`, or just one of a given size.
+Given --full-loads, it tries seasons in which each `min_kg` is the laundry's `kg_per_day`.
 Given --gaps, it measures how far plans are above the floor, for the table in README.md.
 """
 import csv
@@ -583,6 +584,10 @@ if sys.argv[1:] == ["--gaps"]:
     for villas, weeks in [(6, 10), (20, 20), (50, 20), (100, 26)]:
         replay_many(f"{villas} villas, {weeks} weeks, overloaded", 30,
                     lambda seed: write_busy_season(villas, 5, 7 * weeks, seed))
+    sys.exit()
+
+if sys.argv[1:] == ["--full-loads"]:
+    assert example_total(Slow={"min_kg": 110}, Express={"min_kg": 40}) < 10_000
     sys.exit()
 
 if sys.argv[1:2] == ["--minimums"]:
