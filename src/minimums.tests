@@ -2,7 +2,7 @@ import ./audit
 import ./model { Capacity, Tiny, TinyStart }
 import ./planner
 import ./samples { plain_season, stay, with_item }
-import ./season { Grams }
+import ./season { Grams, Item, Pieces, Start, Stay }
 
 // Returns the season with these minimums at the slow and express laundries.
 fn with_minimums(take season: Season, slow: Grams, express: Grams) -> Season {
@@ -71,6 +71,47 @@ test "a load is topped up with the item that costs least to add, wherever it's l
 test "with minimums, no plan for one item is cheaper" (tiny: Tiny, grams: [Capacity; 2]) {
   season = model.with_few_pieces(model.with_minimums(tiny.season(1), grams))
   expect planner.plan_season(season).total() == model.lowest_cost(season)
+}
+
+type Weight = Int where 100 <= it <= 999
+type Count = Int where 0 <= it <= 12
+type Leeway = Int where 0 <= it <= 50
+
+// The load that's known to exist has `in_load` of its pieces, and leaves `left_over` on the pile.
+data DrawnItem { grams: Weight, in_load: Count, left_over: Count }
+
+// The second stay needs all the linen that the first soiled, and only day 2's van has it back in
+// time. One laundry's limits are close around the known load. The other takes any load or none, but
+// is dearer, as are renting and buying.
+test "a load is sent if any mix of the pile's pieces makes it, and washing is worth it" (
+  drawn: [DrawnItem; 3],
+  below: Leeway,
+  above: Leeway,
+  other_has_room: Bool,
+) {
+  grams = drawn.sum(item => item.grams * item.in_load)
+  if grams == 0 { return }
+
+  picky = each(0, 1)
+  var season = plain_season(5, owned: 0, stays: [])
+  season.laundries[picky].min_grams = grams - below
+  season.laundries[picky].daily_grams = grams + above
+  if not other_has_room { season.laundries[1 - picky].daily_grams = 0 }
+  for edit laundry in season.laundries { laundry.turnaround = 1 }
+
+  needs = drawn.map(item => Pieces(item.in_load + item.left_over))
+  season = Season {
+    ..season,
+    items: List.filled_by(drawn.size, at => Item {
+      ..season.items[0],
+      grams: drawn[at].grams,
+      start: Start { clean: needs[at] },
+      wash_prices: if picky == 0 { [100, 200] } else { [200, 100] },
+    }),
+    stays: [Stay { ..stay(0, 1, 0), needs }, Stay { ..stay(3, 4, 0), needs }],
+  }
+
+  expect audit.grams_sent(season, planner.plan_season(season).approved.plans, picky, day: 2) > 0
 }
 
 // Plans the first item with the laundries to itself, and then gives the search these steps.

@@ -588,6 +588,11 @@ if sys.argv[1:] == ["--gaps"]:
 
 if sys.argv[1:] == ["--full-loads"]:
     assert example_total(Slow={"min_kg": 110}, Express={"min_kg": 40}) < 10_000
+
+    # The search has enough steps to finish the first season, but not the second.
+    for size in [(10, 5, 70), (20, 4, 365)]:
+        with_minimums(lambda _: write_busy_season(*size), [100])(0)
+        replay_within("agency.json", "bookings.csv", widest_gap=0.35)
     sys.exit()
 
 if sys.argv[1:2] == ["--minimums"]:
