@@ -24,3 +24,84 @@ pub fn can_weigh(weights: [PieceGrams], least: Grams, most: Grams) -> Bool {
 
   lightest.any(grams => grams + max(max(least, 1) - grams, 0).round_up(step) <= most)
 }
+
+// A load has so many `pieces` of one weight, and could have up to `at_hand`.
+pub data Heap { grams: PieceGrams, pieces: Int, at_hand: Int } where 0 <= pieces <= at_hand
+
+// Adds pieces to the heap at this position, or takes them off if `pieces` is negative.
+data Change { heap: Size, pieces: Int }
+
+// This is every weight that's too light for a minimum of 1,000 kg. It bounds the time and memory
+// that a heavier load can take.
+const max_weights_tried = 1_000_000
+
+type TooManyWeights {}
+
+fn weight(load: [Heap]) -> Int { load.sum(heap => heap.pieces * heap.grams) }
+
+// Makes the changes that lead to this weight. `last_changes` has the last one for each weight.
+fn changed_to(grams: Int, load: [Heap], last_changes: Map<Int, Change?>) -> List<Heap> {
+  var pieces = load.map(heap => heap.pieces), left = grams
+  while last_changes[left] is some(last) {
+    pieces[last.heap] += last.pieces
+    left -= last.pieces * load[last.heap].grams
+  }
+
+  List.filled_by(load.size, at => Heap { ..load[at], pieces: pieces[at] })
+}
+
+// Tries each weight that a light load can be given, by changing no heap by over `reach` pieces.
+fn mix_within(reach: Int, load: [Heap], least: Grams, most: Grams) -> List<Heap>? {
+  // Pieces come off first, so that a weight above `most` is never on the way to an answer.
+  widest = List.filled_by(load.size, at => Change { heap: at, pieces: -load[at].pieces })
+    + List.filled_by(load.size, at => Change {
+      heap: at,
+      pieces: load[at].at_hand - load[at].pieces,
+    })
+
+  var last_changes = Map<Int, Change?>()
+  last_changes[weight(load)] = none
+  for change in widest {
+    for from in last_changes.keys() {
+      for count in 1..=min(change.pieces.abs(), reach) {
+        pieces = count * change.pieces.sign()
+        grams = from + pieces * load[change.heap].grams
+
+        // A weight that's already known has its own turn as `from`, and gets further.
+        if grams > most or last_changes.has(grams) { break }
+        if last_changes.size > max_weights_tried { fail TooManyWeights {} }
+        last_changes[grams] = Change { ..change, pieces }
+        if grams >= least { return changed_to(grams, load, last_changes) }
+      }
+    }
+  }
+
+  none
+}
+
+// Returns a load that's much like this one, but weighs from `least` to `most`. If `least` is at
+// most 1,000 kg, it only returns none where no mix of the pieces at hand would do.
+pub fn mix(take load: List<Heap>, least: Grams, most: Grams) -> List<Heap>? {
+  require weight(load) <= most, least > 0
+
+  lacking = least - weight(load)
+  if lacking <= 0 { return load }
+  spare = load.sum(heap => (heap.at_hand - heap.pieces) * heap.grams)
+  weights = load.filter(heap => heap.at_hand > 0).map(heap => heap.grams)
+  if spare < lacking or not can_weigh(weights, least, most) { return none }
+
+  // Each heap gives the same share of its spare pieces, rounded down.
+  for edit heap in load {
+    heap.pieces += (heap.at_hand - heap.pieces) * lacking / spare
+  }
+
+  if weight(load) >= least { return load }
+
+  var reach = 1
+  loop {
+    found = mix_within(reach, load, least, most) catch _ { return none }
+    has_tried_all = load.all(heap => min(heap.at_hand, most / heap.grams) <= reach)
+    if found is not none or has_tried_all { return found }
+    reach *= 2
+  }
+}
