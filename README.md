@@ -107,7 +107,9 @@ In trials, plans for 100 villas were within about 1% of the floor. Smaller seaso
 
 The best plan may itself be above the floor, so not all of a gap can be saved. But some can, because the planner may leave the wrong piece out of a full load. Of 1,500 drawn seasons with one villa and one small load, 117 cost more than their best plan, by up to €17. The worst in proportion cost €45 where €32 would do. A `closing_wash` far above the laundries' prices widens the gap, since a piece that's left out of the last load costs that much: with 20 overloaded villas, the worst of ten plans was 2% above the floor at €30 a piece, and nearly seven times the floor at €10,000.
 
-The floor doesn't count what minimums add, so with a high `min_kg` even the best plan can be far above it. The search for which light loads to top up has a limited number of steps. In a long or large season it decides the rest more roughly, which cost 3% more in one trial of two years. It may also miss a load that only a certain mix of items can make, when `min_kg` is within a piece or so of `kg_per_day`.
+The floor doesn't count what minimums add, so with a high `min_kg` even the best plan can be far above it. The search for which light loads to top up has a limited number of steps. In a long or large season it decides the rest more roughly, which cost 3% more in one trial of two years.
+
+Where `min_kg` is within one piece of `kg_per_day`, a load may take a certain mix of items. With minimums of 110 kg and 40 kg, the example's laundries only take full loads, and it costs €9,065.20 with 33 loads. The search finds a mix whenever the pile holds one, for a `min_kg` of up to 1,000. Above that it may give up on a rare mix. But it takes the first mix that it finds, which needn't be the cheapest, and may leave no mix for a later load. So such a plan can still be well above the best, most of all in a long or large season.
 
 On four cores the example takes a tenth of a second, 100 villas with overloaded laundries take 3 seconds for six months, and 500 take half a minute for a year. Light loads add about a second to the example, a few seconds for 100 villas, and up to half a minute for 300 over two years.
 

@@ -6,14 +6,19 @@
 //
 // It may cost less to top a load up with pieces that could have waited, so that's tried too. The
 // search follows the cheaper choice for each light load, and then goes back to try the others.
+//
+// A laundry's limits may be so tight that no more pieces fit in a load that's still light. Then its
+// mix of items is changed to one that has the right weight, and they're all planned around that.
 import parallel
 import ./circuit
 import ./cost
 import ./plan { ItemPlan }
+import ./scales { Heap }
 import ./season { Season }
 import ./timetable { Trip }
 
-type Choice = undecided | held | topped_up
+// A load that's `mixed` keeps just the pieces that it has of each item.
+type Choice = undecided | held | topped_up | mixed
 
 // `loads` has each item's grams on each trip, and there's a choice for each trip.
 data Draft { plans: List<ItemPlan>, loads: List<List<Int>>, choices: List<Choice> }
@@ -24,7 +29,7 @@ fn Draft.cents(self, season: Season) -> Int { cost.of_season(season, @plans).tot
 
 // Lower is better. Of two drafts that cost the same, that's the one with fewer top-ups.
 fn Draft.rank(self, season: Season) -> (Int, Int) {
-  (@cents(season), @choices.count(choice => choice is :topped_up))
+  (@cents(season), @choices.count(choice => choice is :topped_up | :mixed))
 }
 
 // Returns the position of the first trip whose load is too light.
@@ -45,12 +50,23 @@ fn Draft.replan(edit self, season: Season, trips: [Trip], item: Size) {
   for at, trip in trips {
     laundry = season.laundries[trip.laundry]
     others = @grams(at) - @loads[item][at]
-    room.push(if @choices[at] is :held { 0 } else { laundry.daily_grams - others })
-    wanted.push(if @choices[at] is :topped_up { max(laundry.min_grams - others, 0) } else { 0 })
+    (least, most) = match @choices[at] {
+      :undecided => (0, laundry.daily_grams - others)
+      :held => (0, 0)
+      :topped_up => (max(laundry.min_grams - others, 0), laundry.daily_grams - others)
+      :mixed => (@loads[item][at], @loads[item][at])
+    }
+
+    wanted.push(least)
+    room.push(most)
   }
 
   @plans[item] = circuit.cheapest_with_top_ups(season, item, trips, room, wanted)
   @loads[item] = @plans[item].load(trips, season.items[item].grams)
+}
+
+fn Draft.replan_all(edit self, season: Season, trips: [Trip]) {
+  for item in season.heaviest_first() { @replan(season, trips, item) }
 }
 
 fn Draft.holding(self, season: Season, trips: [Trip], trip: Size) -> Draft {
@@ -63,25 +79,82 @@ fn Draft.holding(self, season: Season, trips: [Trip], trip: Size) -> Draft {
   draft
 }
 
-// The grams that the loads which are to be topped up still lack.
-fn Draft.shortfall(self, season: Season, trips: [Trip]) -> Int {
-  var grams = 0
-  for at, trip in trips {
-    if @choices[at] is :topped_up {
-      grams += max(season.laundries[trip.laundry].min_grams - @grams(at), 0)
-    }
-  }
-
-  grams
+// Whether one piece can take a load from under the laundry's minimum to over its capacity.
+fn is_tight(season: Season, index: Size) -> Bool {
+  laundry = season.laundries[index]
+  leeway = laundry.daily_grams - laundry.min_grams
+  laundry.min_grams > 0
+    and season.items.any(item => item.wash_prices[index] is not none and item.grams > leeway)
 }
 
-// Adds the items that cost least for each gram. Returns none if the load can't be made up.
+// Returns how many of the item's pieces can have been on the dirty pile by each morning, which is
+// if no more are rented.
+fn most_soiled(season: Season, item: Size) -> List<Int> {
+  start = season.items[item].start
+  var pieces = List.filled(season.day_count + 1, 0)
+  pieces[0] = start.dirty
+  for stay in start.in_use { pieces[stay.depart + 1] += stay.own }
+  for stay in season.stays { pieces[stay.depart + 1] += stay.needs[item] }
+  for morning in 1..pieces.size { pieces[morning] += pieces[morning - 1] }
+  pieces
+}
+
+// The most pieces of the item that a trip can have. It may take them from other loads, unless those
+// are mixed, or are earlier and would be hard to make up again.
+fn Draft.at_hand(self, season: Season, trips: [Trip], item: Size, trip: Size) -> Int {
+  soiled = most_soiled(season, item)
+  tight = List.filled_by(season.laundries.size, laundry => is_tight(season, laundry))
+  var taken = 0, spare = soiled[trips[trip].sent]
+  for at, other in trips {
+    is_fragile = @choices[at] is :topped_up or tight[other.laundry]
+    if @choices[at] is :mixed or (at < trip and is_fragile) {
+      taken += @loads[item][at] / season.items[item].grams
+    }
+
+    if at >= trip { spare = min(spare, soiled[other.sent] - taken) }
+  }
+
+  // Within a sweep, the earlier loads may have been promised more than there is.
+  max(spare, 0)
+}
+
+// Gives a load for a tight laundry a mix of items that it accepts, or returns false. The items then
+// have to be planned again.
+fn Draft.mix(edit self, season: Season, trips: [Trip], trip: Size) -> Bool {
+  index = trips[trip].laundry
+  if not is_tight(season, index) { return false }
+
+  items = season.heaviest_first().filter(item => season.items[item].wash_prices[index] is not none)
+  load = items.map(item => {
+    grams = season.items[item].grams
+    at_hand = @at_hand(season, trips, item, trip)
+    Heap { grams, pieces: min(@loads[item][trip] / grams, at_hand), at_hand }
+  })
+
+  laundry = season.laundries[index]
+  mixed = scales.mix(load, laundry.min_grams, laundry.daily_grams) else return false
+  for at, heap in mixed { @loads[items[at]][trip] = heap.pieces * heap.grams }
+  @choices[trip] = :mixed
+  true
+}
+
+// The grams that each load still lacks, if it's to be topped up.
+fn Draft.shortfalls(self, season: Season, trips: [Trip]) -> List<Int> {
+  List.filled_by(trips.size, at => if @choices[at] is :topped_up {
+    max(season.laundries[trips[at].laundry].min_grams - @grams(at), 0)
+  } else {
+    0
+  })
+}
+
+// Adds the items that cost least for each gram, and changes the mix if no more can be added.
+// Returns none if the load can't be made up.
 fn Draft.topping_up(self, season: Season, trips: [Trip], trip: Size) -> Draft? {
   var draft = copy self
   draft.choices[trip] = :topped_up
   loop {
-    lacking = draft.shortfall(season, trips)
-    if lacking == 0 { return draft }
+    lacking = draft.shortfalls(season, trips)
+    short = lacking.find_where(grams => grams > 0) else return draft
 
     cents = draft.cents(season)
     options = parallel.filled_by(season.items.size, item => {
@@ -90,16 +163,22 @@ fn Draft.topping_up(self, season: Season, trips: [Trip], trip: Size) -> Draft? {
       option
     })
 
-    added = options.map(option => lacking - option.shortfall(season, trips))
+    added = options.map(option => lacking.sum() - option.shortfalls(season, trips).sum())
     useful = season.heaviest_first().filter(item => added[item] > 0)
-    cheapest =
-      try useful.min_by(item => F64(options[item].cents(season) - cents) / F64(added[item]))
-    draft = options[cheapest]
+    cheapest = useful.min_by(item => F64(options[item].cents(season) - cents) / F64(added[item]))
+    if cheapest is some(item) {
+      draft = options[item]
+    } else if draft.mix(season, trips, short) {
+      draft.replan_all(season, trips)
+    } else {
+      return none
+    }
   }
 }
 
 // Makes a choice for every light load at once, and guesses that held pieces will go with their
-// laundry's next load. A load that has this percentage of its minimum is topped up.
+// laundry's next load. A load that has this percentage of its minimum is topped up, and
+// mixed in the next sweep if that wasn't enough.
 fn Draft.sweep(edit self, season: Season, trips: [Trip], percent: Int) {
   var waiting = List.filled(season.laundries.size, 0)
   for at, trip in trips {
@@ -109,6 +188,7 @@ fn Draft.sweep(edit self, season: Season, trips: [Trip], percent: Int) {
     least = season.laundries[trip.laundry].min_grams
     waiting[trip.laundry] = 0
     if grams >= least { continue }
+    if @choices[at] is :topped_up and @mix(season, trips, at) { continue }
     if @choices[at] is :undecided and 100 * grams >= percent * least {
       @choices[at] = :topped_up
     } else {
@@ -117,7 +197,7 @@ fn Draft.sweep(edit self, season: Season, trips: [Trip], percent: Int) {
     }
   }
 
-  for item in season.heaviest_first() { @replan(season, trips, item) }
+  @replan_all(season, trips)
 }
 
 // This is rougher than the search, but only takes a few sweeps. It has to end, since each sweep
