@@ -109,7 +109,7 @@ The best plan may itself be above the floor, so not all of a gap can be saved. B
 
 The floor doesn't count what minimums add, so with a high `min_kg` even the best plan can be far above it. The search for which light loads to top up has a limited number of steps. In a long or large season it decides the rest more roughly, which cost 3% more in one trial of two years.
 
-Where `min_kg` is within one piece of `kg_per_day`, a load may take a certain mix of items. With minimums of 110 kg and 40 kg, the example's laundries only take full loads, and it costs €9,065.20 with 33 loads. The search finds a mix whenever the pile holds one, for a `min_kg` of up to 1,000. Above that it may give up on a rare mix. But it takes the first mix that it finds, which needn't be the cheapest, and may leave no mix for a later load. So such a plan can still be well above the best, most of all in a long or large season.
+Where `min_kg` is within one piece of `kg_per_day`, a load may take a certain mix of items. With minimums of 110 kg and 40 kg, the example's laundries only take full loads, and it costs €9,065.20 with 33 loads. The search finds a mix whenever the pile holds one, for a `min_kg` of up to 1,000. Above that it may give up on a rare mix. It also tries simply sending a load whenever there is one. But it takes the first mix that it finds, which needn't be the cheapest, and may leave no mix for a later load. So such a plan can still be well above the best, most of all in a long or large season.
 
 On four cores the example takes a tenth of a second, 100 villas with overloaded laundries take 3 seconds for six months, and 500 take half a minute for a year. Light loads add about a second to the example, a few seconds for 100 villas, and up to half a minute for 300 over two years.
 

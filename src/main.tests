@@ -218,6 +218,7 @@ type Turnaround = Int where 1 <= it <= 3
 data DrawnLaundry {
   turnaround: Turnaround,
   grams: Room,
+  min_grams: Room,
   prices: [Cents?; 2],
   shut_by_weekday: [Bool; 7]?,
 }
@@ -244,6 +245,7 @@ fn DrawnLaundry.useless_entry(self) -> Text {
   """
     "Useless": \{
       "turnaround_days": {@turnaround}, "kg_per_day": {kilograms(@grams)},
+      "min_kg": {kilograms(@min_grams)},
       "closed_weekdays": [{weekdays.join(", ")}], "closed_dates": [{dates.join(", ")}],
       "prices": \{{prices.join(", ")}}
     }
@@ -257,13 +259,17 @@ fn report_for(agency_text: Str) -> Text {
 }
 
 // Slow's room is drawn too, so that the items often compete for it, but it always holds a towel.
+// So is its minimum, which some number of towels always meets.
 test "a laundry that can't take a single piece changes nothing in the report" (
   laundry: DrawnLaundry,
   slow_grams: Room,
+  slow_minimum: Room,
   has_closing_wash: Bool,
 ) {
   var text =
     small_agency.replace(`"kg_per_day": 20`, "\"kg_per_day\": {kilograms(max(slow_grams, 500))}")
+  least = each(0, min(slow_minimum, slow_grams) / 500 * 500)
+  text = text.replace(`"min_kg": 0`, "\"min_kg\": {kilograms(least)}")
   if not has_closing_wash { text = text.replace(`, "closing_wash": 0.5`, "") }
   next = each(`"Slow"`, `"Express"`)
   expect report_for(text.replace(next, "{laundry.useless_entry()}, {next}")) == report_for(text)

@@ -83,8 +83,9 @@ fn Draft.holding(self, season: Season, trips: [Trip], trip: Size) -> Draft {
 fn is_tight(season: Season, index: Size) -> Bool {
   laundry = season.laundries[index]
   leeway = laundry.daily_grams - laundry.min_grams
-  laundry.min_grams > 0
-    and season.items.any(item => item.wash_prices[index] is not none and item.grams > leeway)
+  season.items.any(
+    item => item.wash_prices[index] is not none and leeway < item.grams <= laundry.daily_grams
+  )
 }
 
 // Returns how many of the item's pieces can have been on the dirty pile by each morning, which is
@@ -208,6 +209,20 @@ fn Draft.swept(self, season: Season, trips: [Trip], percent: Int) -> Draft {
   draft
 }
 
+// Sends each tight laundry a load whenever the pile holds one, unless that's already decided.
+fn Draft.filled(self, season: Season, trips: [Trip]) -> Draft {
+  var draft = copy self
+  for at, trip in trips {
+    if @choices[at] is :held | :mixed or not is_tight(season, trip.laundry) { continue }
+    if draft.mix(season, trips, at) { continue }
+    draft.choices[at] = :held
+    for edit load in draft.loads { load[at] = 0 }
+  }
+
+  draft.replan_all(season, trips)
+  draft
+}
+
 // A step takes more time and memory in a larger season. These factors were found by trial.
 pub fn max_steps(season: Season) -> Int { 60_000 / (season.day_count + season.stays.size / 20) }
 
@@ -245,10 +260,13 @@ pub fn keep(
   first = Draft { plans, loads, choices: List.filled(trips.size, Choice.undecided) }
   if first.first_light(season, trips) is none { return first.plans }
 
+  var drafts: List<Draft> = [first.searched(season, trips, steps), first]
+  if trips.any(trip => is_tight(season, trip.laundry)) {
+    drafts += drafts.map(draft => draft.filled(season, trips))
+  }
+
   // Sweeps finish what the search had no steps for. At 100%, they top nothing up.
-  finished = [first.searched(season, trips, steps), first].flat_map(
-    draft => [100, 60].map(percent => draft.swept(season, trips, percent))
-  )
-  best = finished.min_by(draft => draft.rank(season)) else panic("there are four")
+  finished = drafts.flat_map(draft => [100, 60].map(percent => draft.swept(season, trips, percent)))
+  best = finished.min_by(draft => draft.rank(season)) else panic("there are at least four")
   best.plans
 }

@@ -132,6 +132,12 @@ test "a load that's nearly enough is topped up even with no steps" {
   expect kept_within(season, steps: 0).sends() == [(0, 2, 1), (1, 2, 3)]
 }
 
+test "a full load is sent when the pile holds one, even with no steps" {
+  var season = with_minimums(two_in_a_hurry(), slow: 0, express: 4000)
+  season.laundries[1].daily_grams = 4000
+  expect kept_within(season, steps: 0).sends() == [(1, 2, 4)]
+}
+
 test "the plan is approved, wherever its pieces start and whenever the search stops" (
   tiny: Tiny,
   start: TinyStart,
