@@ -834,3 +834,39 @@ test "a laundry that only takes full loads is sent the one mix that makes one" w
     expect run_on(text, rows, "--counts") == printed(full_load_counts)
   })
 }
+
+const two_villas = """
+  \{
+    "opens": "2027-06-05", "closes": "2027-06-13", "bag_kg": 15,
+    "van": \{"weekdays": ["tue", "fri"]},
+    "items": \{
+      "sheet": \{"grams": 750, "owned": 4, "buy": 16},
+      "towel": \{"grams": 500, "owned": 2, "buy": 9}
+    },
+    "laundries": \{
+      "Slow": \{"turnaround_days": 2, "kg_per_day": 50, "prices": \{"sheet": 1.1, "towel": 0.65}}},
+    "villas": \{"Azul": \{"sheet": 2, "towel": 2}, "Brisa": \{"sheet": 2}}
+  }
+  """
+
+fn with_notes(azul: Str, brisa: Str) -> Text {
+  "villa,arrive,depart,notes\n"
+    + "Azul,2027-06-05,2027-06-13,{azul}\nBrisa,2027-06-06,2027-06-13,{brisa}\n"
+}
+
+const long_notes_report: [u8] = embed "../test/long_notes_report.txt"
+
+test "ditto marks that hide a booking are refused, but a note of several lines isn't"
+    with scenarios {
+  with_tool(() => {
+    expect run_on(two_villas, with_notes(`"`, `"`)) == CommandResult {
+      exit_code: 1,
+      stderr: "linen: bookings.csv: line 2: a cell has several lines and dates, so it may be hiding"
+        + " bookings. Is there a stray quote?\n",
+    }
+
+    long_note = "\"Paid on\n2027-05-01, by card\nCot from 2027-06-07\""
+    expect run_on(two_villas, with_notes(long_note, `"2027-05-01,2027-05-20"`))
+      == printed(long_notes_report)
+  })
+}
