@@ -3,10 +3,12 @@ import ./samples { small_agency }
 
 fn stays(text: Str) -> List<Stay> { read(agency.read(small_agency), text).stays }
 
-fn refusal(rows: Str) -> Text {
-  _ = stays("villa,arrive,depart\n{rows}") catch e { return e.message }
+fn refusal_of(text: Str) -> Text {
+  _ = stays(text) catch e { return e.message }
   "no mistake"
 }
+
+fn refusal(rows: Str) -> Text { refusal_of("villa,arrive,depart\n{rows}") }
 
 test "stays get their villa's linen, and are put in order" {
   text = """
@@ -67,6 +69,58 @@ test "no other columns change the stays, with any separator" (others: OtherColum
     Stay { villa: "Azul", arrive: 0, depart: 7, needs: [4, 6] },
     Stay { villa: "Brisa", arrive: 1, depart: 3, needs: [6, 0] },
   ]
+}
+
+// A note as it's typed by hand, with no quoting.
+table Typed | text: Str {
+  empty     | ""
+  plain     | "cot"
+  ditto     | `"`
+  opening   | `"VIP`
+  closing   | `tv 55"`
+}
+
+test "whatever quotes are typed in a column of notes, no booking is lost without a refusal" (
+  notes: [Typed; 4],
+  place: Place,
+  padding: Padding,
+) {
+  separator = each(",", ";", "\t", "|")
+  line_end = each("\n", "\r\n")
+  var rows: List<List<Text>> = [
+    ["villa", "arrive", "depart"],
+    ["Azul", "2027-06-05{padding.text}", "2027-06-12"],
+    ["Brisa", "2027-06-06", "{padding.text}2027-06-08"],
+    ["Azul", "2027-06-12", "2027-06-14"],
+  ]
+  for at, note in notes { rows[at].insert(place, note.text) }
+
+  found = stays(rows.map(row => row.join(separator)).join(line_end)) catch Mistake(_) { return }
+  expect found.size == 3
+}
+
+const stray_quote =
+  "a cell has several lines and dates, so it may be hiding bookings. Is there a stray quote?"
+
+test "a cell is refused just if it has a line break and two parts that are dates" {
+  (note, is_refused) = each(
+    ("2027-06-05\n2027-06-06", true),
+    ("2027-06-05\r2027-06-06", true),
+    ("a; 2027-06-05 ;\u{a0}1999-01-01\r\n", true),
+    ("2027-06-05;2027-06-06", false),
+    ("2027-06-05,2027-06-06\n", false),
+    ("2027-06-05\n2027-06-31", false),
+    ("2027-06-05\nuntil 2027-06-06", false),
+  )
+  row = "Brisa;2027-06-05;2027-06-12;{each("", "cancelled")};\"{note}\""
+  text = "villa;arrive;depart;status;notes\nAzul;2027-06-05;2027-06-12;;\"a\nb\"\n{row}\n"
+  expect refusal_of(text) == if is_refused { "line 4: {stray_quote}" } else { "no mistake" }
+}
+
+test "a stray quote is suggested in the header too, and in a row that it leaves short of cells" {
+  rows = "Azul,2027-06-05,2027-06-12\nBrisa,2027-06-05,2027-06-12\""
+  (text, line) = each(("villa,arrive,\"depart\n{rows}", 1), ("villa,arrive,depart\n\"{rows}", 2))
+  expect refusal_of(text) == "line {line}: {stray_quote}"
 }
 
 test "a file is refused if it's unclear which cell to read" {
