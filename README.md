@@ -41,6 +41,8 @@ The **bookings** are CSV, with commas or semicolons, and the columns `villa`, `a
 
 A row is skipped if its status begins with `cancelled`, `canceled`, `cancelada` or `cancelado`, whatever its capitals and the spaces around it. Any other status is a stay, including a blank one and `Cancellation requested`.
 
+A stray quote, such as a ditto mark, makes one cell of all the rows up to the next quote. So the bookings are refused if any cell has a line break and, when it's split at its line breaks and the file's separator, has two or more parts that are dates, spaces aside. That includes the header and cancelled rows. The message gives the line where the row begins. Other notes of several lines are accepted.
+
 The **agency** is JSON, as in [example/agency.json](example/agency.json). Prices are euros for one piece.
 
 | Field | What it holds |

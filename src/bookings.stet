@@ -14,6 +14,8 @@ const cancelled_words: List<Text> = ["cancelled", "canceled", "cancelada", "canc
 // A spreadsheet in Spain saves its CSV with semicolons.
 const separators: List<csv.Separator> = [',', ';', '\t', '|']
 
+const line_breaks = ascii_set("\r\n")
+
 data Row { villa: Text, arrive: time.Date, depart: time.Date }
 
 // How many cells a row has, and which of them are read.
@@ -97,6 +99,23 @@ fn to_stay(agency: Agency, row: Row, line: Int) -> Stay {
   Stay { villa: row.villa, arrive, depart, needs }
 }
 
+// A stray quote makes one cell of all the rows up to the next quote, and that's valid CSV.
+fn may_hide_bookings(cell: Str, separator: csv.Separator) -> Bool {
+  lines = cell.split_in(line_breaks)
+  if lines.size == 1 { return false }
+  parts = lines.flat_map(line => line.split(separator).list())
+  parts.count(part => time.Date.parse(unicode.trim(part)) is not none) >= 2
+}
+
+fn check_quotes(reader: csv.Reader, separator: csv.Separator) {
+  if reader.row.any(cell => may_hide_bookings(cell, separator)) {
+    fail mistake(
+      reader.line,
+      "a cell has several lines and dates, so it may be hiding bookings. Is there a stray quote?",
+    )
+  }
+}
+
 spec fn belongs(stay: Stay, season: Season) -> Bool {
   stay.needs.size == season.items.size and stay.depart < season.day_count
 }
@@ -106,9 +125,13 @@ fn read_rows(agency: Agency, text: Str) -> List<Booking> {
     every booking in result { belongs(booking.stay, agency.season) }
   }
 
-  var reader = csv.reader(text, find_separator(text)), bookings = List<Booking>()
-  layout = Layout.of_headings(read_headings(edit reader))
+  separator = find_separator(text)
+  var reader = csv.reader(text, separator), bookings = List<Booking>()
+  headings = read_headings(edit reader)
+  check_quotes(reader, separator)
+  layout = Layout.of_headings(headings)
   while reader.next() {
+    check_quotes(reader, separator)
     if reader.row.all(cell => cell.is_blank()) { continue }
     row = layout.read_row(reader.row, reader.line) else continue
     bookings.push(Booking { line: reader.line, stay: to_stay(agency, row, reader.line) })
