@@ -870,3 +870,35 @@ test "ditto marks that hide a booking are refused, but a note of several lines i
       == printed(long_notes_report)
   })
 }
+
+const one_stay = "villa,arrive,depart\nAzul,2027-06-05,2027-06-13\n"
+const plant_report: [u8] = embed "../test/plant_report.txt"
+const changeovers_report: [u8] = embed "../test/changeovers_report.txt"
+
+// Returns the entry of a laundry that has plenty of room.
+fn big_laundry(name: Str, min_kg: Str, prices: Str) -> Text {
+  """
+    "{name}": \{"turnaround_days": 2, "kg_per_day": 2000, "min_kg": {min_kg}, "prices": {prices}}
+    """
+}
+
+test "a laundry whose minimum is above a full changeover doesn't lower the closing price"
+    with scenarios {
+  plant = big_laundry("Plant", "500", `{"sheet": 0.55, "towel": 0.33}`)
+  with_tool(() => {
+    expect run_on(with_laundry(two_villas, plant), one_stay) == printed(plant_report)
+  })
+}
+
+// The two villas' sheets weigh 3 kg, and their towels 1 kg. Only Plant takes pillowcases.
+test "a changeover has every villa's pieces of just the laundry's items" with scenarios {
+  laundries = [
+    big_laundry("Sheets", "3", `{"sheet": 0.55}`),
+    big_laundry("Towels", "1.001", `{"towel": 0.33}`),
+    big_laundry("Plant", "500", `{"pillowcase": 0.15}`),
+  ]
+  text = with_laundry(two_villas, laundries.join(", "))
+    .replace(`"buy": 9}`, `"buy": 9}, "pillowcase": {"grams": 120, "owned": 2, "buy": 3}`)
+    .replace(`"towel": 2}`, `"towel": 2, "pillowcase": 2}`)
+  with_tool(() => { expect run_on(text, one_stay) == printed(changeovers_report) })
+}

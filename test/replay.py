@@ -609,6 +609,10 @@ if sys.argv[1:2] == ["--minimums"]:
     assert example_total(Slow={"kg_per_day": 60}, Bulk=bulk) <= Decimal("8262.60")
     assert example_total(Slow={"kg_per_day": 60, "min_kg": 10}, Express={"min_kg": 10},
                          Bulk=bulk) <= Decimal("8270.30")
+    half_prices = {"double sheet": 0.55, "single sheet": 0.43, "pillowcase": 0.15,
+                   "bath towel": 0.33, "pool towel": 0.4}
+    plant = {**bulk, "min_kg": 500, "prices": half_prices}
+    assert example_total(Plant=plant) == Decimal("7933.20")
     for seed in range(15):
         check_newcomers(seed)
 
