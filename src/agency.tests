@@ -78,6 +78,59 @@ test "a laundry with a minimum sets the closing price if some load can meet its 
   expect read(text.replace("2.00", "0.10")).season.items[0].closing_price == cents
 }
 
+type Need = Int where 0 <= it <= 3
+type WholeEuros = Int where 0 <= it <= 9
+type Excess = Int where -1 <= it <= 1
+
+// Its minimum is `excess` grams above its full changeover. It has prices for sheets and towels.
+data Offer { prices: [WholeEuros?; 2], excess: Excess, has_room: Bool }
+
+fn by_item(numbers: [Int?]) -> Text {
+  members = [0, 1].filter_map(at => numbers[at].map(n => "\"{["sheet", "towel"][at]}\": {n}"))
+  "\{{members.join(", ")}}"
+}
+
+test "the closing price is the lowest that a full changeover can get, or else the lowest" (
+  offers: [Offer; 3],
+  villas: [[Need; 2]; 2],
+) {
+  var laundries = List<Text>(), usual = List<Int>(), others = List<Int>()
+  for at, offer in offers {
+    sheets = if offer.prices[0] is none { 0 } else { villas[0][0] + villas[1][0] }
+    towels = if offer.prices[1] is none { 0 } else { villas[0][1] + villas[1][1] }
+    least = max(800 * sheets + 500 * towels + offer.excess, 0)
+    laundries.push("""
+      "{at}": \{
+        "turnaround_days": 1, "kg_per_day": {if offer.has_room { 50 } else { 0 }},
+        "min_kg": {Thousandths.units(least)},
+        "prices": {by_item(offer.prices.map(price => price.map(euros => Int(euros))))}
+      }
+      """)
+
+    euros = offer.prices[0] else continue
+    if not offer.has_room { continue }
+    if offer.excess <= 0 { usual.push(100 * euros) } else { others.push(100 * euros) }
+  }
+
+  linen = villas.map(needs => by_item([Int(needs[0]), Int(needs[1])]))
+  text = """
+    {small_agency.cut_text(`"laundries"`).0}
+      "laundries": \{
+        {laundries.join(", ")},
+        "Towels": \{"turnaround_days": 1, "kg_per_day": 50, "prices": \{"towel": 0}}
+      },
+      "villas": \{"Azul": {linen[0]}, "Brisa": {linen[1]}}
+    }
+    """
+  cents = usual.min() else others.min() else {
+    expect read(text) fails Mistake { .. }
+    return
+  }
+
+  // Towels have a closing wash.
+  expect read(text).season.items.map(item => Int(item.closing_price)) == [cents, 50]
+}
+
 // The van runs on the season's first day, and on its last, which is 16 days later.
 test "a laundry sets the closing price only if it can return a load by the close" {
   (days, cents) = each((16, 10), (17, 90))

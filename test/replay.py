@@ -95,13 +95,21 @@ def accepts_some_load(agency, laundry):
     return totals >> max(least, 1) > 0
 
 
+def is_above_changeover(agency, laundry):
+    grams = sum(agency["items"][name]["grams"] * linen.get(name, 0)
+                for linen in agency["villas"].values() for name in laundry["prices"])
+    return Decimal(str(laundry.get("min_kg", 0))) * 1000 > grams
+
+
 def closing_price(agency, name):
     """Returns None if the item has no closing wash, and no laundry can take it."""
     item = agency["items"][name]
-    prices = [laundry["prices"][name] for laundry in agency["laundries"].values()
+    takers = [laundry for laundry in agency["laundries"].values()
               if name in laundry["prices"]
               and item["grams"] <= Decimal(str(laundry["kg_per_day"])) * 1000
               and is_reachable(agency, laundry) and accepts_some_load(agency, laundry)]
+    usual = [laundry for laundry in takers if not is_above_changeover(agency, laundry)]
+    prices = [laundry["prices"][name] for laundry in usual or takers]
     return item.get("closing_wash", min(prices, default=None))
 
 
