@@ -34,7 +34,7 @@ None.
 - A light load's pieces needn't wait for that same laundry. They're planned again, so they go with its next load if that's as cheap and there's room. Otherwise the plan uses another laundry, rents, buys, or tops the load up, whichever it finds cheapest.
 - A `min_kg` that no load of whole pieces can meet isn't refused. By rule 7, its laundry is treated like one with a `kg_per_day` of 0.
 - Where the search finds that topping a light load up costs the same as holding it back, it's held back.
-- A laundry with a minimum still sets the closing price, however few pieces are dirty at the close, so long as some load could meet its limits.
+- A laundry's full changeover is the same with a stocktake, and includes an item that it has a price for but no room for.
 - A bag holds one kind of item. All of an item's bags in a load are full, apart from the last.
 - No spare linen is held back, so a cheap plan often empties the shelf. To keep a reserve, give a lower `owned`, or in a stocktake a lower `clean`.
 - The ten tightest dates are listed, of those on which beds are made. An item's slack is its clean pieces left, less those rented that day, for each piece needed. A date is ranked by its item with the least slack, then by the larger need, and then by the earlier date.

@@ -64,6 +64,8 @@ Adding a laundry whose `min_kg` is higher than every other's never raises the to
 
 Each piece that's still dirty at the close is charged its item's `closing_wash`, from €0 to €10,000, if it has one. Otherwise it's charged the item's lowest price among the laundries that can take it: those that have a price for it, have a `kg_per_day` that holds one piece, have no `min_kg` that rules out every load of whole pieces, and can be taken a load and have it fetched by the van within the season. That's judged over the whole season, even with a stocktake. If there's no such laundry, the item needs a `closing_wash`.
 
+A laundry's *full changeover* is the weight of one stay's linen for every villa, booked or not, counting only the items that it has prices for. One whose `min_kg` is above that sets no closing price, but may still be sent loads. If all the laundries that can take an item are like that, the lowest of their prices is used. This is only a rough test of whether you can get a price: a laundry that passes it still sets the price, even if your bookings never make up its minimum, or too few pieces are dirty at the close. Give a `closing_wash` if so.
+
 A small cheap laundry, such as your own machine, still sets that price, and the plan then leaves the last loads unsent rather than pay more for them. To get them sent, give a `closing_wash` above the price of the laundry that should wash them.
 
 The whole `buy` price is charged to this season. If linen lasts you three seasons, you may want to give a third of it. [NOTES.md](NOTES.md) has the other assumptions, such as that the van comes before the beds are changed.
@@ -125,7 +127,7 @@ The proofs start from the season and any stocktake as they were read, and end at
 - The planner chooses from every trip to a laundry that can be made, and no others. A trip leaves and returns on days when the van runs and the laundry is open, and is back on the first such day after the whole turnaround.
 - Each day's bags for each laundry hold exactly what the plan sends of each item, and none is empty or too heavy. The load's weight is right, and its return day is the one that the plan counts on.
 - The total cost, and each of its four parts, is what the rules charge for the plan. The closing wash is for just the pieces that are dirty on the last day. From a stocktake, nothing is charged for loads away or rentals under way.
-- A piece that's dirty at the close is charged its `closing_wash`, or else its lowest price among the laundries that can take it. Whether a `min_kg` rules a laundry out is only tested.
+- A piece that's dirty at the close is charged its `closing_wash`, or else its lowest price among the laundries that can take it, leaving out those whose `min_kg` is above a full changeover unless that leaves none. Whether a `min_kg` is above a full changeover, or rules out every load, is only tested.
 - No plan that keeps the rules costs less than the floor, and the report only says "No plan is cheaper" when none is. This takes it as given that a laundry which was ruled out by its `min_kg` can't be used.
 - Where no laundry has a minimum, the steps that deal with light loads and try fewer laundries leave the plan as it is.
 

@@ -137,27 +137,50 @@ fn AgencyFile.daily_grams(self, laundry: LaundryEntry) -> Grams {
   if scales.can_weigh(weights, laundry.min_kg.units, most) { most } else { 0 }
 }
 
-// Returns an item's lowest price among the laundries that can take it, or none if none can.
-fn lowest_price(season: Season, grams: PieceGrams, prices: [PriceCents?]) -> PriceCents? {
-  require prices.size == season.laundries.size
+// Whether the laundry's minimum is above its full changeover, which is one stay's linen for every
+// villa, of the items that it has prices for.
+fn AgencyFile.is_above_changeover(self, laundry: LaundryEntry) -> Bool {
+  var lacking: Int = laundry.min_kg.units
+  for _, linen in @villas {
+    for name, item in @items {
+      if lacking <= 0 { return false }
+      if laundry.prices.has(name) { lacking -= (linen.get(name) else 0) * item.grams }
+    }
+  }
+
+  lacking > 0
+}
+
+// Returns an item's lowest price among the laundries that can take it, or none if none can. One
+// whose minimum is above its full changeover only counts if they all are.
+fn lowest_price(
+  season: Season,
+  grams: PieceGrams,
+  prices: [PriceCents?],
+  is_above: [Bool],
+) -> PriceCents? {
+  require prices.size == season.laundries.size, is_above.size == season.laundries.size
   claim if result is some(cents) {
-    rules.is_lowest_price(cents, season, grams, prices)
+    rules.is_closing_price(cents, season, grams, prices, is_above)
   } else {
     every at, price in prices { not rules.can_take(season, at, grams, price) }
   }
 
-  var lowest: PriceCents? = none
-  for at, laundry in season.laundries {
-    if laundry.daily_grams < grams or not timetable.is_reachable(season, at) { continue }
-    price = prices[at] else continue
-    lowest = min(price, lowest else price)
-  }
-
-  lowest
+  takers = List
+    .filled_by(prices.size, at => at)
+    .filter(
+      at => prices[at] is not none
+        and season.laundries[at].daily_grams >= grams
+        and timetable.is_reachable(season, at)
+    )
+  cheapest = takers.filter(at => not is_above[at]).min_by(at => prices[at] else 0)
+    else takers.min_by(at => prices[at] else 0)
+  prices[try cheapest]
 }
 
-fn AgencyFile.item(self, name: Str, entry: ItemEntry, season: Season) -> Item {
-  require season.laundries.size == @laundries.size
+// `is_above` says of each laundry whether its minimum is above its full changeover.
+fn AgencyFile.item(self, name: Str, entry: ItemEntry, season: Season, is_above: [Bool]) -> Item {
+  require season.laundries.size == @laundries.size, is_above.size == @laundries.size
   claim if succeeds {
     result.wash_prices.size == @laundries.size and result.grams <= @bag_kg.units
   }
@@ -167,7 +190,9 @@ fn AgencyFile.item(self, name: Str, entry: ItemEntry, season: Season) -> Item {
     if entry.closing_wash is some(given) {
       result.closing_price == given.units
     } else {
-      rules.is_lowest_price(result.closing_price, season, result.grams, result.wash_prices)
+      rules.is_closing_price(
+        result.closing_price, season, result.grams, result.wash_prices, is_above,
+      )
     }
   }
 
@@ -182,7 +207,7 @@ fn AgencyFile.item(self, name: Str, entry: ItemEntry, season: Season) -> Item {
   }
 
   closing_price = entry.closing_wash.map(price => PriceCents(price.units))
-    else lowest_price(season, entry.grams, wash_prices)
+    else lowest_price(season, entry.grams, wash_prices, is_above)
     else fail Mistake {
       message: "\"{name}\" needs a \"closing_wash\", since no laundry with a price for it has room"
         + " for one and can be sent a load that's back by the close",
@@ -252,6 +277,7 @@ pub fn read(text: Str) -> Agency {
     stays: [],
   }
 
-  items = file.items.map((name, entry) => file.item(name, entry, calendars))
+  is_above = file.laundries.map((_, entry) => file.is_above_changeover(entry))
+  items = file.items.map((name, entry) => file.item(name, entry, calendars, is_above))
   Agency { season: Season { ..calendars, items }, villas }
 }
