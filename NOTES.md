@@ -30,7 +30,7 @@ None.
 - A load is only sent if it's back by the day that the season closes.
 - A laundry only sets the closing price if the van can take it a load and fetch it within the season. That's judged over the whole season, even with a stocktake.
 - The van carries any weight at no cost, and calls at every laundry. An off date wins over an extra date.
-- Linen is sent as early as it can be without costing more, given the capacity that its item has and the loads that are held back.
+- Linen is sent as early as it can be without costing more, given the capacity that its item has and the loads that are held back or need a certain mix.
 - A light load's pieces needn't wait for that same laundry. They're planned again, so they go with its next load if that's as cheap and there's room. Otherwise the plan uses another laundry, rents, buys, or tops the load up, whichever it finds cheapest.
 - A `min_kg` that no load of whole pieces can meet isn't refused. By rule 7, its laundry is treated like one with a `kg_per_day` of 0.
 - Where the search finds that topping a light load up costs the same as holding it back, it's held back.

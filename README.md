@@ -113,9 +113,9 @@ The best plan may itself be above the floor, so not all of a gap can be saved. B
 
 The floor doesn't count what minimums add, so with a high `min_kg` even the best plan can be far above it. The search for which light loads to top up has a limited number of steps. In a long or large season it decides the rest more roughly, which cost 3% more in one trial of two years.
 
-Where `min_kg` is within one piece of `kg_per_day`, a load may take a certain mix of items. With minimums of 110 kg and 40 kg, the example's laundries only take full loads, and it costs €9,065.20 with 33 loads. The search finds a mix whenever the pile holds one, for a `min_kg` of up to 1,000. Above that it may give up on a rare mix. It also tries simply sending a load whenever there is one. But it takes the first mix that it finds, which needn't be the cheapest, and may leave no mix for a later load. So such a plan can still be well above the best, most of all in a long or large season.
+Where `min_kg` is within one piece of `kg_per_day`, a load may take a certain mix of items. With minimums of 110 kg and 40 kg, the example's laundries only take full loads, and it costs €9,065.20 with 33 loads. For a `min_kg` of up to 1,000, the search can find a mix whenever the pile holds one, and above that it may give up on a rare mix. Among other plans, it tries simply sending a load whenever there is one. But it takes the first mix that it finds for each load, which needn't be the cheapest, and may leave no mix for a later load. So such a plan can still be well above the best, most of all in a long or large season.
 
-On four cores the example takes a tenth of a second, 100 villas with overloaded laundries take 3 seconds for six months, and 500 take half a minute for a year. Light loads add about a second to the example, a few seconds for 100 villas, and up to half a minute for 300 over two years.
+On four cores the example takes a tenth of a second, 100 villas with overloaded laundries take 3 seconds for six months, and 500 take half a minute for a year. Light loads add about a second to the example, a few seconds for 100 villas, and up to half a minute for 300 over two years. Each different `min_kg` can add a search of its own, so six laundries with different minimums took 100 villas 18 seconds.
 
 ## What's proved, checked and tested
 The proofs start from the season and any stocktake as they were read, and end at the numbers that the report is given. So reading the files and printing are only tested, and so is that a run finishes with a plan. The rules are stated apart from the code, in [src/rules.stet](src/rules.stet).
@@ -141,12 +141,12 @@ The floor is worked out from estimates that the search makes. What its proof nee
 
 **Only tested**
 - That the search's answers always pass those checks.
-- How cheap the plan is, and how close the floor is to it. Tiny seasons are compared with a search of every choice. They have to get the cheapest plan where the laundries have room and no minimums, or where there are minimums and just one item. With minimums and several items, the tests limit the cost of only a few chosen seasons, and a plan can be far dearer than it need be. [REVIEWS.md](REVIEWS.md) has examples.
-- That the season and the stocktake which are read are what the files say, and that bad files are refused.
+- How cheap the plan is, and how close the floor is to it. Tiny seasons are compared with a search of every choice. They have to get the cheapest plan where the laundries have room and no minimums, or where there are minimums and just one item. With minimums and several items, the tests check that a single load is sent if any mix makes it and it's worth washing. But they limit the cost of only a few chosen seasons, and a plan can be far dearer than it need be. [REVIEWS.md](REVIEWS.md) has an example.
+- That the season and the stocktake which are read are what the files say, and that bad files are refused, including bookings that stray quotes would hide.
 - That the plan is the same as if the cancelled rows weren't in the file.
 - That a laundry which can't take a single piece changes nothing in the report.
 - That adding a laundry with the highest minimum never raises the total.
 - That an expected stocktake is refused if the bookings have lost a stay that's under way.
 - The stocktake that `--expect` prints, the tightest dates, the list of rentals, and how everything is printed.
 
-test/replay.py follows the printed report day by day, and checks it against the input files, for a large season and 400 small ones, half of them at the limits of each number. It goes through the weekly round for the large one and 200 small ones. test/minimums.sh does both for 200 small seasons with minimums and a busy one. test/report_time.py checks that a very large season's report is quick to write.
+test/replay.py follows the printed report day by day, and checks it against the input files, for a large season and 400 small ones, half of them at the limits of each number. It goes through the weekly round for the large one and 200 small ones. test/minimums.sh does both for 200 small seasons with minimums and a busy one, and test/full_loads.sh for two busy ones whose laundries only take full loads. test/report_time.py checks that a very large season's report is quick to write.

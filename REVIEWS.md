@@ -1,5 +1,7 @@
 # Reviews
 
+Fixed since these reviews: gaps 1, 2 and 5 of the first, and the bug and gap 1 of the second. The rest still stands.
+
 ## 2027-01-08, after `min_kg` was added
 I found one small bug. No plan broke a rule, misstated its cost or panicked. The gaps that are listed for the owner could cost far more than the bug.
 

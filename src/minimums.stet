@@ -178,8 +178,8 @@ fn Draft.topping_up(self, season: Season, trips: [Trip], trip: Size) -> Draft? {
 }
 
 // Makes a choice for every light load at once, and guesses that held pieces will go with their
-// laundry's next load. A load that has this percentage of its minimum is topped up, and
-// mixed in the next sweep if that wasn't enough.
+// laundry's next load. A load that has this percentage of its minimum is topped up, and mixed in
+// the next sweep if that wasn't enough.
 fn Draft.sweep(edit self, season: Season, trips: [Trip], percent: Int) {
   var waiting = List.filled(season.laundries.size, 0)
   for at, trip in trips {

@@ -595,7 +595,9 @@ if sys.argv[1:] == ["--gaps"]:
     sys.exit()
 
 if sys.argv[1:] == ["--full-loads"]:
-    assert example_total(Slow={"min_kg": 110}, Express={"min_kg": 40}) < 10_000
+    total = example_total(Slow={"min_kg": 110}, Express={"min_kg": 40})
+    assert total < 10_000
+    assert total == Decimal("9065.20"), "README.md gives this cost"
 
     # The search has enough steps to finish the first season, but not the second.
     for size in [(10, 5, 70), (20, 4, 365)]:
