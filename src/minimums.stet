@@ -253,7 +253,7 @@ pub fn keep(
   take plans: List<ItemPlan>,
   steps: Int,
 ) -> List<ItemPlan> {
-  // Rule 11: with no minimums, nothing changes.
+  // With no minimums, nothing changes.
   claim if season.laundries.all(laundry => laundry.min_grams == 0) { result == old plans }
 
   loads = List.filled_by(plans.size, item => plans[item].load(trips, season.items[item].grams))

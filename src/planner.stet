@@ -66,9 +66,9 @@ fn search(season: Season, trips: [Trip], edit market: Market) -> List<ItemPlan> 
 // The market shares out capacity as if there were no minimums, so a laundry that turns out to be of
 // little use can mislead it. This searches again without the laundries whose minimum is highest,
 // then without the next highest too, and so on. Each search is just what it would be if those
-// laundries weren't listed, which is what keeps rule 12.
+// laundries weren't listed, which is what keeps rule 10.
 fn try_fewer_laundries(season: Season, trips: [Trip], take best: List<ItemPlan>) -> List<ItemPlan> {
-  // Rule 11: with no minimums, nothing changes.
+  // With no minimums, nothing changes.
   claim if season.laundries.all(laundry => laundry.min_grams == 0) { result == old best }
 
   var left = copy trips

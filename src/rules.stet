@@ -21,7 +21,7 @@ pub spec fn is_workable_alone(season: Season, item: Int, plan: ItemPlan) -> Bool
     and every day in 0..season.day_count { is_in_turn(season.items[item].start, plan, day) }
 }
 
-// Rules 2 and 9: no piece goes on a bed again until it's back from washing, or in the van until the
+// Rule 2: no piece goes on a bed again until it's back from washing, or in the van until the
 // day after it came off a bed.
 pub spec fn is_in_turn(start: Start, plan: ItemPlan, day: Int) -> Bool {
   made_by(plan.fittings, day) <= shelved_by(start, day) + plan.bought + back_by(plan.washes, day)
@@ -111,7 +111,7 @@ pub spec fn keeps_capacity(season: Season, plans: [ItemPlan]) -> Bool {
   }
 }
 
-// Rule 10: on each day, a laundry is sent nothing, or at least its minimum.
+// Rule 4: on each day, a laundry is sent nothing, or at least its minimum.
 pub spec fn keeps_minimums(season: Season, plans: [ItemPlan]) -> Bool {
   every laundry in 0..season.laundries.size {
     every day in 0..season.day_count {
