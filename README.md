@@ -99,7 +99,7 @@ A stay is under way if it arrived before `date` and departs on or after it. Its 
 ## How cheap it is
 Where the laundries have room for everything and no minimums, the plan is the cheapest there is. Otherwise it may not be, so the report also gives a cost that no plan can beat, which we call the floor.
 
-In trials, plans for 100 villas were within about 1% of the floor. Smaller seasons can be much further from it, since a few whole pieces then fill a load. slow/gaps.sh measures these figures, on whole seasons that are drawn and not real, and have no minimums. They aren't limits.
+In trials, plans for 100 villas were within about 1% of the floor. Smaller seasons can be much further from it, since a few whole pieces then fill a load. slow/gaps.py measures these figures, on whole seasons that are drawn and not real, and have no minimums. They aren't limits.
 
 | Seasons | How many | Above the floor: median | Worst |
 |-|-:|-:|-:|
@@ -149,4 +149,4 @@ The floor is worked out from estimates that the search makes. What its proof nee
 - That an expected stocktake is refused if the bookings have lost a stay that's under way.
 - The stocktake that `--expect` prints, the tightest dates, the list of rentals, and how everything is printed.
 
-test/replay.py follows the printed report day by day, and checks it against the input files, for a large season and 400 small ones, half of them at the limits of each number. It goes through the weekly round for the large one and 200 small ones. test/minimums.sh does both for 200 small seasons with minimums and a busy one, and test/full_loads.sh for two busy ones whose laundries only take full loads. test/report_time.py checks that a very large season's report is quick to write.
+test/no_minimums.py follows the printed report day by day, and checks it against the input files, for a large season and 400 small ones, half of them at the limits of each number. It goes through the weekly round for the large one and 200 small ones. test/minimums.py does both for 200 small seasons with minimums and a busy one, and test/full_loads.py for two busy ones whose laundries only take full loads. test/report_time.py checks that a very large season's report is quick to write.

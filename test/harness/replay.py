@@ -1,12 +1,7 @@
-#!/usr/bin/env python3
 """Does what the built program's printed report says, a day at a time, and checks every rule.
 
 It works from the input files and the report's text alone, so it also covers the code that reads
-and prints, which the proofs don't. Given VILLAS ITEMS DAYS, it tries just a season of that size.
-Some seasons are then planned again, from the stocktake that's expected and from a changed one.
-Given --minimums, it tries seasons whose laundries have a `min_kg`, or just one of a given size.
-Given --full-loads, it tries seasons in which each `min_kg` is the laundry's `kg_per_day`.
-Given --gaps, it measures how far plans are above the floor, for the table in README.md.
+and prints, which the proofs don't.
 """
 import csv
 import json
@@ -24,7 +19,6 @@ from fractions import Fraction
 DAY = timedelta(days=1)
 WEEKDAYS = ["mon", "tue", "wed", "thu", "fri", "sat", "sun"]
 DATE = r"\w{3} (\d{4}-\d\d-\d\d)"
-EXAMPLE = os.path.join(os.path.dirname(os.path.abspath(__file__)), "..", "example")
 
 # Pieces that are at a laundry, or are rented for a villa, from one day to another.
 Spell = namedtuple("Spell", "first last place item pieces price")
@@ -375,18 +369,6 @@ def replay_within(agency_path, bookings_path, widest_gap):
         assert (plan.total - plan.floor) / plan.total <= widest_gap
 
 
-def example_total(**changes):
-    """Replays the example with these fields for its laundries. A new one starts as Slow's copy."""
-    with open(f"{EXAMPLE}/agency.json") as file:
-        agency = json.load(file)
-    known = dict(agency["laundries"])
-    for name, fields in changes.items():
-        agency["laundries"][name] = {**known.get(name, known["Slow"]), **fields}
-    with open("agency.json", "w") as file:
-        json.dump(agency, file)
-    return replay("agency.json", f"{EXAMPLE}/bookings.csv").total
-
-
 def write_busy_season(villa_count, item_count, day_count, seed=1):
     """Writes a season whose laundries can't keep up. Most villas change over on Saturdays."""
     draw, opens = random.Random(seed), date(2027, 4, 3)
@@ -549,25 +531,6 @@ def mend_mistakes():
         json.dump(agency, file)
 
 
-def check_newcomers(seed):
-    """Adds laundries with ever higher minimums to a busy season, none of which may cost anything."""
-    draw = random.Random(f"newcomers {seed}")
-    write_busy = with_closing_washes(lambda seed: write_busy_season(6, 3, 42, seed), [0.5, 1, 3])
-    with_minimums(write_busy, [0, 0, 50])(seed)
-    agency, _ = read_files("agency.json", "bookings.csv")
-    total = replay("agency.json", "bookings.csv").total
-    for name in ["Bulk", "Plant"]:
-        laundries = list(agency["laundries"].items())
-        least = max(laundry["min_kg"] for _, laundry in laundries) + draw.choice([1, 10, 30, 1000])
-        newcomer = {**draw.choice(laundries)[1], "min_kg": least, "kg_per_day": 2 * least}
-        laundries.insert(draw.randint(0, len(laundries)), (name, newcomer))
-        agency["laundries"] = dict(laundries)
-        with open("agency.json", "w") as file:
-            json.dump(agency, file, default=float)
-        before, total = total, replay("agency.json", "bookings.csv").total
-        assert total <= before, f"seed {seed}: {name} raises the total from {before} to {total}"
-
-
 def replay_many(title, count, write_season, again=False):
     """Replays a season for each seed, and returns how far each plan is above its floor, sorted."""
     gaps = []
@@ -585,62 +548,3 @@ def replay_many(title, count, write_season, again=False):
     gaps.sort()
     print(f"{title}: {count} seasons, median {gaps[count // 2]:.1%}, worst {gaps[-1]:.1%}")
     return gaps
-
-
-if sys.argv[1:] == ["--gaps"]:
-    replay_many("up to 6 villas and 10 weeks", 3000, write_small_season)
-    for villas, weeks in [(6, 10), (20, 20), (50, 20), (100, 26)]:
-        replay_many(f"{villas} villas, {weeks} weeks, overloaded", 30,
-                    lambda seed: write_busy_season(villas, 5, 7 * weeks, seed))
-    sys.exit()
-
-if sys.argv[1:] == ["--full-loads"]:
-    total = example_total(Slow={"min_kg": 110}, Express={"min_kg": 40})
-    assert total < 10_000
-    assert total == Decimal("9065.20"), "README.md gives this cost"
-
-    # The search has enough steps to finish the first season, but not the second.
-    for size in [(10, 5, 70), (20, 4, 365)]:
-        with_minimums(lambda _: write_busy_season(*size), [100])(0)
-        replay_within("agency.json", "bookings.csv", widest_gap=0.35)
-    sys.exit()
-
-if sys.argv[1:2] == ["--minimums"]:
-    size = list(map(int, sys.argv[2:]))
-    with_minimums(lambda _: write_busy_season(*(size or [50, 4, 70])), [80])(0)
-    replay_within("agency.json", "bookings.csv", widest_gap=0.03)
-    if size:
-        sys.exit()
-
-    # README.md gives this cost.
-    assert example_total(Slow={"min_kg": 10}, Express={"min_kg": 10}) == Decimal("7938.20")
-
-    bulk = {"kg_per_day": 2000, "min_kg": 1000}
-    assert example_total(Slow={"kg_per_day": 60}, Bulk=bulk) <= Decimal("8262.60")
-    assert example_total(Slow={"kg_per_day": 60, "min_kg": 10}, Express={"min_kg": 10},
-                         Bulk=bulk) <= Decimal("8270.30")
-    half_prices = {"double sheet": 0.55, "single sheet": 0.43, "pillowcase": 0.15,
-                   "bath towel": 0.33, "pool towel": 0.4}
-    plant = {**bulk, "min_kg": 500, "prices": half_prices}
-    assert example_total(Plant=plant) == Decimal("7933.20")
-    for seed in range(15):
-        check_newcomers(seed)
-
-    for title, write in [("small", write_small_season), ("extreme", write_extreme_season)]:
-        replay_many(f"{title} seasons with minimums, and from a stocktake", 100,
-                    with_minimums(write, [0, 10, 25, 50, 75, 100, 110]), again=True)
-    sys.exit()
-
-if len(sys.argv) == 1:
-    replay_within(f"{EXAMPLE}/agency.json", f"{EXAMPLE}/bookings.csv", widest_gap=0.001)
-    small_gaps = replay_many("small seasons", 100, write_small_season)
-    assert small_gaps.count(0) >= 80 and small_gaps[-1] <= 0.03
-    replay_many("extreme seasons", 100, write_extreme_season)
-    replay_many("small seasons with closing washes", 100,
-                with_closing_washes(write_small_season, [0, 0.4, 1, 2.5, 6, 30]))
-    replay_many("extreme seasons with closing washes", 100,
-                with_closing_washes(write_extreme_season, [0, 0.01, 9999.99, 10_000]))
-    replay_many("small seasons from a stocktake", 100, write_small_season, again=True)
-    replay_many("extreme seasons from a stocktake", 100, write_extreme_season, again=True)
-write_busy_season(*(list(map(int, sys.argv[1:])) or [100, 6, 183]))
-replay_within("agency.json", "bookings.csv", widest_gap=0.02)
