@@ -8,14 +8,15 @@ import sys
 from pathlib import Path
 
 sys.path.insert(0, str(Path(__file__).resolve().parent.parent / "test"))
-from harness.replay import replay_many, write_busy_season, write_small_season
+from harness.replay import replay_many
+from harness.seasons import busy_season, small_season
 
 
 def main():
-    replay_many("up to 6 villas and 10 weeks", 3000, write_small_season)
+    replay_many("up to 6 villas and 10 weeks", 3000, small_season)
     for villas, weeks in [(6, 10), (20, 20), (50, 20), (100, 26)]:
         replay_many(f"{villas} villas, {weeks} weeks, overloaded", 30,
-                    lambda seed: write_busy_season(villas, 5, 7 * weeks, seed))
+                    lambda seed: busy_season(villas, 5, 7 * weeks, seed))
 
 
 if __name__ == "__main__":

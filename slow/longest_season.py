@@ -8,15 +8,15 @@ import sys
 from pathlib import Path
 
 sys.path.insert(0, str(Path(__file__).resolve().parent.parent / "test"))
-from harness.replay import replay_within, with_minimums, write_busy_season
+from harness.replay import replay_within
+from harness.seasons import busy_season, with_minimums
 
 
 def main():
     size = [int(word) for word in sys.argv[1:]] or [300, 5, 731]
-    write_busy_season(*size)
-    replay_within("agency.json", "bookings.csv", widest_gap=0.02)
-    with_minimums(lambda _: write_busy_season(*size), [80])(0)
-    replay_within("agency.json", "bookings.csv", widest_gap=0.03)
+    season = busy_season(*size)
+    replay_within("the season", season, widest_gap=0.02)
+    replay_within("the season with minimums", with_minimums(season, [80]), widest_gap=0.03)
 
 
 if __name__ == "__main__":

@@ -1,24 +1,30 @@
 #!/usr/bin/env python3
 """Replays the example, as it is and with other laundries, and checks what it costs."""
+import csv
 import json
 from decimal import Decimal
 from pathlib import Path
 
+from harness.program import run, write_files
 from harness.replay import replay, replay_within
+from harness.seasons import Season, cents
 
 EXAMPLE = Path(__file__).resolve().parent.parent / "example"
+AGENCY, BOOKINGS = EXAMPLE / "agency.json", EXAMPLE / "bookings.csv"
+
+
+def read_example():
+    with open(AGENCY, encoding="utf-8") as agency, open(BOOKINGS, encoding="utf-8") as bookings:
+        return Season(json.load(agency, parse_float=Decimal), list(csv.DictReader(bookings)))
 
 
 def example_total(**changes):
     """Replays the example with these fields for its laundries. A new one starts as Slow's copy."""
-    with open(f"{EXAMPLE}/agency.json") as file:
-        agency = json.load(file)
-    known = dict(agency["laundries"])
+    season = read_example()
+    known = dict(season.agency["laundries"])
     for name, fields in changes.items():
-        agency["laundries"][name] = {**known.get(name, known["Slow"]), **fields}
-    with open("agency.json", "w") as file:
-        json.dump(agency, file)
-    return replay("agency.json", f"{EXAMPLE}/bookings.csv").total
+        season.agency["laundries"][name] = {**known.get(name, known["Slow"]), **fields}
+    return replay(season).total
 
 
 def check_totals_in_readme():
@@ -34,14 +40,16 @@ def check_unused_laundries():
     assert example_total(Slow={"kg_per_day": 60, "min_kg": 10}, Express={"min_kg": 10},
                          Bulk=bulk) <= Decimal("8270.30")
 
-    half_prices = {"double sheet": 0.55, "single sheet": 0.43, "pillowcase": 0.15,
-                   "bath towel": 0.33, "pool towel": 0.4}
+    half_prices = {"double sheet": cents(55), "single sheet": cents(43), "pillowcase": cents(15),
+                   "bath towel": cents(33), "pool towel": cents(40)}
     plant = {**bulk, "min_kg": 500, "prices": half_prices}
     assert example_total(Plant=plant) == Decimal("7933.20")
 
 
 def main():
-    replay_within(f"{EXAMPLE}/agency.json", f"{EXAMPLE}/bookings.csv", widest_gap=0.001)
+    example = read_example()
+    assert run(AGENCY, BOOKINGS) == run(*write_files(example)), "the replay is of the same season"
+    replay_within("the example", example, widest_gap=0.001)
     check_totals_in_readme()
     check_unused_laundries()
 

@@ -6,18 +6,17 @@ and prints, which the proofs don't.
 import csv
 import json
 import math
-import os
 import random
 import re
-import subprocess
 import sys
 from collections import Counter, defaultdict, namedtuple
-from datetime import date, timedelta
+from datetime import date
 from decimal import Decimal
 from fractions import Fraction
 
-DAY = timedelta(days=1)
-WEEKDAYS = ["mon", "tue", "wed", "thu", "fri", "sat", "sun"]
+from .program import expect_refusal, run, write_files
+from .seasons import BILLION, DAY, WEEKDAYS
+
 DATE = r"\w{3} (\d{4}-\d\d-\d\d)"
 
 # Pieces that are at a laundry, or are rented for a villa, from one day to another.
@@ -25,10 +24,6 @@ Spell = namedtuple("Spell", "first last place item pieces price")
 
 # `counts` has each item's for each day, and for the day before the first.
 Plan = namedtuple("Plan", "total floor closing counts loads rentals")
-
-
-def run(*arguments):
-    return subprocess.check_output([os.environ["PROGRAM"], *arguments], encoding="utf-8")
 
 
 def euros(text):
@@ -74,7 +69,7 @@ def is_reachable(agency, laundry):
 
 def accepts_some_load(agency, laundry):
     """Whether whole pieces can weigh from its minimum to its capacity."""
-    least, most = (int(Decimal(str(laundry.get(key, 0))) * 1000) for key in ["min_kg", "kg_per_day"])
+    least, most = (int(laundry.get(key, 0) * 1000) for key in ["min_kg", "kg_per_day"])
     weights = [agency["items"][name]["grams"] for name in laundry["prices"]]
     if least > most or any(most - most % grams >= max(least, 1) for grams in weights):
         return least <= most
@@ -92,7 +87,7 @@ def accepts_some_load(agency, laundry):
 def is_above_changeover(agency, laundry):
     grams = sum(agency["items"][name]["grams"] * linen.get(name, 0)
                 for linen in agency["villas"].values() for name in laundry["prices"])
-    return Decimal(str(laundry.get("min_kg", 0))) * 1000 > grams
+    return laundry.get("min_kg", 0) * 1000 > grams
 
 
 def closing_price(agency, name):
@@ -100,7 +95,7 @@ def closing_price(agency, name):
     item = agency["items"][name]
     takers = [laundry for laundry in agency["laundries"].values()
               if name in laundry["prices"]
-              and item["grams"] <= Decimal(str(laundry["kg_per_day"])) * 1000
+              and item["grams"] <= laundry["kg_per_day"] * 1000
               and is_reachable(agency, laundry) and accepts_some_load(agency, laundry)]
     usual = [laundry for laundry in takers if not is_above_changeover(agency, laundry)]
     prices = [laundry["prices"][name] for laundry in usual or takers]
@@ -226,24 +221,9 @@ def tightest_rows(agency, moves, counts):
     return [row for _, row in sorted(map(min, by_day.values()))[:10]]
 
 
-def read_files(agency_path, bookings_path):
-    with open(agency_path, encoding="utf-8") as file:
-        agency = json.load(file, parse_float=Decimal)
-    with open(bookings_path, encoding="utf-8") as file:
-        return agency, list(csv.DictReader(file))
-
-
-def stocktake_options(stocktake):
-    if stocktake is None:
-        return []
-    with open("stocktake.json", "w") as file:
-        json.dump(stocktake, file)
-    return ["--stocktake", "stocktake.json"]
-
-
-def replay(agency_path, bookings_path, stocktake=None):
-    agency, bookings = read_files(agency_path, bookings_path)
-    arguments = [*stocktake_options(stocktake), agency_path, bookings_path]
+def replay(season, stocktake=None):
+    agency, bookings = season
+    arguments = write_files(season, stocktake)
     parts = [part.splitlines() for part in run(*arguments).split("\n\n")]
     report = {part[0]: part[1:] for part in parts}
     start = stocktake or {
@@ -291,7 +271,7 @@ def replay(agency_path, bookings_path, stocktake=None):
     return Plan(total, floor, closing, counts, loads, rentals)
 
 
-def check_expected(agency, bookings, plan, day, arguments):
+def check_expected(season, plan, day, stocktake=None):
     """Checks that --expect prints what the plan has that morning, in order, and returns that."""
     def pieces_by(key, spells):
         found = defaultdict(Counter)
@@ -300,6 +280,7 @@ def check_expected(agency, bookings, plan, day, arguments):
                 found[key(spell)][spell.item] += spell.pieces
         return sorted(found.items())
 
+    agency, bookings = season
     laundries = list(agency["laundries"])
     away = pieces_by(lambda load: (load.last, laundries.index(load.place)), plan.loads)
     rented = {stay["villa"]: {} for stay in under_way(bookings, str(day))}
@@ -311,7 +292,7 @@ def check_expected(agency, bookings, plan, day, arguments):
         "away": [{"laundry": laundries[at], "back": str(back), "pieces": pieces}
                  for (back, at), pieces in away],
         "rented": dict(sorted(rented.items()))}
-    printed = json.loads(run("--expect", str(day), *arguments))
+    printed = json.loads(run("--expect", str(day), *write_files(season, stocktake)))
     assert json.dumps(printed) == json.dumps(expected), (printed, expected)
     return printed
 
@@ -335,212 +316,69 @@ def upset(agency, bookings, stocktake, draw):
         for stay in under_way(bookings, stocktake["date"]) if draw.random() < 0.5}
 
 
-def replay_again(agency_path, bookings_path, plan, seed):
+def replay_again(season, plan, seed):
     """Goes through the weekly round on a drawn day. Returns the plan from the upset stocktake."""
-    agency, bookings = read_files(agency_path, bookings_path)
-    paths, draw = [agency_path, bookings_path], random.Random(f"stocktake {seed}")
+    agency, bookings = season
+    draw = random.Random(f"stocktake {seed}")
     day = draw.choice(days_from(agency["opens"], agency))
-    stocktake = check_expected(agency, bookings, plan, day, paths)
+    stocktake = check_expected(season, plan, day)
 
     # The rest of the first plan is one way to go on, and any way to go on completes the first plan.
     left = plan.closing + sum(spell.price for spell in plan.loads + plan.rentals
                               if spell.first >= day)
-    rest = replay(*paths, stocktake)
+    rest = replay(season, stocktake)
     assert rest.floor <= left and plan.floor <= plan.total - left + rest.total
 
     upset(agency, bookings, stocktake, draw)
     for item in agency["items"]:
-        if sum(counted(agency, bookings, stocktake, item)[:4]) > 10**9:
-            expect_exit_1([*stocktake_options(stocktake), *paths], [item, "stock"])
+        if sum(counted(agency, bookings, stocktake, item)[:4]) > BILLION:
+            expect_refusal(season, [item, "stock"], stocktake)
             for pieces in [stocktake["clean"], stocktake["dirty"],
                            *(load["pieces"] for load in stocktake["away"])]:
                 pieces[item] = 0
-    rest = replay(*paths, stocktake)
+    rest = replay(season, stocktake)
     later = draw.choice(days_from(str(day), agency)[:10])
-    check_expected(agency, bookings, rest, later, [*stocktake_options(stocktake), *paths])
+    check_expected(season, rest, later, stocktake)
     return rest
 
 
-def replay_within(agency_path, bookings_path, widest_gap):
-    whole = replay(agency_path, bookings_path)
-    rest = replay_again(agency_path, bookings_path, whole, seed=0)
-    for title, plan in [(bookings_path, whole), ("the rest of it", rest)]:
-        print(f"{title} costs {plan.total}, and the floor is {plan.floor}")
+def replay_within(title, season, widest_gap):
+    whole = replay(season)
+    rest = replay_again(season, whole, seed=0)
+    for name, plan in [(title, whole), ("the rest of it", rest)]:
+        print(f"{name} costs {plan.total}, and the floor is {plan.floor}")
         assert (plan.total - plan.floor) / plan.total <= widest_gap
 
 
-def write_busy_season(villa_count, item_count, day_count, seed=1):
-    """Writes a season whose laundries can't keep up. Most villas change over on Saturdays."""
-    draw, opens = random.Random(seed), date(2027, 4, 3)
-    items = {}
-    for number in range(item_count):
-        buy = draw.randint(3, 20)
-        items[f"item {number}"] = {
-            "grams": draw.randint(100, 900), "owned": villa_count * draw.randint(2, 8), "buy": buy,
-            **({"rent_per_week": buy * draw.randint(20, 40) / 100} if number % 4 else {})}
-    villas = {f"villa {number}": {item: draw.randint(0, 8) for item in items}
-              for number in range(villa_count)}
-    weekly_kg = sum(items[item]["grams"] * need
-                    for linen in villas.values() for item, need in linen.items()) // 1000
-    holidays = ["2027-06-24"] if date(2027, 6, 24) < opens + day_count * DAY else []
-
-    def laundry(days, percent_of_week, price_factor):
-        return {"turnaround_days": days, "kg_per_day": weekly_kg * percent_of_week // 100,
-                "closed_weekdays": ["sun"], "closed_dates": holidays,
-                "prices": {name: item["buy"] * draw.randint(5, 8) * price_factor / 100
-                           for name, item in items.items()}}
-
-    with open("agency.json", "w") as file:
-        json.dump({"opens": str(opens), "closes": str(opens + (day_count - 1) * DAY), "bag_kg": 15,
-                   "van": {"weekdays": ["mon", "tue", "thu", "fri", "sat"]},
-                   "items": items, "villas": villas,
-                   "laundries": {"Slow": laundry(4, 10, 1), "Express": laundry(1, 4, 2)}}, file)
-    with open("bookings.csv", "w") as file:
-        file.write("villa,arrive,depart\n")
-        for villa in villas:
-            day, lengths = 0, [7, 7, 7, 14] if draw.random() < 0.8 else range(1, 15)
-            while (end := day + draw.choice(lengths)) < day_count:
-                if draw.random() > 1.4 * abs(day / day_count - 0.5):
-                    file.write(f"{villa},{opens + day * DAY},{opens + end * DAY}\n")
-                day = end
-
-
-def write_small_season(seed):
-    """Writes up to six villas and ten weeks, with odd calendars, prices and capacities."""
-    draw = random.Random(seed)
-    opens, day_count = date(2027, 12, 1) + draw.randrange(100) * DAY, draw.randint(2, 70)
-
-    def some_dates():
-        count = draw.randint(0, 4)
-        return [str(opens + draw.randint(-2, day_count + 1) * DAY) for _ in range(count)]
-
-    def price(most_cents):
-        return draw.randint(0, most_cents) / 100
-
-    items = {f"item {number}": {
-        "grams": draw.randint(100, 1500), "owned": draw.randint(0, 20),
-        "buy": draw.randint(1, 2000) / 100,
-        **({"rent_per_week": price(600)} if draw.random() < 0.7 else {})}
-        for number in range(draw.randint(1, 4))}
-    laundries = {f"laundry {number}": {
-        "turnaround_days": draw.randint(1, 5), "kg_per_day": draw.randint(0, 120) / 10,
-        "closed_weekdays": draw.sample(WEEKDAYS, draw.randint(0, 2)), "closed_dates": some_dates(),
-        "prices": {item: price(250) for item in items if number == 0 or draw.random() < 0.7}}
-        for number in range(draw.randint(1, 3))}
-    villas = {f"villa {number}": {item: draw.randint(0, 8) for item in items if draw.random() < 0.9}
-              for number in range(draw.randint(1, 6))}
-    van = {"weekdays": draw.sample(WEEKDAYS, draw.randint(0, 7)),
-           "extra_dates": some_dates(), "off_dates": some_dates()}
-    with open("agency.json", "w") as file:
-        json.dump({"opens": str(opens), "closes": str(opens + (day_count - 1) * DAY),
-                   "bag_kg": draw.randint(15, 60) / 10, "van": van, "items": items,
-                   "villas": villas, "laundries": laundries}, file)
-
-    rows = []
-    for villa in villas:
-        day = 0
-        while (end := day + draw.choice([1, 2, 3, 7, 7, 7, 7, 8, 14, 15])) < day_count:
-            if draw.random() < 0.8:
-                rows.append(f"{villa},{opens + day * DAY},{opens + end * DAY}\n")
-            day = end
-    draw.shuffle(rows)
-    with open("bookings.csv", "w") as file:
-        file.writelines(["villa,arrive,depart\n", *rows])
-
-
-def write_extreme_season(seed):
-    """Writes a small season whose prices, weights and counts are at the ends of their ranges."""
-    write_small_season(seed)
-    with open("agency.json") as file, open("bookings.csv") as bookings:
-        agency, draw = json.load(file), random.Random(seed)
-        most = 10**9 // (len(bookings.readlines()) * len(agency["items"]))
-
-    prices = [0.01, 1, 9999.99, 10_000]
-    agency["bag_kg"] = draw.choice([100, 10**6])
-    for item in agency["items"].values():
-        item.update(grams=draw.choice([1, 999, 100_000]), owned=draw.choice([0, most, 10**9]),
-                    buy=draw.choice(prices), rent_per_week=draw.choice([0, *prices]))
-    for laundry in agency["laundries"].values():
-        laundry["kg_per_day"] = draw.choice([0, 0.001, 100, 12_345.678, 10**6])
-        laundry["prices"] = {item: draw.choice([0, *prices]) for item in laundry["prices"]}
-    for linen in agency["villas"].values():
-        linen.update({item: draw.choice([0, 1, most]) for item in linen})
-    with open("agency.json", "w") as file:
-        json.dump(agency, file)
-
-
-def with_closing_washes(write_season, prices):
-    """Returns a writer of the same seasons, in which each item's closing wash is one of these."""
-    def write(seed):
-        write_season(seed)
-        with open("agency.json") as file:
-            agency, draw = json.load(file), random.Random(seed)
-        for item in agency["items"].values():
-            item["closing_wash"] = draw.choice(prices)
-        with open("agency.json", "w") as file:
-            json.dump(agency, file)
-    return write
-
-
-def with_minimums(write_season, percents):
-    """Returns a writer of the same seasons, with minimums that are these shares of the capacities."""
-    def write(seed):
-        write_season(seed)
-        with open("agency.json") as file:
-            agency, draw = json.load(file), random.Random(f"minimums {seed}")
-        for laundry in agency["laundries"].values():
-            grams = round(laundry["kg_per_day"] * 10 * draw.choice(percents))
-            laundry["min_kg"] = min(grams, 10**9) / 1000
-        with open("agency.json", "w") as file:
-            json.dump(agency, file)
-    return write
-
-
-def expect_exit_1(arguments, words):
-    ended = subprocess.run([os.environ["PROGRAM"], *arguments],
-                           capture_output=True, encoding="utf-8")
-    assert (ended.returncode, ended.stdout) == (1, ""), ended
-    assert all(word in ended.stderr for word in words), ended
-
-
-def expect_refusal(agency, *words):
-    with open("refused.json", "w") as file:
-        json.dump(agency, file)
-    expect_exit_1(["refused.json", "bookings.csv"], words)
-
-
-def mend_mistakes():
+def mend_mistakes(season):
     """Checks that each mistake in the drawn agency is refused, and mends it as its writer would."""
-    with open("agency.json") as file:
-        agency = json.load(file)
+    agency = season.agency
     lists = [(agency["van"][key], [key]) for key in ["extra_dates", "off_dates"]
              if key in agency["van"]]
     lists += [(laundry["closed_dates"], ["closed_dates", name])
               for name, laundry in agency["laundries"].items()]
     for dates, words in lists:
         for stray in [day for day in dates if not agency["opens"] <= day <= agency["closes"]]:
-            expect_refusal(agency, stray, *words)
+            expect_refusal(season, [stray, *words])
             dates.remove(stray)
     for name, item in agency["items"].items():
         if closing_price(agency, name) is None:
-            expect_refusal(agency, name, "closing_wash")
+            expect_refusal(season, [name, "closing_wash"])
             item["closing_wash"] = min(laundry["prices"][name]
                                        for laundry in agency["laundries"].values()
                                        if name in laundry["prices"])
-    with open("agency.json", "w") as file:
-        json.dump(agency, file)
 
 
-def replay_many(title, count, write_season, again=False):
+def replay_many(title, count, draw_season, again=False):
     """Replays a season for each seed, and returns how far each plan is above its floor, sorted."""
     gaps = []
     for seed in range(count):
-        write_season(seed)
+        season = draw_season(seed)
         try:
-            mend_mistakes()
-            plan = replay("agency.json", "bookings.csv")
+            mend_mistakes(season)
+            plan = replay(season)
             if again:
-                plan = replay_again("agency.json", "bookings.csv", plan, seed)
+                plan = replay_again(season, plan, seed)
         except Exception:
             print(f"{title}: seed {seed} failed", file=sys.stderr)
             raise
