@@ -8,8 +8,8 @@ import sys
 from pathlib import Path
 
 sys.path.insert(0, str(Path(__file__).resolve().parent.parent / "test"))
-from harness.replay import replay_many
 from harness.seasons import busy_season, small_season
+from harness.trials import replay_many
 
 
 def main():

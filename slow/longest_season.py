@@ -8,8 +8,8 @@ import sys
 from pathlib import Path
 
 sys.path.insert(0, str(Path(__file__).resolve().parent.parent / "test"))
-from harness.replay import replay_within
 from harness.seasons import busy_season, with_minimums
+from harness.trials import replay_within
 
 
 def main():

@@ -6,8 +6,9 @@ from decimal import Decimal
 from pathlib import Path
 
 from harness.program import run, write_files
-from harness.replay import replay, replay_within
+from harness.replay import replay
 from harness.seasons import Season, cents
+from harness.trials import replay_within
 
 EXAMPLE = Path(__file__).resolve().parent.parent / "example"
 AGENCY, BOOKINGS = EXAMPLE / "agency.json", EXAMPLE / "bookings.csv"

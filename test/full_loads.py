@@ -1,7 +1,7 @@
 #!/usr/bin/env python3
 """Replays drawn seasons in which each laundry's `min_kg` is its `kg_per_day`."""
-from harness.replay import replay_within
 from harness.seasons import busy_season, with_minimums
+from harness.trials import replay_within
 
 
 def main():

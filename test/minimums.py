@@ -2,9 +2,10 @@
 """Replays drawn seasons whose laundries have minimum loads."""
 import random
 
-from harness.replay import replay, replay_many, replay_within
+from harness.replay import replay
 from harness.seasons import (busy_season, extreme_season, small_season, with_closing_washes,
                              with_minimums)
+from harness.trials import replay_many, replay_within
 
 PERCENTS_OF_CAPACITY = [0, 10, 25, 50, 75, 100, 110]
 

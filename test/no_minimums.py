@@ -1,7 +1,7 @@
 #!/usr/bin/env python3
 """Replays drawn seasons whose laundries have no minimums: 600 small ones, and a large one."""
-from harness.replay import replay_many, replay_within
 from harness.seasons import busy_season, extreme_season, small_season, with_closing_washes
+from harness.trials import replay_many, replay_within
 
 
 def small_with_closing_washes(seed):

@@ -4,26 +4,32 @@ It works from the input files and the report's text alone, so it also covers the
 and prints, which the proofs don't.
 """
 import csv
-import json
-import math
-import random
 import re
-import sys
 from collections import Counter, defaultdict, namedtuple
 from datetime import date
 from decimal import Decimal
 from fractions import Fraction
 
-from .program import expect_refusal, run, write_files
-from .seasons import BILLION, DAY, WEEKDAYS
+from .program import run, write_files
+from .rules import closing_price, days_from, is_open, under_way, van_runs
+from .seasons import DAY
 
 DATE = r"\w{3} (\d{4}-\d\d-\d\d)"
 
 # Pieces that are at a laundry, or are rented for a villa, from one day to another.
 Spell = namedtuple("Spell", "first last place item pieces price")
 
-# `counts` has each item's for each day, and for the day before the first.
+# `counts` has each item's Counts for each day, and for the day before the first.
 Plan = namedtuple("Plan", "total floor closing counts loads rentals")
+
+
+class Counts(namedtuple("Counts", "clean in_use dirty at_laundry held rented")):
+    """One item's row of `--counts`. Rented pieces are part of both `in_use` and `held`."""
+
+    @property
+    def stock(self):
+        """The pieces that are ours."""
+        return self.held - self.rented
 
 
 def euros(text):
@@ -43,63 +49,6 @@ def groups(lines):
         elif line != "Nothing.":
             found.append((line, []))
     return found
-
-
-def van_runs(van, day):
-    is_usual = WEEKDAYS[day.weekday()] in van["weekdays"] or str(day) in van.get("extra_dates", [])
-    return is_usual and str(day) not in van.get("off_dates", [])
-
-
-def is_open(laundry, day):
-    return (WEEKDAYS[day.weekday()] not in laundry.get("closed_weekdays", [])
-            and str(day) not in laundry.get("closed_dates", []))
-
-
-def days_from(first, agency):
-    day = date.fromisoformat(first)
-    return [day + n * DAY for n in range((date.fromisoformat(agency["closes"]) - day).days + 1)]
-
-
-def is_reachable(agency, laundry):
-    """Whether a load that's dropped off on the van's first call is ready by its last."""
-    open_days = [day for day in days_from(agency["opens"], agency) if is_open(laundry, day)]
-    calls = [at for at, day in enumerate(open_days) if van_runs(agency["van"], day)]
-    return bool(calls) and calls[-1] - calls[0] >= laundry["turnaround_days"]
-
-
-def accepts_some_load(agency, laundry):
-    """Whether whole pieces can weigh from its minimum to its capacity."""
-    least, most = (int(laundry.get(key, 0) * 1000) for key in ["min_kg", "kg_per_day"])
-    weights = [agency["items"][name]["grams"] for name in laundry["prices"]]
-    if least > most or any(most - most % grams >= max(least, 1) for grams in weights):
-        return least <= most
-    unit = math.gcd(*weights) or 1
-    least, most = -(-least // unit), most // unit
-    totals = 1  # This has a bit for each number of units that the pieces can weigh.
-    for grams in weights:
-        units = grams // unit
-        while units <= most:
-            totals |= (totals << units) & ((2 << most) - 1)
-            units *= 2
-    return totals >> max(least, 1) > 0
-
-
-def is_above_changeover(agency, laundry):
-    grams = sum(agency["items"][name]["grams"] * linen.get(name, 0)
-                for linen in agency["villas"].values() for name in laundry["prices"])
-    return laundry.get("min_kg", 0) * 1000 > grams
-
-
-def closing_price(agency, name):
-    """Returns None if the item has no closing wash, and no laundry can take it."""
-    item = agency["items"][name]
-    takers = [laundry for laundry in agency["laundries"].values()
-              if name in laundry["prices"]
-              and item["grams"] <= laundry["kg_per_day"] * 1000
-              and is_reachable(agency, laundry) and accepts_some_load(agency, laundry)]
-    usual = [laundry for laundry in takers if not is_above_changeover(agency, laundry)]
-    prices = [laundry["prices"][name] for laundry in usual or takers]
-    return item.get("closing_wash", min(prices, default=None))
 
 
 def read_rentals(agency, lines):
@@ -163,17 +112,15 @@ def add_stays(agency, bookings, rentals, moves):
     assert not rented, "these are rented for no booking"
 
 
-def under_way(bookings, day):
-    return [booking for booking in bookings if booking["arrive"] < day <= booking["depart"]]
-
-
 def counted(agency, bookings, stocktake, item):
-    """Returns the item's clean, own in-use, dirty, away and rented pieces at the stocktake."""
+    """Returns the item's counts at the stocktake."""
     needed = sum(agency["villas"][booking["villa"]].get(item, 0)
                  for booking in under_way(bookings, stocktake["date"]))
     rented = sum(linen.get(item, 0) for linen in stocktake["rented"].values())
     away = sum(load["pieces"].get(item, 0) for load in stocktake["away"])
-    return stocktake["clean"][item], needed - rented, stocktake["dirty"][item], away, rented
+    clean, dirty = stocktake["clean"][item], stocktake["dirty"][item]
+    return Counts(clean=clean, in_use=needed, dirty=dirty, at_laundry=away,
+                  held=clean + needed + dirty + away, rented=rented)
 
 
 def add_stocktake(agency, bookings, stocktake, loads, rentals, moves):
@@ -191,21 +138,22 @@ def add_stocktake(agency, bookings, stocktake, loads, rentals, moves):
 
 
 def follow(days, item, start, bought, moves):
-    """Returns the item's clean, in-use, dirty, at-laundry, held and rented counts for each day."""
-    clean, own, dirty, away, rented = start
-    clean += bought
-    stock, eve = clean + own + dirty + away, str(days[0] - DAY)
-    counts = {(eve, item): [clean, own + rented, dirty, away, stock + rented, rented]}
+    """Returns the item's counts for each day, and for the day before the first."""
+    now = start._replace(clean=start.clean + bought, held=start.held + bought)
+    counts = {(str(days[0] - DAY), item): now}
     for day in days:
         moved = moves[day, item]
-        assert moved["sent"] <= dirty, f"{day}: {item} is sent before it's dirty"
-        assert moved["own_on"] <= clean + moved["back"], f"{day}: {item} is used before it's back"
-        clean += moved["back"] - moved["own_on"]
-        own += moved["own_on"] - moved["own_off"]
-        dirty += moved["own_off"] - moved["sent"]
-        away += moved["sent"] - moved["back"]
-        rented += moved["rented_on"] - moved["rented_off"]
-        counts[str(day), item] = [clean, own + rented, dirty, away, stock + rented, rented]
+        on_shelf = now.clean + moved["back"]
+        assert moved["sent"] <= now.dirty, f"{day}: {item} is sent before it's dirty"
+        assert moved["own_on"] <= on_shelf, f"{day}: {item} is used before it's back"
+        more_rented = moved["rented_on"] - moved["rented_off"]
+        now = Counts(clean=on_shelf - moved["own_on"],
+                     in_use=now.in_use + moved["own_on"] - moved["own_off"] + more_rented,
+                     dirty=now.dirty + moved["own_off"] - moved["sent"],
+                     at_laundry=now.at_laundry + moved["sent"] - moved["back"],
+                     held=now.held + more_rented,
+                     rented=now.rented + more_rented)
+        counts[str(day), item] = now
     return counts
 
 
@@ -214,7 +162,7 @@ def tightest_rows(agency, moves, counts):
     by_day = defaultdict(list)
     for (day, item), moved in moves.items():
         if needed := moved["own_on"] + moved["rented_on"]:
-            left, place = counts[str(day), item][0], list(agency["items"]).index(item)
+            left, place = counts[str(day), item].clean, list(agency["items"]).index(item)
             rank = (Fraction(left - moved["rented_on"], needed), -needed, day, place)
             numbers = map(str, [needed, moved["rented_on"], moved["back"], left])
             by_day[day].append((rank, [f"{day:%a %Y-%m-%d}", item, *numbers]))
@@ -222,6 +170,7 @@ def tightest_rows(agency, moves, counts):
 
 
 def replay(season, stocktake=None):
+    """Checks the report and the daily counts that the program prints, and returns their Plan."""
     agency, bookings = season
     arguments = write_files(season, stocktake)
     parts = [part.splitlines() for part in run(*arguments).split("\n\n")]
@@ -249,15 +198,15 @@ def replay(season, stocktake=None):
     for name, item in agency["items"].items():
         pieces = counted(agency, bookings, start, name)
         *shown, bought, stock = map(int, purchases[name][:-1])
-        assert shown == [item["owned"], *([sum(pieces[:4])] if stocktake else [])], name
+        assert shown == [item["owned"], *([pieces.stock] if stocktake else [])], name
         assert stock == shown[-1] + bought, name
         assert euros(purchases[name][-1]) == bought * item["buy"], name
         counts.update(follow(days_from(first, agency), name, pieces, bought, moves))
         buying += bought * item["buy"]
-        closing += counts[agency["closes"], name][2] * closing_price(agency, name)
+        closing += counts[agency["closes"], name].dirty * closing_price(agency, name)
 
     printed = list(csv.reader(run("--counts", *arguments).splitlines()))[1:]
-    assert ({(day, item): list(map(int, row)) for day, item, *row in printed}
+    assert ({(day, item): Counts(*map(int, row)) for day, item, *row in printed}
             == {(day, item): row for (day, item), row in counts.items() if day >= first})
 
     assert list(map(cells, report["TIGHTEST DATES"][1:])) == tightest_rows(agency, moves, counts)
@@ -269,120 +218,3 @@ def replay(season, stocktake=None):
     floor = total if verdict == "No plan is cheaper." else euros(verdict)
     assert floor < total or verdict == "No plan is cheaper."
     return Plan(total, floor, closing, counts, loads, rentals)
-
-
-def check_expected(season, plan, day, stocktake=None):
-    """Checks that --expect prints what the plan has that morning, in order, and returns that."""
-    def pieces_by(key, spells):
-        found = defaultdict(Counter)
-        for spell in sorted(spells, key=lambda spell: list(agency["items"]).index(spell.item)):
-            if spell.first < day <= spell.last and spell.pieces:
-                found[key(spell)][spell.item] += spell.pieces
-        return sorted(found.items())
-
-    agency, bookings = season
-    laundries = list(agency["laundries"])
-    away = pieces_by(lambda load: (load.last, laundries.index(load.place)), plan.loads)
-    rented = {stay["villa"]: {} for stay in under_way(bookings, str(day))}
-    rented.update(pieces_by(lambda rental: rental.place, plan.rentals))
-    expected = {
-        "date": str(day),
-        "clean": {item: plan.counts[str(day - DAY), item][0] for item in agency["items"]},
-        "dirty": {item: plan.counts[str(day - DAY), item][2] for item in agency["items"]},
-        "away": [{"laundry": laundries[at], "back": str(back), "pieces": pieces}
-                 for (back, at), pieces in away],
-        "rented": dict(sorted(rented.items()))}
-    printed = json.loads(run("--expect", str(day), *write_files(season, stocktake)))
-    assert json.dumps(printed) == json.dumps(expected), (printed, expected)
-    return printed
-
-
-def upset(agency, bookings, stocktake, draw):
-    """Loses and soils pieces, moves and repeats loads, and changes what's rented."""
-    for item in agency["items"]:
-        soiled = draw.randint(0, stocktake["clean"][item])
-        stocktake["clean"][item] = draw.randint(0, stocktake["clean"][item] - soiled)
-        stocktake["dirty"][item] = draw.randint(0, stocktake["dirty"][item]) + soiled
-    stocktake["away"] += map(dict, stocktake["away"][:draw.randint(0, 1)])
-    for load in stocktake["away"]:
-        laundry = agency["laundries"][load["laundry"]]
-        calls = [day for day in days_from(stocktake["date"], agency)
-                 if van_runs(agency["van"], day) and is_open(laundry, day)]
-        load["back"] = str(draw.choice(calls[:4]))
-    stocktake["rented"] = {
-        stay["villa"]: {item: draw.randint(0, need)
-                        for item, need in agency["villas"][stay["villa"]].items()
-                        if "rent_per_week" in agency["items"][item]}
-        for stay in under_way(bookings, stocktake["date"]) if draw.random() < 0.5}
-
-
-def replay_again(season, plan, seed):
-    """Goes through the weekly round on a drawn day. Returns the plan from the upset stocktake."""
-    agency, bookings = season
-    draw = random.Random(f"stocktake {seed}")
-    day = draw.choice(days_from(agency["opens"], agency))
-    stocktake = check_expected(season, plan, day)
-
-    # The rest of the first plan is one way to go on, and any way to go on completes the first plan.
-    left = plan.closing + sum(spell.price for spell in plan.loads + plan.rentals
-                              if spell.first >= day)
-    rest = replay(season, stocktake)
-    assert rest.floor <= left and plan.floor <= plan.total - left + rest.total
-
-    upset(agency, bookings, stocktake, draw)
-    for item in agency["items"]:
-        if sum(counted(agency, bookings, stocktake, item)[:4]) > BILLION:
-            expect_refusal(season, [item, "stock"], stocktake)
-            for pieces in [stocktake["clean"], stocktake["dirty"],
-                           *(load["pieces"] for load in stocktake["away"])]:
-                pieces[item] = 0
-    rest = replay(season, stocktake)
-    later = draw.choice(days_from(str(day), agency)[:10])
-    check_expected(season, rest, later, stocktake)
-    return rest
-
-
-def replay_within(title, season, widest_gap):
-    whole = replay(season)
-    rest = replay_again(season, whole, seed=0)
-    for name, plan in [(title, whole), ("the rest of it", rest)]:
-        print(f"{name} costs {plan.total}, and the floor is {plan.floor}")
-        assert (plan.total - plan.floor) / plan.total <= widest_gap
-
-
-def mend_mistakes(season):
-    """Checks that each mistake in the drawn agency is refused, and mends it as its writer would."""
-    agency = season.agency
-    lists = [(agency["van"][key], [key]) for key in ["extra_dates", "off_dates"]
-             if key in agency["van"]]
-    lists += [(laundry["closed_dates"], ["closed_dates", name])
-              for name, laundry in agency["laundries"].items()]
-    for dates, words in lists:
-        for stray in [day for day in dates if not agency["opens"] <= day <= agency["closes"]]:
-            expect_refusal(season, [stray, *words])
-            dates.remove(stray)
-    for name, item in agency["items"].items():
-        if closing_price(agency, name) is None:
-            expect_refusal(season, [name, "closing_wash"])
-            item["closing_wash"] = min(laundry["prices"][name]
-                                       for laundry in agency["laundries"].values()
-                                       if name in laundry["prices"])
-
-
-def replay_many(title, count, draw_season, again=False):
-    """Replays a season for each seed, and returns how far each plan is above its floor, sorted."""
-    gaps = []
-    for seed in range(count):
-        season = draw_season(seed)
-        try:
-            mend_mistakes(season)
-            plan = replay(season)
-            if again:
-                plan = replay_again(season, plan, seed)
-        except Exception:
-            print(f"{title}: seed {seed} failed", file=sys.stderr)
-            raise
-        gaps.append(plan.total / plan.floor - 1 if plan.total > plan.floor else 0)
-    gaps.sort()
-    print(f"{title}: {count} seasons, median {gaps[count // 2]:.1%}, worst {gaps[-1]:.1%}")
-    return gaps
