@@ -1,5 +1,6 @@
 // These tests run the real main on a simulated machine.
 import server/scenarios { CommandResult, run_command, start_command, write_file }
+import ./end_to_end/tool { expected_text, printed, run_on }
 import ./samples { small_agency }
 
 const small_bookings = """
@@ -16,12 +17,9 @@ fn with_tool(scene: fn()) {
   scenarios.run(main, autostart: false, files: files.map(x => (x.0, x.1.bytes)), scene)
 }
 
-const small_report: [u8] = embed "../test/small_report.txt"
-
 test "a small season's whole report" with scenarios {
   with_tool(() => {
-    expect run_command("agency.json bookings.csv")
-      == CommandResult { stdout: small_report.utf8_lossy() }
+    expect run_command("agency.json bookings.csv") == printed("small_report.txt")
   })
 }
 
@@ -125,26 +123,13 @@ fn with_laundry(agency_text: Str, entry: Str) -> Text {
   agency_text.replace("},\n  \"villas\"", ", {entry}},\n  \"villas\"")
 }
 
-fn run_on(agency_text: Str, bookings_text: Str, options: Str = "") -> CommandResult {
-  write_file("agency.json", agency_text)
-  write_file("bookings.csv", bookings_text)
-  run_command("{options} agency.json bookings.csv")
-}
-
-fn printed(report: [u8]) -> CommandResult { CommandResult { stdout: report.utf8_lossy() } }
-
-const one_villa_report: [u8] = embed "../test/one_villa_report.txt"
-const sink_report: [u8] = embed "../test/sink_report.txt"
-const dear_closing_report: [u8] = embed "../test/dear_closing_report.txt"
-const cheap_closing_report: [u8] = embed "../test/cheap_closing_report.txt"
-
 test "a closing wash above the laundries' prices gets the last loads sent" with scenarios {
   home = `"Home": {"turnaround_days": 2, "kg_per_day": 1, "prices": {"sheet": 0.1}}`
   text = with_laundry(one_villa, home)
     .replace(`"kg_per_day": 50`, `"kg_per_day": 2`)
     .replace(`"buy": 10`, `"buy": 10, "closing_wash": 1.5`)
   with_tool(() => {
-    expect run_on(text, two_stays) == printed(dear_closing_report)
+    expect run_on(text, two_stays) == printed("dear_closing_report.txt")
   })
 }
 
@@ -155,7 +140,7 @@ test "a closing wash below the laundries' prices leaves the last load unsent" wi
     .replace(`"prices"`, `"closed_dates": ["2027-07-03"], "prices"`)
     .replace(`"buy": 10`, `"buy": 10, "closing_wash": 0.25`)
   with_tool(() => {
-    expect run_on(text, two_stays) == printed(cheap_closing_report)
+    expect run_on(text, two_stays) == printed("cheap_closing_report.txt")
   })
 }
 
@@ -168,7 +153,9 @@ test "a laundry that has no room, or is never open, doesn't lower the bill" with
     }
     """
   text = with_laundry(one_villa, each(idle, shut, "{idle}, {shut}"))
-  with_tool(() => { expect run_on(text, two_stays) == printed(one_villa_report) })
+  with_tool(() => {
+    expect run_on(text, two_stays) == printed("one_villa_report.txt")
+  })
 }
 
 test "a laundry that no load can go to and come back from doesn't lower the bill" with scenarios {
@@ -180,7 +167,9 @@ test "a laundry that no load can go to and come back from doesn't lower the bill
     """
   far = `"Far": {"turnaround_days": 26, "kg_per_day": 50, "prices": {"sheet": 0.2}}`
   text = with_laundry(one_villa, each(midweek, far, "{midweek}, {far}"))
-  with_tool(() => { expect run_on(text, two_stays) == printed(one_villa_report) })
+  with_tool(() => {
+    expect run_on(text, two_stays) == printed("one_villa_report.txt")
+  })
 }
 
 test "a small laundry sets the closing price of just the items that fit in it" with scenarios {
@@ -192,7 +181,7 @@ test "a small laundry sets the closing price of just the items that fit in it" w
     .replace(`"buy": 10}`, `"buy": 10}, "pillowcase": {"grams": 250, "owned": 2, "buy": 3}`)
     .replace(`{"sheet": 1}`, `{"sheet": 1, "pillowcase": 0.3}`)
     .replace(`{"sheet": 4}`, `{"sheet": 4, "pillowcase": 2}`)
-  with_tool(() => { expect run_on(text, two_stays) == printed(sink_report) })
+  with_tool(() => { expect run_on(text, two_stays) == printed("sink_report.txt") })
 }
 
 test "an item that no laundry can take is refused, unless it has a closing wash" with scenarios {
@@ -303,7 +292,7 @@ test "cancelled bookings get no linen" with scenarios {
     """
   one_cancelled = rows.lines()[..3].join("\n") + "\nAzul;confirmed;2027-06-19;2027-06-26"
   with_tool(() => {
-    expect run_on(one_villa, each(one_cancelled, rows)) == printed(one_villa_report)
+    expect run_on(one_villa, each(one_cancelled, rows)) == printed("one_villa_report.txt")
   })
 }
 
@@ -333,40 +322,11 @@ const five_stays = """
   """
 
 // This is what the plan for `two_items` and `five_stays` expects.
-const on_the_18th = """
-  \{
-    "date": "2027-06-18",
-    "clean": \{"sheet": 0, "towel": 1},
-    "dirty": \{"sheet": 2, "towel": 1},
-    "away": [
-      \{"laundry": "Express", "back": "2027-06-18", "pieces": \{"sheet": 2, "towel": 1}},
-      \{"laundry": "Slow", "back": "2027-06-21", "pieces": \{"towel": 1}}
-    ],
-    "rented": \{
-      "Azul": \{"sheet": 3},
-      "Brisa": \{"sheet": 2}
-    }
-  }
-  """
-
-fn run_from(
-  agency_text: Str,
-  bookings_text: Str,
-  stocktake: Str,
-  options: Str = "",
-) -> CommandResult {
-  write_file("agency.json", agency_text)
-  write_file("bookings.csv", bookings_text)
-  write_file("stocktake.json", stocktake)
-  run_command("--stocktake stocktake.json {options} agency.json bookings.csv")
-}
-
-const as_expected_report: [u8] = embed "../test/as_expected_report.txt"
-const late_load_report: [u8] = embed "../test/late_load_report.txt"
+const on_the_18th = expected_text("june_18th_stocktake.json")
 
 test "a plan from a stocktake has just what's still to do and to spend" with scenarios {
   with_tool(() => {
-    expect run_from(two_items, five_stays, on_the_18th) == printed(as_expected_report)
+    expect run_on(two_items, five_stays, on_the_18th) == printed("as_expected_report.txt")
   })
 }
 
@@ -375,7 +335,7 @@ test "a lost towel and a late load are made up for by buying and renting" with s
     .replace(`"sheet": 0, "towel": 1`, `"sheet": 0, "towel": 0`)
     .replace(`"back": "2027-06-18"`, `"back": "2027-06-21"`)
   with_tool(() => {
-    expect run_from(two_items, five_stays, corrected) == printed(late_load_report)
+    expect run_on(two_items, five_stays, corrected) == printed("late_load_report.txt")
   })
 }
 
@@ -410,25 +370,15 @@ const on_the_21st = """
   """
 
 test "the daily counts begin at the stocktake" with scenarios {
-  rows = """
-    date,item,clean,in_use,dirty,at_laundry,held,rented
-    2027-06-21,sheet,0,4,3,3,10,0
-    2027-06-22,sheet,0,4,3,3,10,0
-    2027-06-23,sheet,0,4,3,3,10,0
-    2027-06-24,sheet,0,4,3,3,10,0
-    2027-06-25,sheet,0,6,3,1,10,0
-    2027-06-26,sheet,0,2,7,1,10,0
-    2027-06-27,sheet,0,2,7,1,10,0
-    2027-06-28,sheet,1,0,9,0,10,0
-    """
   with_tool(() => {
-    expect run_from(small_express, four_stays, on_the_21st, "--counts") == printed("{rows}\n")
+    expect run_on(small_express, four_stays, on_the_21st, "--counts")
+      == printed("from_stocktake_counts.csv")
   })
 }
 
 test "a load that was away counts as back that morning" with scenarios {
   with_tool(() => {
-    lines = run_from(small_express, four_stays, on_the_21st).stdout.lines()
+    lines = run_on(small_express, four_stays, on_the_21st).stdout.lines()
     expect lines.any(
       line => line.words().list() == ["Mon", "2027-06-21", "sheet", "4", "0", "3", "0"]
     )
@@ -438,13 +388,13 @@ test "a load that was away counts as back that morning" with scenarios {
 test "a mistake in a stocktake names its file, and no plan is printed" with scenarios {
   with_tool(() => {
     no_van = on_the_21st.replace(`"Express", "back": "2027-06-21"`, `"Slow", "back": "2027-06-23"`)
-    expect run_from(small_express, four_stays, no_van) == CommandResult {
+    expect run_on(small_express, four_stays, no_van) == CommandResult {
       exit_code: 1,
       stderr: "linen: stocktake.json: the load that's back from \"Slow\" on 2027-06-23 is on a day"
         + " when the van doesn't run\n",
     }
 
-    expect run_from(small_express, four_stays, on_the_21st.replace("Azul", "Brisa"))
+    expect run_on(small_express, four_stays, on_the_21st.replace("Azul", "Brisa"))
       == CommandResult {
         exit_code: 1,
         stderr: "linen: stocktake.json: \"rented\" lists \"Brisa\", which has no stay under way."
@@ -458,7 +408,7 @@ test "a mistake in a stocktake names its file, and no plan is printed" with scen
 
 test "a stay that ended before the stocktake is still checked" with scenarios {
   with_tool(() => {
-    expect run_from(small_express, four_stays + "\nAzul,2027-06-06,2027-06-07", on_the_21st)
+    expect run_on(small_express, four_stays + "\nAzul,2027-06-06,2027-06-07", on_the_21st)
       == CommandResult {
         exit_code: 1,
         stderr: "linen: bookings.csv: line 6: the stay overlaps the one on line 2\n",
@@ -466,82 +416,58 @@ test "a stay that ended before the stocktake is still checked" with scenarios {
   })
 }
 
-fn expected_on(date: Str, agency_text: Str, bookings_text: Str) -> CommandResult {
-  write_file("agency.json", agency_text)
-  write_file("bookings.csv", bookings_text)
-  run_command("--expect {date} agency.json bookings.csv")
-}
-
 test "the expected stocktake has the loads that are away, and the rentals under way"
     with scenarios {
   with_tool(() => {
-    expect expected_on("2027-06-18", two_items, five_stays) == printed("{on_the_18th}\n")
+    expect run_on(two_items, five_stays, options: "--expect 2027-06-18")
+      == printed("june_18th_stocktake.json")
   })
 }
 
 test "a plan from one stocktake expects the next" with scenarios {
-  next = """
-    \{
-      "date": "2027-06-27",
-      "clean": \{"sheet": 0},
-      "dirty": \{"sheet": 7},
-      "away": [
-        \{"laundry": "Slow", "back": "2027-06-28", "pieces": \{"sheet": 1}}
-      ],
-      "rented": \{
-        "Brisa": \{}
-      }
-    }
-    """
   with_tool(() => {
-    expect run_from(small_express, four_stays, on_the_21st, "--expect 2027-06-27")
-      == printed("{next}\n")
+    expect run_on(small_express, four_stays, on_the_21st, "--expect 2027-06-27")
+      == printed("june_27th_stocktake.json")
   })
 }
 
 test "what the plan buys is expected on its first day" with scenarios {
-  first = """
-    \{
-      "date": "2027-06-05",
-      "clean": \{"sheet": 4},
-      "dirty": \{"sheet": 0},
-      "away": [],
-      "rented": \{}
-    }
-    """
   with_tool(() => {
-    expect expected_on("2027-06-05", one_villa, two_stays) == printed("{first}\n")
+    expect run_on(one_villa, two_stays, options: "--expect 2027-06-05")
+      == printed("first_day_stocktake.json")
 
     // One sheet is counted on the shelf, and nothing is away, so three are bought.
     short = `{"date": "2027-06-19", "clean": {"sheet": 1}, "dirty": {"sheet": 0}}`
-    expect run_from(one_villa, two_stays, short, "--expect 2027-06-19")
-      == printed("{first.replace("06-05", "06-19")}\n")
+    expect run_on(one_villa, two_stays, short, "--expect 2027-06-19") == CommandResult {
+      stdout: expected_text("first_day_stocktake.json").replace("06-05", "06-19"),
+    }
   })
 }
 
 test "an expected stocktake can be read back, whatever the names hold" with scenarios {
   odd = two_items.replace("towel", `55\" toalla \\ baño`).replace("Slow", `\"Río\"`)
   with_tool(() => {
-    stocktake = expected_on("2027-06-18", odd, five_stays).stdout
+    stocktake = run_on(odd, five_stays, options: "--expect 2027-06-18").stdout
     expect stocktake.contains("baño") and stocktake.contains("Río")
-    expect run_from(odd, five_stays, stocktake, "--expect 2027-06-18") == printed(stocktake)
+    expect run_on(odd, five_stays, stocktake, "--expect 2027-06-18")
+      == CommandResult { stdout: stocktake }
   })
 }
 
 test "a date outside the plan's days, or --counts with it, is a wrong command line" with scenarios {
   with_tool(() => {
     date = each("2027-06-20", "2027-06-29")
-    expect run_from(small_express, four_stays, on_the_21st, "--expect {date}") == CommandResult {
+    expect run_on(small_express, four_stays, on_the_21st, "--expect {date}") == CommandResult {
       exit_code: 2,
       stderr: "linen: --expect {date} is outside the plan's days, which are 2027-06-21 to 2027-06-28\n",
     }
 
     for words in ["2027-06-04", "2027-07-03", "2027-06-31", "soon", "2027-06-18 --counts"] {
-      result = expected_on(words, one_villa, two_stays)
+      result = run_on(one_villa, two_stays, options: "--expect {words}")
       expect result.exit_code == 2 and result.stdout == "" and result.stderr.contains("--expect")
     }
 
-    expect expected_on("2027-07-02", one_villa, two_stays).exit_code == 0
+    expect run_on(one_villa, two_stays, options: "--expect 2027-07-02").exit_code == 0
   })
 }
 
@@ -570,22 +496,16 @@ const three_stays = """
   Azul,2027-06-19,2027-06-22
   """
 
-const held_load_report: [u8] = embed "../test/held_load_report.txt"
-const no_load_report: [u8] = embed "../test/no_load_report.txt"
-const two_minimums_report: [u8] = embed "../test/two_minimums_report.txt"
-const held_from_stocktake_report: [u8] = embed "../test/held_from_stocktake_report.txt"
-const no_minimum_report: [u8] = embed "../test/no_minimum_report.txt"
-
 test "a light load goes with the next, which weighs just the minimum" with scenarios {
   with_tool(() => {
-    expect run_on(light_loads, three_stays) == printed(held_load_report)
+    expect run_on(light_loads, three_stays) == printed("held_load_report.txt")
   })
 }
 
 test "pieces that never make up a load are charged for at the close" with scenarios {
   rows = three_stays.lines()[..3].join("\n")
   with_tool(() => {
-    expect run_on(with_minimum("4.001"), rows) == printed(no_load_report)
+    expect run_on(with_minimum("4.001"), rows) == printed("no_load_report.txt")
   })
 }
 
@@ -594,14 +514,14 @@ test "each laundry has its own minimum" with scenarios {
     `"Express": {"turnaround_days": 1, "kg_per_day": 20, "min_kg": 1, "prices": {"towel": 1.25}}`
   text = with_laundry(with_minimum("3").replace(`, "towel": 0.65`, ""), express)
   with_tool(() => {
-    expect run_on(text, three_stays) == printed(two_minimums_report)
+    expect run_on(text, three_stays) == printed("two_minimums_report.txt")
   })
 }
 
 test "a minimum of 0 is no minimum, and one below that is refused" with scenarios {
   text = each(with_minimum("0"), light_loads.replace(`"min_kg": 4, `, ""))
   with_tool(() => {
-    expect run_on(text, three_stays) == printed(no_minimum_report)
+    expect run_on(text, three_stays) == printed("no_minimum_report.txt")
     expect run_on(with_minimum("-1"), three_stays) == CommandResult {
       exit_code: 1,
       stderr: "linen: agency.json: line 9: laundries.Slow.min_kg: must be 0 to 1000000\n",
@@ -610,67 +530,10 @@ test "a minimum of 0 is no minimum, and one below that is refused" with scenario
 }
 
 test "the daily counts and the expected stocktake have held pieces as dirty" with scenarios {
-  rows = """
-    date,item,clean,in_use,dirty,at_laundry,held,rented
-    2027-06-05,sheet,0,4,0,0,4,0
-    2027-06-05,towel,0,2,0,0,2,0
-    2027-06-06,sheet,0,4,0,0,4,0
-    2027-06-06,towel,0,2,0,0,2,0
-    2027-06-07,sheet,0,4,0,0,4,0
-    2027-06-07,towel,0,2,0,0,2,0
-    2027-06-08,sheet,0,2,2,0,4,0
-    2027-06-08,towel,0,0,2,0,2,0
-    2027-06-09,sheet,0,2,2,0,4,0
-    2027-06-09,towel,0,0,2,0,2,0
-    2027-06-10,sheet,0,2,2,0,4,0
-    2027-06-10,towel,0,0,2,0,2,0
-    2027-06-11,sheet,0,2,2,0,4,0
-    2027-06-11,towel,0,0,2,0,2,0
-    2027-06-12,sheet,0,0,4,0,4,0
-    2027-06-12,towel,0,0,2,0,2,0
-    2027-06-13,sheet,0,0,4,0,4,0
-    2027-06-13,towel,0,0,2,0,2,0
-    2027-06-14,sheet,0,0,0,4,4,0
-    2027-06-14,towel,0,0,0,2,2,0
-    2027-06-15,sheet,0,0,0,4,4,0
-    2027-06-15,towel,0,0,0,2,2,0
-    2027-06-16,sheet,0,0,0,4,4,0
-    2027-06-16,towel,0,0,0,2,2,0
-    2027-06-17,sheet,4,0,0,0,4,0
-    2027-06-17,towel,2,0,0,0,2,0
-    2027-06-18,sheet,4,0,0,0,4,0
-    2027-06-18,towel,2,0,0,0,2,0
-    2027-06-19,sheet,2,2,0,0,4,0
-    2027-06-19,towel,0,2,0,0,2,0
-    2027-06-20,sheet,2,2,0,0,4,0
-    2027-06-20,towel,0,2,0,0,2,0
-    2027-06-21,sheet,2,2,0,0,4,0
-    2027-06-21,towel,0,2,0,0,2,0
-    2027-06-22,sheet,2,0,2,0,4,0
-    2027-06-22,towel,0,0,2,0,2,0
-    2027-06-23,sheet,2,0,2,0,4,0
-    2027-06-23,towel,0,0,2,0,2,0
-    2027-06-24,sheet,2,0,2,0,4,0
-    2027-06-24,towel,0,0,2,0,2,0
-    2027-06-25,sheet,2,0,2,0,4,0
-    2027-06-25,towel,0,0,2,0,2,0
-    2027-06-26,sheet,2,0,2,0,4,0
-    2027-06-26,towel,0,0,2,0,2,0
-    """
-  stocktake = """
-    \{
-      "date": "2027-06-12",
-      "clean": \{"sheet": 0, "towel": 0},
-      "dirty": \{"sheet": 2, "towel": 2},
-      "away": [],
-      "rented": \{
-        "Brisa": \{}
-      }
-    }
-    """
   with_tool(() => {
-    expect expected_on("2027-06-12", light_loads, three_stays) == printed("{stocktake}\n")
-    expect run_command("--counts agency.json bookings.csv") == printed("{rows}\n")
+    expect run_on(light_loads, three_stays, options: "--expect 2027-06-12")
+      == printed("held_load_stocktake.json")
+    expect run_command("--counts agency.json bookings.csv") == printed("held_load_counts.csv")
   })
 }
 
@@ -684,8 +547,8 @@ test "a light load is held back after a stocktake, but one that's away may be li
     }
     """
   with_tool(() => {
-    expect run_from(with_minimum("3"), three_stays, stocktake)
-      == printed(held_from_stocktake_report)
+    expect run_on(with_minimum("3"), three_stays, stocktake)
+      == printed("held_from_stocktake_report.txt")
   })
 }
 
@@ -694,14 +557,12 @@ test "a laundry whose minimum rules out every load doesn't lower the bill" with 
   limits = each(`"kg_per_day": 3, "min_kg": 3.001`, `"kg_per_day": 2.9, "min_kg": 2.1`)
   picky = "\"Picky\": \{\"turnaround_days\": 1, {limits}, \"prices\": \{\"sheet\": 0.1}}"
   with_tool(() => {
-    expect run_on(with_laundry(one_villa, picky), two_stays) == printed(one_villa_report)
+    expect run_on(with_laundry(one_villa, picky), two_stays) == printed("one_villa_report.txt")
 
     alone = run_on(one_villa.replace(`"kg_per_day": 50`, limits), two_stays)
     expect alone.exit_code == 1 and alone.stderr.contains(`"sheet" needs a "closing_wash"`)
   })
 }
-
-const unused_laundry_counts: [u8] = embed "../test/unused_laundry_counts.csv"
 
 // Slow has room for the sheets or the towels. Sheets can be rented, so the towels should get it.
 test "a laundry that's sent nothing doesn't change which items get another's room" with scenarios {
@@ -725,7 +586,7 @@ test "a laundry that's sent nothing doesn't change which items get another's roo
     """
   rows = "villa,arrive,depart\nAzul,2027-06-05,2027-06-14\nAzul,2027-06-19,2027-06-20\n"
   with_tool(() => {
-    expect run_on(text, rows, "--counts") == printed(unused_laundry_counts)
+    expect run_on(text, rows, options: "--counts") == printed("unused_laundry_counts.csv")
   })
 }
 
@@ -743,21 +604,11 @@ test "the expected stocktake lists a stay that rents nothing, so the bookings ca
     with scenarios {
   azul = "Azul,2027-06-05,2027-06-13\n"
   rows = "villa,arrive,depart\n{azul}Brisa,2027-06-07,2027-06-10\nCala,2027-06-10,2027-06-13\n"
-  stocktake = """
-    \{
-      "date": "2027-06-10",
-      "clean": \{"sheet": 0},
-      "dirty": \{"sheet": 0},
-      "away": [],
-      "rented": \{
-        "Azul": \{},
-        "Brisa": \{"sheet": 2}
-      }
-    }
-    """
   with_tool(() => {
-    expect expected_on("2027-06-10", three_villas, rows) == printed("{stocktake}\n")
-    expect run_from(three_villas, rows.replace(azul, ""), stocktake) == CommandResult {
+    expect run_on(three_villas, rows, options: "--expect 2027-06-10")
+      == printed("three_villas_stocktake.json")
+    stocktake = expected_text("three_villas_stocktake.json")
+    expect run_on(three_villas, rows.replace(azul, ""), stocktake) == CommandResult {
       exit_code: 1,
       stderr: "linen: stocktake.json: \"rented\" lists \"Azul\", which has no stay under way."
         + " The bookings must include stays under way\n",
@@ -811,8 +662,6 @@ test "an expected stocktake is refused if, and only if, the bookings lose a stay
   }
 }
 
-const full_load_counts: [u8] = embed "../test/full_load_counts.csv"
-
 // Only two sheets and three towels weigh just 3 kg.
 test "a laundry that only takes full loads is sent the one mix that makes one" with scenarios {
   text = """
@@ -831,7 +680,7 @@ test "a laundry that only takes full loads is sent the one mix that makes one" w
     """
   rows = "villa,arrive,depart\nAzul,2027-06-05,2027-06-07\nAzul,2027-06-12,2027-06-13\n"
   with_tool(() => {
-    expect run_on(text, rows, "--counts") == printed(full_load_counts)
+    expect run_on(text, rows, options: "--counts") == printed("full_load_counts.csv")
   })
 }
 
@@ -854,8 +703,6 @@ fn with_notes(azul: Str, brisa: Str) -> Text {
     + "Azul,2027-06-05,2027-06-13,{azul}\nBrisa,2027-06-06,2027-06-13,{brisa}\n"
 }
 
-const long_notes_report: [u8] = embed "../test/long_notes_report.txt"
-
 test "ditto marks that hide a booking are refused, but a note of several lines isn't"
     with scenarios {
   with_tool(() => {
@@ -867,13 +714,11 @@ test "ditto marks that hide a booking are refused, but a note of several lines i
 
     long_note = "\"Paid on\n2027-05-01, by card\nCot from 2027-06-07\""
     expect run_on(two_villas, with_notes(long_note, `"2027-05-01,2027-05-20"`))
-      == printed(long_notes_report)
+      == printed("long_notes_report.txt")
   })
 }
 
 const one_stay = "villa,arrive,depart\nAzul,2027-06-05,2027-06-13\n"
-const plant_report: [u8] = embed "../test/plant_report.txt"
-const changeovers_report: [u8] = embed "../test/changeovers_report.txt"
 
 // Returns the entry of a laundry that has plenty of room.
 fn big_laundry(name: Str, min_kg: Str, prices: Str) -> Text {
@@ -886,7 +731,7 @@ test "a laundry whose minimum is above a full changeover doesn't lower the closi
     with scenarios {
   plant = big_laundry("Plant", "500", `{"sheet": 0.55, "towel": 0.33}`)
   with_tool(() => {
-    expect run_on(with_laundry(two_villas, plant), one_stay) == printed(plant_report)
+    expect run_on(with_laundry(two_villas, plant), one_stay) == printed("plant_report.txt")
   })
 }
 
@@ -900,5 +745,7 @@ test "a changeover has every villa's pieces of just the laundry's items" with sc
   text = with_laundry(two_villas, laundries.join(", "))
     .replace(`"buy": 9}`, `"buy": 9}, "pillowcase": {"grams": 120, "owned": 2, "buy": 3}`)
     .replace(`"towel": 2}`, `"towel": 2, "pillowcase": 2}`)
-  with_tool(() => { expect run_on(text, one_stay) == printed(changeovers_report) })
+  with_tool(() => {
+    expect run_on(text, one_stay) == printed("changeovers_report.txt")
+  })
 }
