@@ -1,5 +1,10 @@
 // These tests run the real main on a simulated machine.
+import json
 import server/scenarios { CommandResult, run_command, start_command, write_file }
+import ./end_to_end/agencies {
+  Agency, Euros, Item, Kilograms, Laundry, Van, booked, every_weekday, linen, one_villa, prices,
+  two_laundries, two_stays, two_villas,
+}
 import ./end_to_end/tool { expected_text, printed, run_on }
 import ./samples { small_agency }
 
@@ -38,27 +43,20 @@ test "the daily counts have a row for each day and item" with scenarios {
 // The laundry has room for one and a half pieces, so one is washed and the other is bought. The
 // floor counts that half, and comes to 4.00 for the washes and 5.00 for half a purchase.
 test "a plan that may not be the cheapest is shown with the floor" with scenarios {
+  piece = Item { grams: 1000, owned: 1, buy: 10 }
+  sol = Laundry { turnaround_days: 1, kg_per_day: 1.5, prices: prices(sheet: 1, towel: 1) }
+  file = Agency {
+    closes: "2027-06-09",
+    bag_kg: 1,
+    van: Van { weekdays: ["mon", "tue"] },
+    items: Map.of_pairs([("sheet", piece), ("towel", piece)]),
+    laundries: Map.of_pairs([("Sol", sol)]),
+    villas: Map.of_pairs([("Azul", linen(sheet: 1, towel: 1))]),
+  }
+
+  stays = booked(["Azul,2027-06-05,2027-06-06", "Azul,2027-06-08,2027-06-09"])
   with_tool(() => {
-    write_file(
-      "agency.json",
-      """
-        \{
-          "opens": "2027-06-05", "closes": "2027-06-09", "bag_kg": 1,
-          "van": \{"weekdays": ["mon", "tue"]},
-          "items": \{
-            "sheet": \{"grams": 1000, "owned": 1, "buy": 10},
-            "towel": \{"grams": 1000, "owned": 1, "buy": 10}
-          },
-          "laundries": \{
-            "Sol": \{"turnaround_days": 1, "kg_per_day": 1.5, "prices": \{"sheet": 1, "towel": 1}}
-          },
-          "villas": \{"Azul": \{"sheet": 1, "towel": 1}}
-        }
-        """,
-    )
-    stays = "Azul,2027-06-05,2027-06-06\nAzul,2027-06-08,2027-06-09"
-    write_file("bookings.csv", "villa,arrive,depart\n{stays}\n")
-    output = run_command("agency.json bookings.csv").stdout
+    output = run_on(file, stays).stdout
     expect output.contains(" €14.00\nNo plan can cost less than €9.00.\n")
   })
 }
@@ -105,97 +103,77 @@ test "a reader that goes away ends the tool with 141" with scenarios {
   })
 }
 
-// Four sheets are needed twice, and three are owned.
-const one_villa = """
-  \{
-    "opens": "2027-06-05", "closes": "2027-07-02", "bag_kg": 10,
-    "van": \{"weekdays": ["mon", "fri"]},
-    "items": \{"sheet": \{"grams": 1000, "owned": 3, "buy": 10}},
-    "laundries": \{"Slow": \{"turnaround_days": 2, "kg_per_day": 50, "prices": \{"sheet": 1}}},
-    "villas": \{"Azul": \{"sheet": 4}}
-  }
-  """
-
-const two_stays = "villa,arrive,depart\nAzul,2027-06-05,2027-06-12\nAzul,2027-06-19,2027-06-26\n"
-
-// Adds a laundry at the end of `one_villa`'s list.
-fn with_laundry(agency_text: Str, entry: Str) -> Text {
-  agency_text.replace("},\n  \"villas\"", ", {entry}},\n  \"villas\"")
-}
-
 test "a closing wash above the laundries' prices gets the last loads sent" with scenarios {
-  home = `"Home": {"turnaround_days": 2, "kg_per_day": 1, "prices": {"sheet": 0.1}}`
-  text = with_laundry(one_villa, home)
-    .replace(`"kg_per_day": 50`, `"kg_per_day": 2`)
-    .replace(`"buy": 10`, `"buy": 10, "closing_wash": 1.5`)
+  var file = one_villa
+  file.items["sheet"].closing_wash = 1.5
+  file.laundries["Slow"].kg_per_day = 2
+  file.laundries["Home"] = Laundry { kg_per_day: 1, prices: prices(sheet: 0.1) }
   with_tool(() => {
-    expect run_on(text, two_stays) == printed("dear_closing_report.txt")
+    expect run_on(file, two_stays) == printed("dear_closing_report.txt")
   })
 }
 
 test "a closing wash below the laundries' prices leaves the last load unsent" with scenarios {
-  text = one_villa
-    .replace("2027-07-02", "2027-07-03")
-    .replace(`"fri"]`, `"fri"], "extra_dates": ["2027-06-05"]`)
-    .replace(`"prices"`, `"closed_dates": ["2027-07-03"], "prices"`)
-    .replace(`"buy": 10`, `"buy": 10, "closing_wash": 0.25`)
+  var file = Agency { ..one_villa, closes: "2027-07-03" }
+  file.van.extra_dates = ["2027-06-05"]
+  file.laundries["Slow"].closed_dates = ["2027-07-03"]
+  file.items["sheet"].closing_wash = 0.25
   with_tool(() => {
-    expect run_on(text, two_stays) == printed("cheap_closing_report.txt")
+    expect run_on(file, two_stays) == printed("cheap_closing_report.txt")
   })
 }
 
 test "a laundry that has no room, or is never open, doesn't lower the bill" with scenarios {
-  idle = `"Idle": {"turnaround_days": 2, "kg_per_day": 0, "prices": {"sheet": 0.1}}`
-  shut = """
-    "Shut": \{
-      "turnaround_days": 1, "kg_per_day": 50, "prices": \{"sheet": 0.2},
-      "closed_weekdays": ["mon", "tue", "wed", "thu", "fri", "sat", "sun"]
-    }
-    """
-  text = with_laundry(one_villa, each(idle, shut, "{idle}, {shut}"))
+  idle = Laundry { kg_per_day: 0, prices: prices(sheet: 0.1) }
+  shut = Laundry { turnaround_days: 1, closed_weekdays: every_weekday, prices: prices(sheet: 0.2) }
+  (has_idle, has_shut) = each((true, false), (false, true), (true, true))
+  var file = one_villa
+  if has_idle { file.laundries["Idle"] = idle }
+  if has_shut { file.laundries["Shut"] = shut }
   with_tool(() => {
-    expect run_on(text, two_stays) == printed("one_villa_report.txt")
+    expect run_on(file, two_stays) == printed("one_villa_report.txt")
   })
 }
 
 test "a laundry that no load can go to and come back from doesn't lower the bill" with scenarios {
-  midweek = """
-    "Midweek": \{
-      "turnaround_days": 1, "kg_per_day": 50, "prices": \{"sheet": 0.1},
-      "closed_weekdays": ["mon", "fri"]
-    }
-    """
-  far = `"Far": {"turnaround_days": 26, "kg_per_day": 50, "prices": {"sheet": 0.2}}`
-  text = with_laundry(one_villa, each(midweek, far, "{midweek}, {far}"))
+  midweek = Laundry {
+    turnaround_days: 1,
+    closed_weekdays: ["mon", "fri"],
+    prices: prices(sheet: 0.1),
+  }
+
+  far = Laundry { turnaround_days: 26, prices: prices(sheet: 0.2) }
+  (has_midweek, has_far) = each((true, false), (false, true), (true, true))
+  var file = one_villa
+  if has_midweek { file.laundries["Midweek"] = midweek }
+  if has_far { file.laundries["Far"] = far }
   with_tool(() => {
-    expect run_on(text, two_stays) == printed("one_villa_report.txt")
+    expect run_on(file, two_stays) == printed("one_villa_report.txt")
   })
 }
 
 test "a small laundry sets the closing price of just the items that fit in it" with scenarios {
-  sink = """
-    "Sink": \{"turnaround_days": 2, "kg_per_day": 0.5, "prices": \{"sheet": 0.1, "pillowcase": 0.1}}
-    """
-  text = with_laundry(one_villa, sink)
-    .replace("2027-07-02", "2027-06-26")
-    .replace(`"buy": 10}`, `"buy": 10}, "pillowcase": {"grams": 250, "owned": 2, "buy": 3}`)
-    .replace(`{"sheet": 1}`, `{"sheet": 1, "pillowcase": 0.3}`)
-    .replace(`{"sheet": 4}`, `{"sheet": 4, "pillowcase": 2}`)
-  with_tool(() => { expect run_on(text, two_stays) == printed("sink_report.txt") })
+  var file = Agency { ..one_villa, closes: "2027-06-26" }
+  file.items["pillowcase"] = Item { grams: 250, owned: 2, buy: 3 }
+  file.villas["Azul"] = linen(sheet: 4, pillowcase: 2)
+  file.laundries["Slow"].prices = prices(sheet: 1, pillowcase: 0.3)
+  file.laundries["Sink"] = Laundry { kg_per_day: 0.5, prices: prices(sheet: 0.1, pillowcase: 0.1) }
+  with_tool(() => { expect run_on(file, two_stays) == printed("sink_report.txt") })
 }
 
 test "an item that no laundry can take is refused, unless it has a closing wash" with scenarios {
-  text = one_villa.replace(`"kg_per_day": 50`, `"kg_per_day": 0.999`)
+  var file = one_villa
+  file.laundries["Slow"].kg_per_day = 0.999
   with_tool(() => {
-    expect run_on(text, two_stays) == CommandResult {
+    expect run_on(file, two_stays) == CommandResult {
       exit_code: 1,
       stderr: "linen: agency.json: \"sheet\" needs a \"closing_wash\", since no laundry with a price"
         + " for it has room for one and can be sent a load that's back by the close\n",
     }
 
     // Five sheets are bought, and all eight are dirty at the close.
-    priced = text.replace(`"buy": 10`, `"buy": 10, "closing_wash": 2`)
-    expect run_on(priced, two_stays).stdout.contains(" €66.00\nNo plan is cheaper.\n")
+    file.items["sheet"].closing_wash = 2
+    expect run_on(file, two_stays).stdout.contains(" €66.00\nNo plan is cheaper.\n")
   })
 }
 
@@ -212,39 +190,37 @@ data DrawnLaundry {
   shut_by_weekday: [Bool; 7]?,
 }
 
-// Returns its entry for the sample agency, with no price for an item that it could take.
-fn DrawnLaundry.useless_entry(self) -> Text {
-  var prices = List<Text>(), weekdays = List<Text>(), dates = List<Text>()
+// Returns it as a laundry for the sample agency, with no price for an item that it could take.
+fn DrawnLaundry.made_useless(self) -> Laundry {
+  var priced = Map<Text, Euros>(), weekdays = List<Text>(), dates = List<Text>()
   for at, (item, grams) in [("sheet", 800), ("towel", 500)] {
     cents = @prices[at] else continue
     if @shut_by_weekday is none and grams <= @grams { continue }
-    prices.push("\"{item}\": {cents / 100}.{(cents % 100).zero_pad(2)}")
+    priced[item] = Euros.units(cents)
   }
 
   if @shut_by_weekday is some(by_weekday) {
     for day in 0..17 {
       if by_weekday[day % 7] {
-        weekdays.push_unique("\"{["sat", "sun", "mon", "tue", "wed", "thu", "fri"][day % 7]}\"")
+        weekdays.push_unique(["sat", "sun", "mon", "tue", "wed", "thu", "fri"][day % 7])
       } else {
-        dates.push("\"2027-06-{(5 + day).zero_pad(2)}\"")
+        dates.push("2027-06-{(5 + day).zero_pad(2)}")
       }
     }
   }
 
-  """
-    "Useless": \{
-      "turnaround_days": {@turnaround}, "kg_per_day": {kilograms(@grams)},
-      "min_kg": {kilograms(@min_grams)},
-      "closed_weekdays": [{weekdays.join(", ")}], "closed_dates": [{dates.join(", ")}],
-      "prices": \{{prices.join(", ")}}
-    }
-    """
+  Laundry {
+    turnaround_days: @turnaround,
+    kg_per_day: Kilograms.units(@grams),
+    min_kg: Kilograms.units(@min_grams),
+    closed_weekdays: weekdays,
+    closed_dates: dates,
+    prices: priced,
+  }
 }
 
-fn kilograms(grams: Room) -> Text { "{grams / 1000}.{(grams % 1000).zero_pad(3)}" }
-
-fn report_for(agency_text: Str) -> Text {
-  report.text(planner.plan_season(bookings.read(agency.read(agency_text), small_bookings)))
+fn report_for(file: Agency) -> Text {
+  report.text(planner.plan_season(bookings.read(agency.read(file.text()), small_bookings)))
 }
 
 // Slow's room is drawn too, so that the items often compete for it, but it always holds a towel.
@@ -255,25 +231,29 @@ test "a laundry that can't take a single piece changes nothing in the report" (
   slow_minimum: Room,
   has_closing_wash: Bool,
 ) {
-  var text =
-    small_agency.replace(`"kg_per_day": 20`, "\"kg_per_day\": {kilograms(max(slow_grams, 500))}")
+  var file = json.decode_strict<Agency>(small_agency)
   least = each(0, min(slow_minimum, slow_grams) / 500 * 500)
-  text = text.replace(`"min_kg": 0`, "\"min_kg\": {kilograms(least)}")
-  if not has_closing_wash { text = text.replace(`, "closing_wash": 0.5`, "") }
-  next = each(`"Slow"`, `"Express"`)
-  expect report_for(text.replace(next, "{laundry.useless_entry()}, {next}")) == report_for(text)
+  file.laundries["Slow"].kg_per_day = Kilograms.units(max(slow_grams, 500))
+  file.laundries["Slow"].min_kg = Kilograms.units(least)
+  if not has_closing_wash { file.items["towel"].closing_wash = none }
+
+  var listed: List<(Text, Laundry)> = file.laundries.map((name, entry) => (name, entry))
+  listed.insert(each(0, 1), ("Useless", laundry.made_useless()))
+  expect report_for(Agency { ..file, laundries: Map.of_pairs(listed) }) == report_for(file)
 }
 
 test "a holiday with last year's number, or a day off after the close, is refused" with scenarios {
   with_tool(() => {
-    holiday = one_villa.replace(`"prices"`, `"closed_dates": ["2026-06-14"], "prices"`)
+    var holiday = one_villa
+    holiday.laundries["Slow"].closed_dates = ["2026-06-14"]
     expect run_on(holiday, two_stays) == CommandResult {
       exit_code: 1,
       stderr: "linen: agency.json: \"closed_dates\" of \"Slow\" lists 2026-06-14, which is outside"
         + " the season\n",
     }
 
-    day_off = one_villa.replace(`"fri"]`, `"fri"], "off_dates": ["2027-06-07", "2027-07-03"]`)
+    var day_off = one_villa
+    day_off.van.off_dates = ["2027-06-07", "2027-07-03"]
     expect run_on(day_off, two_stays) == CommandResult {
       exit_code: 1,
       stderr: "linen: agency.json: \"off_dates\" lists 2027-07-03, which is outside the season\n",
@@ -296,22 +276,6 @@ test "cancelled bookings get no linen" with scenarios {
   })
 }
 
-const two_items = """
-  \{
-    "opens": "2027-06-05", "closes": "2027-07-05", "bag_kg": 10,
-    "van": \{"weekdays": ["mon", "fri"]},
-    "items": \{
-      "sheet": \{"grams": 1000, "owned": 4, "buy": 10, "rent_per_week": 4.5},
-      "towel": \{"grams": 500, "owned": 7, "buy": 3}
-    },
-    "laundries": \{
-      "Slow": \{"turnaround_days": 5, "kg_per_day": 50, "prices": \{"sheet": 1, "towel": 0.5}},
-      "Express": \{"turnaround_days": 1, "kg_per_day": 50, "prices": \{"sheet": 2.2, "towel": 1.2}}
-    },
-    "villas": \{"Azul": \{"sheet": 3, "towel": 2}, "Brisa": \{"sheet": 2, "towel": 1}}
-  }
-  """
-
 const five_stays = """
   villa,arrive,depart
   Azul,2027-06-05,2027-06-12
@@ -321,12 +285,12 @@ const five_stays = """
   Azul,2027-06-19,2027-06-26
   """
 
-// This is what the plan for `two_items` and `five_stays` expects.
+// This is what the plan for `two_laundries` and `five_stays` expects.
 const on_the_18th = expected_text("june_18th_stocktake.json")
 
 test "a plan from a stocktake has just what's still to do and to spend" with scenarios {
   with_tool(() => {
-    expect run_on(two_items, five_stays, on_the_18th) == printed("as_expected_report.txt")
+    expect run_on(two_laundries, five_stays, on_the_18th) == printed("as_expected_report.txt")
   })
 }
 
@@ -335,22 +299,16 @@ test "a lost towel and a late load are made up for by buying and renting" with s
     .replace(`"sheet": 0, "towel": 1`, `"sheet": 0, "towel": 0`)
     .replace(`"back": "2027-06-18"`, `"back": "2027-06-21"`)
   with_tool(() => {
-    expect run_on(two_items, five_stays, corrected) == printed("late_load_report.txt")
+    expect run_on(two_laundries, five_stays, corrected) == printed("late_load_report.txt")
   })
 }
 
-const small_express = """
-  \{
-    "opens": "2027-06-05", "closes": "2027-06-28", "bag_kg": 10,
-    "van": \{"weekdays": ["mon", "fri"]},
-    "items": \{"sheet": \{"grams": 1000, "owned": 4, "buy": 10, "rent_per_week": 4.5}},
-    "laundries": \{
-      "Slow": \{"turnaround_days": 5, "kg_per_day": 50, "prices": \{"sheet": 1}},
-      "Express": \{"turnaround_days": 1, "kg_per_day": 2, "prices": \{"sheet": 2.2}}
-    },
-    "villas": \{"Azul": \{"sheet": 4}, "Brisa": \{"sheet": 2}}
-  }
-  """
+fn small_express() -> Agency {
+  var file = Agency { ..two_laundries.without_item("towel"), closes: "2027-06-28" }
+  file.laundries["Express"].kg_per_day = 2
+  file.villas["Azul"] = linen(sheet: 4)
+  file
+}
 
 const four_stays = """
   villa,arrive,depart
@@ -371,14 +329,14 @@ const on_the_21st = """
 
 test "the daily counts begin at the stocktake" with scenarios {
   with_tool(() => {
-    expect run_on(small_express, four_stays, on_the_21st, "--counts")
+    expect run_on(small_express(), four_stays, on_the_21st, "--counts")
       == printed("from_stocktake_counts.csv")
   })
 }
 
 test "a load that was away counts as back that morning" with scenarios {
   with_tool(() => {
-    lines = run_on(small_express, four_stays, on_the_21st).stdout.lines()
+    lines = run_on(small_express(), four_stays, on_the_21st).stdout.lines()
     expect lines.any(
       line => line.words().list() == ["Mon", "2027-06-21", "sheet", "4", "0", "3", "0"]
     )
@@ -388,13 +346,13 @@ test "a load that was away counts as back that morning" with scenarios {
 test "a mistake in a stocktake names its file, and no plan is printed" with scenarios {
   with_tool(() => {
     no_van = on_the_21st.replace(`"Express", "back": "2027-06-21"`, `"Slow", "back": "2027-06-23"`)
-    expect run_on(small_express, four_stays, no_van) == CommandResult {
+    expect run_on(small_express(), four_stays, no_van) == CommandResult {
       exit_code: 1,
       stderr: "linen: stocktake.json: the load that's back from \"Slow\" on 2027-06-23 is on a day"
         + " when the van doesn't run\n",
     }
 
-    expect run_on(small_express, four_stays, on_the_21st.replace("Azul", "Brisa"))
+    expect run_on(small_express(), four_stays, on_the_21st.replace("Azul", "Brisa"))
       == CommandResult {
         exit_code: 1,
         stderr: "linen: stocktake.json: \"rented\" lists \"Brisa\", which has no stay under way."
@@ -408,7 +366,7 @@ test "a mistake in a stocktake names its file, and no plan is printed" with scen
 
 test "a stay that ended before the stocktake is still checked" with scenarios {
   with_tool(() => {
-    expect run_on(small_express, four_stays + "\nAzul,2027-06-06,2027-06-07", on_the_21st)
+    expect run_on(small_express(), four_stays + "\nAzul,2027-06-06,2027-06-07", on_the_21st)
       == CommandResult {
         exit_code: 1,
         stderr: "linen: bookings.csv: line 6: the stay overlaps the one on line 2\n",
@@ -419,14 +377,14 @@ test "a stay that ended before the stocktake is still checked" with scenarios {
 test "the expected stocktake has the loads that are away, and the rentals under way"
     with scenarios {
   with_tool(() => {
-    expect run_on(two_items, five_stays, options: "--expect 2027-06-18")
+    expect run_on(two_laundries, five_stays, options: "--expect 2027-06-18")
       == printed("june_18th_stocktake.json")
   })
 }
 
 test "a plan from one stocktake expects the next" with scenarios {
   with_tool(() => {
-    expect run_on(small_express, four_stays, on_the_21st, "--expect 2027-06-27")
+    expect run_on(small_express(), four_stays, on_the_21st, "--expect 2027-06-27")
       == printed("june_27th_stocktake.json")
   })
 }
@@ -445,11 +403,16 @@ test "what the plan buys is expected on its first day" with scenarios {
 }
 
 test "an expected stocktake can be read back, whatever the names hold" with scenarios {
-  odd = two_items.replace("towel", `55\" toalla \\ baño`).replace("Slow", `\"Río\"`)
+  odd = two_laundries.text().replace("towel", `55\" toalla \\ baño`).replace("Slow", `\"Río\"`)
+  command = "--expect 2027-06-18 agency.json bookings.csv"
   with_tool(() => {
-    stocktake = run_on(odd, five_stays, options: "--expect 2027-06-18").stdout
+    write_file("agency.json", odd)
+    write_file("bookings.csv", five_stays)
+    stocktake = run_command(command).stdout
     expect stocktake.contains("baño") and stocktake.contains("Río")
-    expect run_on(odd, five_stays, stocktake, "--expect 2027-06-18")
+
+    write_file("stocktake.json", stocktake)
+    expect run_command("--stocktake stocktake.json {command}")
       == CommandResult { stdout: stocktake }
   })
 }
@@ -457,7 +420,7 @@ test "an expected stocktake can be read back, whatever the names hold" with scen
 test "a date outside the plan's days, or --counts with it, is a wrong command line" with scenarios {
   with_tool(() => {
     date = each("2027-06-20", "2027-06-29")
-    expect run_on(small_express, four_stays, on_the_21st, "--expect {date}") == CommandResult {
+    expect run_on(small_express(), four_stays, on_the_21st, "--expect {date}") == CommandResult {
       exit_code: 2,
       stderr: "linen: --expect {date} is outside the plan's days, which are 2027-06-21 to 2027-06-28\n",
     }
@@ -471,22 +434,11 @@ test "a date outside the plan's days, or --counts with it, is a wrong command li
   })
 }
 
-const light_loads = """
-  \{
-    "opens": "2027-06-05", "closes": "2027-06-26", "bag_kg": 15,
-    "van": \{"weekdays": ["mon", "thu"]},
-    "items": \{
-      "sheet": \{"grams": 750, "owned": 4, "buy": 16},
-      "towel": \{"grams": 500, "owned": 2, "buy": 9}
-    },
-    "laundries": \{"Slow": \{
-      "turnaround_days": 2, "kg_per_day": 50, "min_kg": 4, "prices": \{"sheet": 1.1, "towel": 0.65}
-    }},
-    "villas": \{"Azul": \{"sheet": 2, "towel": 2}, "Brisa": \{"sheet": 2}}
-  }
-  """
-
-fn with_minimum(kg: Str) -> Text { light_loads.replace(`"min_kg": 4`, "\"min_kg\": {kg}") }
+fn with_minimum(kg: Kilograms?) -> Agency {
+  var file = Agency { ..two_villas, closes: "2027-06-26", van: Van { weekdays: ["mon", "thu"] } }
+  file.laundries["Slow"].min_kg = kg
+  file
+}
 
 // The first stay soils 2.5 kg, and the second 1.5 kg.
 const three_stays = """
@@ -498,40 +450,46 @@ const three_stays = """
 
 test "a light load goes with the next, which weighs just the minimum" with scenarios {
   with_tool(() => {
-    expect run_on(light_loads, three_stays) == printed("held_load_report.txt")
+    expect run_on(with_minimum(4), three_stays) == printed("held_load_report.txt")
   })
 }
 
 test "pieces that never make up a load are charged for at the close" with scenarios {
   rows = three_stays.lines()[..3].join("\n")
   with_tool(() => {
-    expect run_on(with_minimum("4.001"), rows) == printed("no_load_report.txt")
+    expect run_on(with_minimum(4.001), rows) == printed("no_load_report.txt")
   })
 }
 
 test "each laundry has its own minimum" with scenarios {
-  express =
-    `"Express": {"turnaround_days": 1, "kg_per_day": 20, "min_kg": 1, "prices": {"towel": 1.25}}`
-  text = with_laundry(with_minimum("3").replace(`, "towel": 0.65`, ""), express)
+  var file = with_minimum(3)
+  file.laundries["Slow"].prices = prices(sheet: 1.1)
+  file.laundries["Express"] = Laundry {
+    turnaround_days: 1,
+    kg_per_day: 20,
+    min_kg: 1,
+    prices: prices(towel: 1.25),
+  }
+
   with_tool(() => {
-    expect run_on(text, three_stays) == printed("two_minimums_report.txt")
+    expect run_on(file, three_stays) == printed("two_minimums_report.txt")
   })
 }
 
 test "a minimum of 0 is no minimum, and one below that is refused" with scenarios {
-  text = each(with_minimum("0"), light_loads.replace(`"min_kg": 4, `, ""))
+  file = each(with_minimum(0), with_minimum(none))
   with_tool(() => {
-    expect run_on(text, three_stays) == printed("no_minimum_report.txt")
-    expect run_on(with_minimum("-1"), three_stays) == CommandResult {
+    expect run_on(file, three_stays) == printed("no_minimum_report.txt")
+    expect run_on(with_minimum(-1), three_stays) == CommandResult {
       exit_code: 1,
-      stderr: "linen: agency.json: line 9: laundries.Slow.min_kg: must be 0 to 1000000\n",
+      stderr: "linen: agency.json: line 27: laundries.Slow.min_kg: must be 0 to 1000000\n",
     }
   })
 }
 
 test "the daily counts and the expected stocktake have held pieces as dirty" with scenarios {
   with_tool(() => {
-    expect run_on(light_loads, three_stays, options: "--expect 2027-06-12")
+    expect run_on(with_minimum(4), three_stays, options: "--expect 2027-06-12")
       == printed("held_load_stocktake.json")
     expect run_command("--counts agency.json bookings.csv") == printed("held_load_counts.csv")
   })
@@ -547,68 +505,62 @@ test "a light load is held back after a stocktake, but one that's away may be li
     }
     """
   with_tool(() => {
-    expect run_on(with_minimum("3"), three_stays, stocktake)
+    expect run_on(with_minimum(3), three_stays, stocktake)
       == printed("held_from_stocktake_report.txt")
   })
 }
 
 // Sheets weigh 1 kg, so no number of them is from 2.1 to 2.9 kg.
 test "a laundry whose minimum rules out every load doesn't lower the bill" with scenarios {
-  limits = each(`"kg_per_day": 3, "min_kg": 3.001`, `"kg_per_day": 2.9, "min_kg": 2.1`)
-  picky = "\"Picky\": \{\"turnaround_days\": 1, {limits}, \"prices\": \{\"sheet\": 0.1}}"
-  with_tool(() => {
-    expect run_on(with_laundry(one_villa, picky), two_stays) == printed("one_villa_report.txt")
+  (kg_per_day, min_kg) = each((Kilograms(3), Kilograms(3.001)), (Kilograms(2.9), Kilograms(2.1)))
+  var beside_slow = one_villa, by_itself = one_villa
+  beside_slow.laundries["Picky"] = Laundry {
+    turnaround_days: 1,
+    kg_per_day,
+    min_kg,
+    prices: prices(sheet: 0.1),
+  }
 
-    alone = run_on(one_villa.replace(`"kg_per_day": 50`, limits), two_stays)
+  by_itself.laundries["Slow"] = Laundry { kg_per_day, min_kg, prices: prices(sheet: 1) }
+  with_tool(() => {
+    expect run_on(beside_slow, two_stays) == printed("one_villa_report.txt")
+
+    alone = run_on(by_itself, two_stays)
     expect alone.exit_code == 1 and alone.stderr.contains(`"sheet" needs a "closing_wash"`)
   })
 }
 
 // Slow has room for the sheets or the towels. Sheets can be rented, so the towels should get it.
 test "a laundry that's sent nothing doesn't change which items get another's room" with scenarios {
-  text = """
-    \{
-      "opens": "2027-06-05", "closes": "2027-06-20", "bag_kg": 15,
-      "van": \{"weekdays": ["tue", "fri"]},
-      "items": \{
-        "sheet": \{"grams": 750, "owned": 4, "buy": 16, "rent_per_week": 2},
-        "towel": \{"grams": 500, "owned": 6, "buy": 9}
-      },
-      "laundries": \{
-        "Slow": \{"turnaround_days": 2, "kg_per_day": 3, "prices": \{"sheet": 1.1, "towel": 0.65}},
-        "Bulk": \{
-          "turnaround_days": 2, "kg_per_day": 2000, "min_kg": 1000,
-          "prices": \{"sheet": 1.1, "towel": 0.65}
-        }
-      },
-      "villas": \{"Azul": \{"sheet": 4, "towel": 6}}
-    }
-    """
-  rows = "villa,arrive,depart\nAzul,2027-06-05,2027-06-14\nAzul,2027-06-19,2027-06-20\n"
+  var file = Agency { ..two_villas, closes: "2027-06-20" }
+  file.items["sheet"].rent_per_week = 2
+  file.items["towel"].owned = 6
+  file.villas = Map.of_pairs([("Azul", linen(sheet: 4, towel: 6))])
+  file.laundries["Slow"].kg_per_day = 3
+  file.laundries["Bulk"] = Laundry { ..file.laundries["Slow"], kg_per_day: 2000, min_kg: 1000 }
+  rows = booked(["Azul,2027-06-05,2027-06-14", "Azul,2027-06-19,2027-06-20"])
   with_tool(() => {
-    expect run_on(text, rows, options: "--counts") == printed("unused_laundry_counts.csv")
+    expect run_on(file, rows, options: "--counts") == printed("unused_laundry_counts.csv")
   })
 }
 
-const three_villas = """
-  \{
-    "opens": "2027-06-05", "closes": "2027-06-13", "bag_kg": 15,
-    "van": \{"weekdays": ["tue", "fri"]},
-    "items": \{"sheet": \{"grams": 750, "owned": 4, "buy": 16, "rent_per_week": 2}},
-    "laundries": \{"Slow": \{"turnaround_days": 2, "kg_per_day": 50, "prices": \{"sheet": 1.1}}},
-    "villas": \{"Azul": \{"sheet": 4}, "Brisa": \{"sheet": 2}, "Cala": \{"sheet": 1}}
-  }
-  """
+fn three_villas() -> Agency {
+  var file = two_villas.without_item("towel")
+  file.items["sheet"].rent_per_week = 2
+  file.villas["Azul"] = linen(sheet: 4)
+  file.villas["Cala"] = linen(sheet: 1)
+  file
+}
 
 test "the expected stocktake lists a stay that rents nothing, so the bookings can't lose it"
     with scenarios {
   azul = "Azul,2027-06-05,2027-06-13\n"
   rows = "villa,arrive,depart\n{azul}Brisa,2027-06-07,2027-06-10\nCala,2027-06-10,2027-06-13\n"
   with_tool(() => {
-    expect run_on(three_villas, rows, options: "--expect 2027-06-10")
+    expect run_on(three_villas(), rows, options: "--expect 2027-06-10")
       == printed("three_villas_stocktake.json")
     stocktake = expected_text("three_villas_stocktake.json")
-    expect run_on(three_villas, rows.replace(azul, ""), stocktake) == CommandResult {
+    expect run_on(three_villas(), rows.replace(azul, ""), stocktake) == CommandResult {
       exit_code: 1,
       stderr: "linen: stocktake.json: \"rented\" lists \"Azul\", which has no stay under way."
         + " The bookings must include stays under way\n",
@@ -633,13 +585,7 @@ test "an expected stocktake is refused if, and only if, the bookings lose a stay
   days: [JuneDay; 2],
   is_second_round: Bool,
 ) {
-  no_items = three_villas
-    .replace(`"sheet": {"grams": 750, "owned": 4, "buy": 16, "rent_per_week": 2}`, "")
-    .replace(`"sheet": 1.1`, "")
-    .replace(`"sheet": 4`, "")
-    .replace(`"sheet": 2`, "")
-    .replace(`"sheet": 1`, "")
-  setup = agency.read(each(three_villas, no_items))
+  setup = agency.read(each(three_villas(), three_villas().without_item("sheet")).text())
   villas = ["Azul", "Brisa", "Cala"]
   stays = drawn.map(stay => DrawnStay { ..stay, depart: max(stay.depart, stay.arrive + 1) })
   rows = List.filled_by(3, at => "{villas[at]},{june(stays[at].arrive)},{june(stays[at].depart)}\n")
@@ -664,39 +610,17 @@ test "an expected stocktake is refused if, and only if, the bookings lose a stay
 
 // Only two sheets and three towels weigh just 3 kg.
 test "a laundry that only takes full loads is sent the one mix that makes one" with scenarios {
-  text = """
-    \{
-      "opens": "2027-06-05", "closes": "2027-06-13", "bag_kg": 15,
-      "van": \{"weekdays": ["tue", "fri"]},
-      "items": \{
-        "sheet": \{"grams": 900, "owned": 4, "buy": 16},
-        "towel": \{"grams": 400, "owned": 5, "buy": 9}
-      },
-      "laundries": \{"Slow": \{
-        "turnaround_days": 2, "kg_per_day": 3, "min_kg": 3, "prices": \{"sheet": 1.1, "towel": 0.65}
-      }},
-      "villas": \{"Azul": \{"sheet": 4, "towel": 5}}
-    }
-    """
-  rows = "villa,arrive,depart\nAzul,2027-06-05,2027-06-07\nAzul,2027-06-12,2027-06-13\n"
+  var file = two_villas
+  file.items["sheet"].grams = 900
+  file.items["towel"] = Item { grams: 400, owned: 5, buy: 9 }
+  file.villas = Map.of_pairs([("Azul", linen(sheet: 4, towel: 5))])
+  file.laundries["Slow"].kg_per_day = 3
+  file.laundries["Slow"].min_kg = 3
+  rows = booked(["Azul,2027-06-05,2027-06-07", "Azul,2027-06-12,2027-06-13"])
   with_tool(() => {
-    expect run_on(text, rows, options: "--counts") == printed("full_load_counts.csv")
+    expect run_on(file, rows, options: "--counts") == printed("full_load_counts.csv")
   })
 }
-
-const two_villas = """
-  \{
-    "opens": "2027-06-05", "closes": "2027-06-13", "bag_kg": 15,
-    "van": \{"weekdays": ["tue", "fri"]},
-    "items": \{
-      "sheet": \{"grams": 750, "owned": 4, "buy": 16},
-      "towel": \{"grams": 500, "owned": 2, "buy": 9}
-    },
-    "laundries": \{
-      "Slow": \{"turnaround_days": 2, "kg_per_day": 50, "prices": \{"sheet": 1.1, "towel": 0.65}}},
-    "villas": \{"Azul": \{"sheet": 2, "towel": 2}, "Brisa": \{"sheet": 2}}
-  }
-  """
 
 fn with_notes(azul: Str, brisa: Str) -> Text {
   "villa,arrive,depart,notes\n"
@@ -718,34 +642,28 @@ test "ditto marks that hide a booking are refused, but a note of several lines i
   })
 }
 
-const one_stay = "villa,arrive,depart\nAzul,2027-06-05,2027-06-13\n"
+const one_stay = booked(["Azul,2027-06-05,2027-06-13"])
 
-// Returns the entry of a laundry that has plenty of room.
-fn big_laundry(name: Str, min_kg: Str, prices: Str) -> Text {
-  """
-    "{name}": \{"turnaround_days": 2, "kg_per_day": 2000, "min_kg": {min_kg}, "prices": {prices}}
-    """
+fn big_laundry(min_kg: Kilograms, take priced: Map<Text, Euros>) -> Laundry {
+  Laundry { kg_per_day: 2000, min_kg, prices: priced }
 }
 
 test "a laundry whose minimum is above a full changeover doesn't lower the closing price"
     with scenarios {
-  plant = big_laundry("Plant", "500", `{"sheet": 0.55, "towel": 0.33}`)
-  with_tool(() => {
-    expect run_on(with_laundry(two_villas, plant), one_stay) == printed("plant_report.txt")
-  })
+  var file = two_villas
+  file.laundries["Plant"] = big_laundry(min_kg: 500, prices(sheet: 0.55, towel: 0.33))
+  with_tool(() => { expect run_on(file, one_stay) == printed("plant_report.txt") })
 }
 
 // The two villas' sheets weigh 3 kg, and their towels 1 kg. Only Plant takes pillowcases.
 test "a changeover has every villa's pieces of just the laundry's items" with scenarios {
-  laundries = [
-    big_laundry("Sheets", "3", `{"sheet": 0.55}`),
-    big_laundry("Towels", "1.001", `{"towel": 0.33}`),
-    big_laundry("Plant", "500", `{"pillowcase": 0.15}`),
-  ]
-  text = with_laundry(two_villas, laundries.join(", "))
-    .replace(`"buy": 9}`, `"buy": 9}, "pillowcase": {"grams": 120, "owned": 2, "buy": 3}`)
-    .replace(`"towel": 2}`, `"towel": 2, "pillowcase": 2}`)
+  var file = two_villas
+  file.items["pillowcase"] = Item { grams: 120, owned: 2, buy: 3 }
+  file.villas["Azul"]["pillowcase"] = 2
+  file.laundries["Sheets"] = big_laundry(min_kg: 3, prices(sheet: 0.55))
+  file.laundries["Towels"] = big_laundry(min_kg: 1.001, prices(towel: 0.33))
+  file.laundries["Plant"] = big_laundry(min_kg: 500, prices(pillowcase: 0.15))
   with_tool(() => {
-    expect run_on(text, one_stay) == printed("changeovers_report.txt")
+    expect run_on(file, one_stay) == printed("changeovers_report.txt")
   })
 }

@@ -1,14 +1,15 @@
 // Runs the tool on a test's files, and says what it should print.
 import server/scenarios { CommandResult, run_command, write_file }
+import ./agencies { Agency }
 
 // Call this inside `with_tool`, which is in main.tests.
 pub fn run_on(
-  agency_text: Str,
+  agency: Agency,
   bookings: Str,
   stocktake: Str? = none,
   options: Str = "",
 ) -> CommandResult {
-  write_file("agency.json", agency_text)
+  write_file("agency.json", agency.text())
   write_file("bookings.csv", bookings)
   counted = stocktake else return run_command("{options} agency.json bookings.csv")
   write_file("stocktake.json", counted)
