@@ -73,3 +73,13 @@ pub const small_agency = """
     "villas": \{"Azul": \{"sheet": 4, "towel": 6}, "Brisa": \{"sheet": 6}}
   }
   """
+
+// These are for `small_agency`.
+pub const small_bookings = """
+  villa,arrive,depart
+  Azul,2027-06-05,2027-06-07
+  Brisa,2027-06-05,2027-06-12
+  Azul,2027-06-12,2027-06-14
+  Brisa,2027-06-14,2027-06-19
+  Azul,2027-06-19,2027-06-21
+  """
