@@ -1,6 +1,6 @@
 import ./audit
 import ./model { Cheap, Extension, Tiny, TinyStart }
-import ./samples { plain_season, stay }
+import ./samples { plain_season, sends, stay }
 import ./timetable
 
 // Plans the first item with the laundries to itself, and has the plan approved.
@@ -10,19 +10,14 @@ fn plan_alone(season: Season) -> ItemPlan {
   audit.approve(season, [cheapest(season, 0, trips, room)]).plans[0]
 }
 
-// Each wash as its laundry, the day that it's sent, and its pieces.
-fn ItemPlan.sends(self) -> List<(Int, Int, Int)> {
-  @washes.map(wash => (Int(wash.trip.laundry), Int(wash.trip.sent), Int(wash.pieces)))
-}
-
 test "the slow laundry is used when there's time, and as soon as it can be" {
   plan = plan_alone(plain_season(12, owned: 3, stays: [stay(0, 1, 3), stay(9, 11, 3)]))
-  expect plan.sends() == [(0, 2, 3)] and plan.bought == 0
+  expect sends(plan) == [(0, 2, 3)] and plan.bought == 0
 }
 
 test "express is used for just the pieces that can't wait" {
   plan = plan_alone(plain_season(8, owned: 4, stays: [stay(0, 1, 3), stay(3, 7, 3)]))
-  expect plan.sends() == [(0, 2, 1), (1, 2, 2)] and plan.bought == 0
+  expect sends(plan) == [(0, 2, 1), (1, 2, 2)] and plan.bought == 0
 }
 
 test "one peak is met by renting, and a shortage that lasts is met by buying" {
@@ -37,7 +32,7 @@ test "one peak is met by renting, and a shortage that lasts is met by buying" {
 test "a load that's over a day's capacity is spread over several days" {
   var season = plain_season(12, owned: 5, stays: [stay(0, 1, 5), stay(9, 11, 5)])
   season.laundries[0].daily_grams = 2999
-  expect plan_alone(season).sends() == [(0, 2, 2), (0, 3, 2), (0, 4, 1)]
+  expect sends(plan_alone(season)) == [(0, 2, 2), (0, 3, 2), (0, 4, 1)]
 }
 
 test "the highest prices and the longest stay don't overflow" {

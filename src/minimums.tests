@@ -1,45 +1,32 @@
 import ./audit
 import ./model { Capacity, Tiny, TinyStart }
 import ./planner
-import ./samples { plain_season, stay, with_item }
-import ./season { Grams, Item, Pieces, Start, Stay }
-
-// Returns the season with these minimums at the slow and express laundries.
-fn with_minimums(take season: Season, slow: Grams, express: Grams) -> Season {
-  season.laundries[0].min_grams = slow
-  season.laundries[1].min_grams = express
-  season
-}
+import ./samples { plain_season, sends, stay, with_item, with_minimums }
+import ./season { Item, Pieces, Start, Stay }
 
 fn plan_sheets(season: Season) -> ItemPlan { planner.plan_season(season).approved.plans[0] }
 
-// Each wash as its laundry, the day that it's sent, and its pieces.
-fn ItemPlan.sends(self) -> List<(Int, Int, Int)> {
-  @washes.map(wash => (Int(wash.trip.laundry), Int(wash.trip.sent), Int(wash.pieces)))
-}
-
 test "light loads wait until there's enough, and what never makes a load stays dirty" {
   season = plain_season(16, owned: 7, stays: List.filled_by(7, day => stay(day, day + 1, 1)))
-  expect plan_sheets(with_minimums(season, slow: 3000, express: 0)).sends()
-    == [(0, 4, 3), (0, 7, 3)]
+  expect sends(plan_sheets(with_minimums(season, slow: 3000, express: 0))) == [(0, 4, 3), (0, 7, 3)]
 }
 
 test "guests who were counting on a light load get linen in the next cheapest way" {
   var season = plain_season(9, owned: 2, stays: [stay(0, 1, 2), stay(7, 8, 2)])
-  expect plan_sheets(with_minimums(season, slow: 2001, express: 2000)).sends() == [(1, 2, 2)]
+  expect sends(plan_sheets(with_minimums(season, slow: 2001, express: 2000))) == [(1, 2, 2)]
 
   season = with_minimums(season, slow: 2001, express: 2001)
   renting = plan_sheets(season)  // It costs the same to rent for either stay.
-  expect renting.sends() == [] and renting.fittings.sum(fitting => fitting.rented) == 2
+  expect sends(renting) == [] and renting.fittings.sum(fitting => fitting.rented) == 2
 
   season.items[0].weekly_rent = none
-  expect plan_sheets(season).sends() == [] and plan_sheets(season).bought == 2
+  expect sends(plan_sheets(season)) == [] and plan_sheets(season).bought == 2
 }
 
 test "pieces that were held back don't overload the next load" {
   var season = plain_season(12, owned: 5, stays: [stay(0, 1, 2), stay(0, 3, 3)])
   season.laundries[0].daily_grams = 4000
-  expect plan_sheets(with_minimums(season, slow: 3000, express: 0)).sends() == [(0, 4, 4)]
+  expect sends(plan_sheets(with_minimums(season, slow: 3000, express: 0))) == [(0, 4, 4)]
 }
 
 // Two of the first stay's four sheets are needed again before the slow laundry could return them.
@@ -49,13 +36,13 @@ fn two_in_a_hurry() -> Season {
 
 test "a light load is topped up if that's cheaper than holding it back" {
   season = with_minimums(two_in_a_hurry(), slow: 0, express: 2500)
-  expect plan_sheets(season).sends() == [(0, 2, 1), (1, 2, 3)]
+  expect sends(plan_sheets(season)) == [(0, 2, 1), (1, 2, 3)]
 }
 
 test "a light load is held back if topping it up saves nothing" {
   var season = with_minimums(two_in_a_hurry(), slow: 0, express: 2500)
   season.items[0].weekly_rent = 250
-  expect plan_sheets(season).sends().all(send => send.0 == 0)
+  expect sends(plan_sheets(season)).all(send => send.0 == 0)
 }
 
 test "a load is topped up with the item that costs least to add, wherever it's listed" {
@@ -69,7 +56,7 @@ test "a load is topped up with the item that costs least to add, wherever it's l
 }
 
 test "with minimums, no plan for one item is cheaper" (tiny: Tiny, grams: [Capacity; 2]) {
-  season = model.with_few_pieces(model.with_minimums(tiny.season(1), grams))
+  season = model.with_few_pieces(with_minimums(tiny.season(1), grams[0], grams[1]))
   expect planner.plan_season(season).total() == model.lowest_cost(season)
 }
 
@@ -123,19 +110,19 @@ fn kept_within(season: Season, steps: Int) -> ItemPlan {
 
 test "light loads still add up when the search runs out of steps" {
   season = plain_season(16, owned: 7, stays: List.filled_by(7, day => stay(day, day + 1, 1)))
-  expect kept_within(with_minimums(season, slow: 3000, express: 0), steps: each(0..8)).sends()
+  expect sends(kept_within(with_minimums(season, slow: 3000, express: 0), steps: each(0..8)))
     == [(0, 4, 3), (0, 7, 3)]
 }
 
 test "a load that's nearly enough is topped up even with no steps" {
   season = with_minimums(two_in_a_hurry(), slow: 0, express: 2500)
-  expect kept_within(season, steps: 0).sends() == [(0, 2, 1), (1, 2, 3)]
+  expect sends(kept_within(season, steps: 0)) == [(0, 2, 1), (1, 2, 3)]
 }
 
 test "a full load is sent when the pile holds one, even with no steps" {
   var season = with_minimums(two_in_a_hurry(), slow: 0, express: 4000)
   season.laundries[1].daily_grams = 4000
-  expect kept_within(season, steps: 0).sends() == [(1, 2, 4)]
+  expect sends(kept_within(season, steps: 0)) == [(1, 2, 4)]
 }
 
 test "the plan is approved, wherever its pieces start and whenever the search stops" (
@@ -143,6 +130,6 @@ test "the plan is approved, wherever its pieces start and whenever the search st
   start: TinyStart,
   grams: [Capacity; 2],
 ) {
-  season = model.with_minimums(model.with_starts(tiny.season(1), [start]), grams)
+  season = with_minimums(model.with_starts(tiny.season(1), [start]), grams[0], grams[1])
   _ = kept_within(season, steps: each(0..5))
 }

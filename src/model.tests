@@ -68,11 +68,6 @@ pub fn with_closing_prices(take season: Season, prices: [Cheap]) -> Season {
   season
 }
 
-pub fn with_minimums(take season: Season, grams: [Capacity]) -> Season {
-  for at, edit laundry in season.laundries { laundry.min_grams = grams[at] }
-  season
-}
-
 // Up to one piece that's dirty, one that's away until a day, and one that's in use until a day.
 pub data TinyStart { is_dirty: Bool, back: TinyDay?, depart: TinyDay?, rented: Few }
 

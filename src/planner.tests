@@ -1,5 +1,5 @@
 import ./model { Capacity, Cheap, Extension, Tiny, TinyStart }
-import ./samples { plain_season, stay, with_item }
+import ./samples { plain_season, stay, with_item, with_minimums }
 import ./season { Away, InUse, Item, Laundry, PriceCents, Start, max_pieces }
 
 test "every season gets an approved plan, and no plan is under the floor" (tiny: Tiny) {
@@ -61,7 +61,7 @@ test "with any minimums, there's an approved plan, and no plan is under the floo
   tiny: Tiny,
   grams: [Capacity; 2],
 ) {
-  season = model.with_few_pieces(model.with_minimums(tiny.season(2), grams))
+  season = model.with_few_pieces(with_minimums(tiny.season(2), grams[0], grams[1]))
   outcome = plan_season(season)
   expect outcome.floor <= model.lowest_cost(season) <= outcome.total()
 }
@@ -124,7 +124,7 @@ test "adding a laundry whose minimum is the highest never raises the total" (
   newcomer: Newcomer,
 ) {
   var season = tiny.season(2)
-  if grams is some(drawn) { season = model.with_minimums(season, drawn) }
+  if grams is some(drawn) { season = with_minimums(season, drawn[0], drawn[1]) }
   if starts is some(drawn) { season = model.with_starts(season, drawn) }
   expect plan_season(newcomer.added_to(season)).total() <= plan_season(season).total()
 }

@@ -1,6 +1,7 @@
-// Small seasons for the tests.
+// Small seasons, and the helpers that several modules' tests share.
 import time
-import ./season { Day, DayCount, Item, Laundry, Pieces, Season, Start, Stay }
+import ./plan { ItemPlan }
+import ./season { Day, DayCount, Grams, Item, Laundry, Pieces, Season, Start, Stay }
 
 // Sheets of 1 kg cost 10.00 to buy, 4.00 a week to rent, 1.00 to wash slowly and 2.00 by express.
 // One that's dirty at the close costs 1.00. The season opens on a Saturday. The van runs, and the
@@ -43,6 +44,18 @@ pub fn with_item(season: Season, item: Item) -> Season {
     items: season.items + [item],
     stays: season.stays.map(booked => Stay { ..booked, needs: booked.needs + [booked.needs[0]] }),
   }
+}
+
+// Returns a season that has two laundries, with these minimums at the first and the second.
+pub fn with_minimums(take season: Season, slow: Grams, express: Grams) -> Season {
+  season.laundries[0].min_grams = slow
+  season.laundries[1].min_grams = express
+  season
+}
+
+// Returns each wash as its laundry, the day that it's sent, and its pieces.
+pub fn sends(plan: ItemPlan) -> List<(Int, Int, Int)> {
+  plan.washes.map(wash => (Int(wash.trip.laundry), Int(wash.trip.sent), Int(wash.pieces)))
 }
 
 // This has every field that an agency's file can have. The season opens on a Saturday.
