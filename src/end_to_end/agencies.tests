@@ -71,6 +71,8 @@ pub fn Agency.without_item(take self, item: Str) -> Agency {
   self
 }
 
+pub fn june(day: Int) -> Text { "2027-06-{day.zero_pad(2)}" }
+
 // Returns the bookings' file with these rows.
 pub fn booked(rows: [Str]) -> Text {
   "villa,arrive,depart\n" + rows.map(row => "{row}\n").join("")

@@ -107,6 +107,20 @@ test "a laundry whose minimum rules out every load doesn't lower the bill" with 
   })
 }
 
+test "a laundry whose minimum rules out every load sets no price, even if it's listed first"
+    with scenarios {
+  var file = Agency { ..one_villa, closes: "2027-06-19", bag_kg: 15 }
+  file.items["sheet"] = Item { grams: 1000, owned: 4, buy: 16 }
+  file.laundries = Map.of_pairs([
+    ("Picky", Laundry { kg_per_day: 2.9, min_kg: 2.1, prices: prices(sheet: 0.1) }),
+    ("Slow", Laundry { prices: prices(sheet: 1.1) }),
+  ])
+  stay = booked(["Azul,2027-06-05,2027-06-19"])
+  with_tool(() => {
+    expect run_on(file, stay) == printed("picky_first_report.txt")
+  })
+}
+
 test "a laundry whose minimum is above a full changeover doesn't lower the closing price"
     with scenarios {
   var file = two_villas

@@ -1,7 +1,9 @@
 // Laundries that have a `min_kg`.
 import server/scenarios { CommandResult, run_command }
 import ../main { with_tool }
-import ./agencies { Agency, Item, Kilograms, Laundry, Van, booked, linen, prices, two_villas }
+import ./agencies {
+  Agency, Item, Kilograms, Laundry, Van, booked, every_weekday, linen, prices, two_villas,
+}
 import ./tool { printed, run_on }
 
 fn light_loads(min_kg: Kilograms?) -> Agency {
@@ -22,6 +24,18 @@ test "a light load goes with the next, which weighs just the minimum" with scena
   with_tool(() => {
     expect run_on(light_loads(min_kg: 4), three_stays) == printed("held_load_report.txt")
   })
+}
+
+// Brisa needs two sheets before Slow could return them.
+test "a light load is topped up with a piece that could have waited" with scenarios {
+  var file = Agency { ..two_villas.without_item("towel"), closes: "2027-06-14" }
+  file.van.weekdays = every_weekday
+  file.items["sheet"].grams = 1000
+  file.villas["Azul"] = linen(sheet: 4)
+  file.laundries["Slow"] = Laundry { turnaround_days: 4, prices: prices(sheet: 1) }
+  file.laundries["Express"] = Laundry { turnaround_days: 1, min_kg: 2.5, prices: prices(sheet: 2) }
+  rows = booked(["Azul,2027-06-05,2027-06-06", "Brisa,2027-06-08,2027-06-14"])
+  with_tool(() => { expect run_on(file, rows) == printed("topped_up_report.txt") })
 }
 
 test "pieces that never make up a load are charged for at the close" with scenarios {

@@ -8,7 +8,9 @@ import ../main { with_tool }
 import ../planner
 import ../season { Season }
 import ../stocktake_file
-import ./agencies { Agency, linen, one_villa, two_laundries, two_stays, two_villas }
+import ./agencies {
+  Agency, Van, booked, june, linen, one_villa, two_laundries, two_stays, two_villas,
+}
 import ./tool { expected_text, printed, run_on }
 
 const five_stays = """
@@ -54,6 +56,32 @@ fn three_villas() -> Agency {
   file.villas["Cala"] = linen(sheet: 1)
   file
 }
+
+fn four_villas() -> Agency {
+  var file = Agency {
+    ..three_villas(),
+    closes: "2027-06-19",
+    van: Van { weekdays: ["mon", "fri"] },
+  }
+
+  file.items["sheet"].owned = 6
+  file.villas["Cala"] = linen(sheet: 2)
+  file.villas["Adelfa"] = linen(sheet: 1)
+  file
+}
+
+const stay_in_each = booked([
+  "Azul,2027-06-05,2027-06-19", "Brisa,2027-06-05,2027-06-12", "Cala,2027-06-05,2027-06-10",
+  "Adelfa,2027-06-11,2027-06-19",
+])
+
+// Three of those stays are under way, and Brisa's isn't listed.
+const on_the_8th = """
+  \{
+    "date": "2027-06-08", "clean": \{"sheet": 0}, "dirty": \{"sheet": 0},
+    "rented": \{"Azul": \{"sheet": 1}, "Cala": \{"sheet": 1}}
+  }
+  """
 
 test "a plan from a stocktake has just what's still to do and to spend" with scenarios {
   with_tool(() => {
@@ -132,6 +160,32 @@ test "a plan from one stocktake expects the next" with scenarios {
   })
 }
 
+test "stays that were under way are expected, with their rentals, until they depart"
+    with scenarios {
+  with_tool(() => {
+    expect run_on(four_villas(), stay_in_each, on_the_8th, "--expect 2027-06-12")
+      == printed("second_round_stocktake.json")
+  })
+}
+
+test "the day before a stocktake can't be expected from it" with scenarios {
+  with_tool(() => {
+    expect run_on(four_villas(), stay_in_each, on_the_8th, "--expect 2027-06-07") == CommandResult {
+      exit_code: 2,
+      stderr: "linen: --expect 2027-06-07 is outside the plan's days, which are 2027-06-08 to 2027-06-19\n",
+    }
+  })
+}
+
+test "a booking that's added is refused if it overlaps a stay by one night" with scenarios {
+  with_tool(() => {
+    expect run_on(four_villas(), stay_in_each + "Brisa,2027-06-11,2027-06-18\n") == CommandResult {
+      exit_code: 1,
+      stderr: "linen: bookings.csv: line 6: the stay overlaps the one on line 3\n",
+    }
+  })
+}
+
 test "what the plan buys is expected on its first day" with scenarios {
   with_tool(() => {
     expect run_on(one_villa, two_stays, options: "--expect 2027-06-05")
@@ -196,8 +250,6 @@ test "the expected stocktake lists a stay that rents nothing, so the bookings ca
 type Arrival = Int where 5 <= it <= 12
 type JuneDay = Int where 5 <= it <= 13
 data DrawnStay { arrive: Arrival, depart: JuneDay }
-
-fn june(day: Int) -> Text { "2027-06-{day.zero_pad(2)}" }
 
 fn expected_for(season: Season, day: JuneDay) -> Text {
   morning = season.day_of(time.Date.of(2027, 6, day) else panic("that's a date"))
