@@ -2,18 +2,14 @@
 must only panic explicitly
 
 import json { Json }
-import scan
 import time
-import unicode
+import ./input { Mistake, check_items_exist, json_mistake, with_tidy_names }
 import ./rules
 import ./scales
 import ./season {
   DayCount, Grams, Item, Laundry, PieceGrams, Pieces, PriceCents, Season, Start, max_days,
 }
 import ./timetable
-
-// A mistake in an input file, in words for the person who wrote it.
-pub data Mistake { message: Text }
 
 // `season` has no stays yet. A villa has the number of pieces that it needs of each item.
 pub data Agency { season: Season, villas: Map<Text, List<Pieces>> }
@@ -71,50 +67,12 @@ fn LaundryEntry.is_open_on(self, date: time.Date) -> Bool {
   not @closed_weekdays.has(weekday(date)) and not @closed_dates.has(date)
 }
 
-// Names that look alike are the same name, so each is put in this form as it's read. It has no
-// space at either end, and an accented letter is one character.
-pub fn tidy_name(name: Str) -> Text { unicode.nfc(unicode.trim(name)) }
-
-// Returns the name in its tidy form. `owner` is the list or the field that has it.
-pub fn checked_name(typed: Str, owner: Str) -> Text {
-  name = tidy_name(typed)
-
-  // Names are printed in the report, where a control character could garble it.
-  if name.is_empty() or typed.chars.any(char => char.is_unsafe_to_print()) {
-    fail Mistake { message: "a name in \"{owner}\" is blank or has a control character" }
-  }
-
-  name
-}
-
-pub fn with_tidy_names<T: Copy>(entries: Map<Text, T>, owner: Str) -> Map<Text, T> {
-  var tidied = Map<Text, T>()
-  for typed, entry in entries {
-    name = checked_name(typed, owner)
-    if tidied.has(name) {
-      fail Mistake { message: "\"{owner}\" lists \"{name}\" twice" }
-    }
-
-    tidied[name] = entry
-  }
-
-  tidied
-}
-
 fn AgencyFile.tidy_names(edit self) {
   @items = with_tidy_names(@items, "items")
   @laundries = with_tidy_names(@laundries, "laundries")
   @villas = with_tidy_names(@villas, "villas")
   for name, edit laundry in @laundries { laundry.prices = with_tidy_names(laundry.prices, name) }
   for name, edit linen in @villas { linen = with_tidy_names(linen, name) }
-}
-
-fn AgencyFile.check_items_exist(self, names: [Text], owner: Str) {
-  for name in names {
-    if not @items.has(name) {
-      fail Mistake { message: "\"{owner}\" lists \"{name}\", which isn't one of the items" }
-    }
-  }
 }
 
 // A date outside the season would have no effect, and is likely to have the wrong year.
@@ -225,14 +183,6 @@ fn AgencyFile.item(self, name: Str, entry: ItemEntry, season: Season, is_above: 
   }
 }
 
-// An error's own text is meant for a log, and leaves out the names of items and villas.
-pub fn json_mistake(text: Str, error: json.Error) -> Mistake {
-  message = if error.path.is_empty() { "{error.reason}" } else { "{error.path}: {error.reason}" }
-  at = error.offset else return Mistake { message }
-  line = "line {scan.position(text, at).line}"
-  Mistake { message: if message.contains(line) { message } else { "{line}: {message}" } }
-}
-
 pub fn read(text: Str) -> Agency {
   claim if succeeds { result.season.stays.is_empty() }
 
@@ -241,18 +191,19 @@ pub fn read(text: Str) -> Agency {
   day_count = DayCount.of(time.days_between(file.opens, file.closes) + 1)
     else fail Mistake { message: "from \"opens\" to \"closes\" must be 1 to {max_days} days" }
 
+  item_names = Set.of(file.items.keys())
   file.check_in_season(file.van.extra_dates, `"extra_dates"`)
   file.check_in_season(file.van.off_dates, `"off_dates"`)
   for name, laundry in file.laundries {
     file.check_in_season(laundry.closed_dates, "\"closed_dates\" of \"{name}\"")
-    file.check_items_exist(laundry.prices.keys(), name)
+    check_items_exist(laundry.prices.keys(), name, item_names)
   }
 
   var villas = Map<Text, List<Pieces>>()
   for name, linen in file.villas {
     invariant every _, needs in villas { needs.size == file.items.size }
 
-    file.check_items_exist(linen.keys(), name)
+    check_items_exist(linen.keys(), name, item_names)
     villas[name] = file.items.map((item, _) => linen.get(item) else 0)
   }
 

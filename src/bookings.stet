@@ -4,7 +4,8 @@ must only panic explicitly
 import csv
 import time
 import unicode
-import ./agency { Agency, Mistake, tidy_name }
+import ./agency { Agency }
+import ./input { Mistake, tidy_name }
 import ./season { Pieces, Season, Stay, max_pieces }
 
 const columns: List<Text> = ["villa", "arrive", "depart"]

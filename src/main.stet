@@ -14,6 +14,7 @@ import ./planner
 import ./report
 import ./season { Day, Season }
 import ./stocktake_file
+import ./input
 
 // Plans a season's sheets and towels for rental villas.
 data Options {
@@ -37,7 +38,7 @@ fn read_text(file: cli.File) -> Text {
   io.read_text(file.path()) catch e { fail Failure { exit_code: 2, message: "{e.unquoted()}" } }
 }
 
-fn bad_file(file: cli.File, mistake: agency.Mistake) -> Failure {
+fn bad_file(file: cli.File, mistake: input.Mistake) -> Failure {
   Failure { exit_code: 1, message: "{file.text()}: {mistake.message}" }
 }
 

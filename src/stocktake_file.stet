@@ -3,7 +3,8 @@ must only panic explicitly
 
 import json { Json }
 import time
-import ./agency { Agency, Mistake, checked_name, json_mistake, with_tidy_names }
+import ./agency { Agency }
+import ./input { Mistake, check_items_exist, checked_name, json_mistake, with_tidy_names }
 import ./season { Day, Pieces, Season, max_pieces }
 import ./stocktake { Load, Stocktake, is_under_way }
 
@@ -28,12 +29,7 @@ fn by_item(season: Season, typed: PiecesByName, owner: Str) -> List<Pieces?> {
   claim if succeeds { result.size == season.items.size }
 
   listed = with_tidy_names(typed, owner)
-  for name, _ in listed {
-    if not season.items.any(item => item.name == name) {
-      fail mistake("\"{owner}\"", "lists \"{name}\", which isn't one of the items")
-    }
-  }
-
+  check_items_exist(listed.keys(), owner, Set.of(season.items.map(item => item.name)))
   season.items.map(item => listed.get(item.name))
 }
 

@@ -12,6 +12,7 @@ import ./agencies {
   Agency, Van, booked, june, linen, one_villa, two_laundries, two_stays, two_villas,
 }
 import ./tool { expected_text, printed, run_on }
+import ../input
 
 const five_stays = """
   villa,arrive,depart
@@ -278,7 +279,7 @@ test "an expected stocktake is refused if, and only if, the bookings lose a stay
   for at, stay in stays {
     fewer = bookings.read(setup, text.replace(rows[at], ""))
     if stay.arrive < day <= stay.depart {
-      expect stocktake_file.read(setup, fewer, stocktake) fails agency.Mistake { .. }
+      expect stocktake_file.read(setup, fewer, stocktake) fails input.Mistake { .. }
     } else {
       _ = stocktake_file.read(setup, fewer, stocktake)
     }
