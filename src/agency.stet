@@ -3,13 +3,13 @@ must only panic explicitly
 
 import json { Json }
 import time
+import ./closing_price
 import ./input { Mistake, check_items_exist, json_mistake, with_tidy_names }
 import ./rules
 import ./scales
 import ./season {
   DayCount, Grams, Item, Laundry, PieceGrams, Pieces, PriceCents, Season, Start, max_days,
 }
-import ./timetable
 
 // `season` has no stays yet. A villa has the number of pieces that it needs of each item.
 pub data Agency { season: Season, villas: Map<Text, List<Pieces>> }
@@ -95,50 +95,15 @@ fn AgencyFile.daily_grams(self, laundry: LaundryEntry) -> Grams {
   if scales.can_weigh(weights, laundry.min_kg.units, most) { most } else { 0 }
 }
 
-// Whether the laundry's minimum is above its full changeover, which is one stay's linen for every
-// villa, of the items that it has prices for.
-fn AgencyFile.is_above_changeover(self, laundry: LaundryEntry) -> Bool {
-  var lacking: Int = laundry.min_kg.units
-  for _, linen in @villas {
-    for name, item in @items {
-      if lacking <= 0 { return false }
-      if laundry.prices.has(name) { lacking -= (linen.get(name) else 0) * item.grams }
-    }
-  }
+// Returns each item's weight, or none if the laundry has no price for it.
+fn AgencyFile.priced_grams(self, laundry: LaundryEntry) -> List<PieceGrams?> {
+  claim result.size == @items.size
 
-  lacking > 0
+  @items.map((name, item) => if laundry.prices.has(name) { item.grams } else { none })
 }
 
-// Returns an item's lowest price among the laundries that can take it, or none if none can. One
-// whose minimum is above its full changeover only counts if they all are.
-fn lowest_price(
-  season: Season,
-  grams: PieceGrams,
-  prices: [PriceCents?],
-  is_above: [Bool],
-) -> PriceCents? {
-  require prices.size == season.laundries.size, is_above.size == season.laundries.size
-  claim if result is some(cents) {
-    rules.is_closing_price(cents, season, grams, prices, is_above)
-  } else {
-    every at, price in prices { not rules.can_take(season, at, grams, price) }
-  }
-
-  takers = List
-    .filled_by(prices.size, at => at)
-    .filter(
-      at => prices[at] is not none
-        and season.laundries[at].daily_grams >= grams
-        and timetable.is_reachable(season, at)
-    )
-  cheapest = takers.filter(at => not is_above[at]).min_by(at => prices[at] else 0)
-    else takers.min_by(at => prices[at] else 0)
-  prices[try cheapest]
-}
-
-// `is_above` says of each laundry whether its minimum is above its full changeover.
-fn AgencyFile.item(self, name: Str, entry: ItemEntry, season: Season, is_above: [Bool]) -> Item {
-  require season.laundries.size == @laundries.size, is_above.size == @laundries.size
+fn AgencyFile.item(self, name: Str, entry: ItemEntry, season: Season) -> Item {
+  require season.laundries.size == @laundries.size
   claim if succeeds {
     result.wash_prices.size == @laundries.size and result.grams <= @bag_kg.units
   }
@@ -148,9 +113,7 @@ fn AgencyFile.item(self, name: Str, entry: ItemEntry, season: Season, is_above: 
     if entry.closing_wash is some(given) {
       result.closing_price == given.units
     } else {
-      rules.is_closing_price(
-        result.closing_price, season, result.grams, result.wash_prices, is_above,
-      )
+      rules.is_closing_price(result.closing_price, season, result.grams, result.wash_prices)
     }
   }
 
@@ -164,8 +127,8 @@ fn AgencyFile.item(self, name: Str, entry: ItemEntry, season: Season, is_above: 
     fail Mistake { message: "no laundry has a price for \"{name}\"" }
   }
 
-  closing_price = entry.closing_wash.map(price => PriceCents(price.units))
-    else lowest_price(season, entry.grams, wash_prices, is_above)
+  closing_cents = entry.closing_wash.map(price => PriceCents(price.units))
+    else closing_price.set_by_laundries(season, entry.grams, wash_prices)
     else fail Mistake {
       message: "\"{name}\" needs a \"closing_wash\", since no laundry with a price for it has room"
         + " for one and can be sent a load that's back by the close",
@@ -179,7 +142,7 @@ fn AgencyFile.item(self, name: Str, entry: ItemEntry, season: Season, is_above: 
     buy_price: entry.buy.units,
     weekly_rent: entry.rent_per_week.map(price => PriceCents(price.units)),
     wash_prices,
-    closing_price,
+    closing_price: closing_cents,
   }
 }
 
@@ -214,6 +177,11 @@ pub fn read(text: Str) -> Agency {
     turnaround: entry.turnaround_days,
     daily_grams: file.daily_grams(entry),
     min_grams: entry.min_kg.units,
+    min_exceeds_changeover: closing_price.exceeds_changeover(
+      entry.min_kg.units,
+      file.priced_grams(entry),
+      villas,
+    ),
     is_open: dates.map(date => entry.is_open_on(date)),
   })
 
@@ -228,7 +196,6 @@ pub fn read(text: Str) -> Agency {
     stays: [],
   }
 
-  is_above = file.laundries.map((_, entry) => file.is_above_changeover(entry))
-  items = file.items.map((name, entry) => file.item(name, entry, calendars, is_above))
+  items = file.items.map((name, entry) => file.item(name, entry, calendars))
   Agency { season: Season { ..calendars, items }, villas }
 }

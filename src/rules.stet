@@ -201,19 +201,12 @@ pub spec fn can_take(season: Season, laundry: Int, grams: Int, price: PriceCents
 }
 
 // The laundry can take the item, and its minimum isn't above its full changeover, unless that of
-// every laundry which can take it is. `is_above` says that of each laundry.
-pub spec fn may_set_price(
-  season: Season,
-  laundry: Int,
-  grams: Int,
-  prices: [PriceCents?],
-  is_above: [Bool],
-) -> Bool {
+// every laundry which can take it is.
+pub spec fn may_set_price(season: Season, laundry: Int, grams: Int, prices: [PriceCents?]) -> Bool {
   0 <= laundry < prices.size
-    and is_above.size == prices.size
     and can_take(season, laundry, grams, prices[laundry])
-    and (not is_above[laundry] or every at in 0..prices.size {
-      if can_take(season, at, grams, prices[at]) { is_above[at] }
+    and (not season.laundries[laundry].min_exceeds_changeover or every at in 0..prices.size {
+      if can_take(season, at, grams, prices[at]) { season.laundries[at].min_exceeds_changeover }
     })
 }
 
@@ -223,14 +216,13 @@ pub spec fn is_closing_price(
   season: Season,
   grams: Int,
   prices: [PriceCents?],
-  is_above: [Bool],
 ) -> Bool {
   prices.size == season.laundries.size
     and (any at in 0..prices.size {
-      may_set_price(season, at, grams, prices, is_above) and (prices[at] else 0) == cents
+      may_set_price(season, at, grams, prices) and (prices[at] else 0) == cents
     })
     and every at in 0..prices.size {
-      if may_set_price(season, at, grams, prices, is_above) { cents <= (prices[at] else 0) }
+      if may_set_price(season, at, grams, prices) { cents <= (prices[at] else 0) }
     }
 }
 

@@ -45,9 +45,13 @@ pub data Item {
 pub data Laundry {
   name: Text,
   turnaround: DayCount,  // This counts the days that it's open, after the day of the drop-off.
+  // The most that it accepts in a day. This is 0, whatever its `kg_per_day`, if its minimum rules
+  // out every load of whole pieces.
   daily_grams: Grams,
   min_grams: Grams = 0,  // It accepts no load that's lighter.
-  is_open: List<Bool>,   // There's one for each day.
+  // Whether its minimum is above its full changeover. This only affects the closing prices.
+  min_exceeds_changeover: Bool = false,
+  is_open: List<Bool>,  // There's one for each day.
 }
 
 // A booking. Its linen goes on the beds on the day of arrival, and comes off on departure.
