@@ -7,7 +7,8 @@
 // A draft is a plan with the choices that have been made so far. Several are tried:
 // - The search makes one choice at a time, and compares costs, for a limited number of steps.
 // - Mixing finds the pieces for a laundry that only takes full loads, or nearly full ones. The
-//   search and the sweeps use it for one load, and `filled` sends every such load that it can.
+//   search and the sweeps use it for one load, and `with_full_loads` sends every such load that it
+//   can.
 // - The sweeps finish a draft, by making all its remaining choices at once.
 part minimums/draft, minimums/mixing, minimums/search, minimums/sweeps
 
@@ -20,7 +21,7 @@ import ./season { Season }
 import ./timetable { Trip }
 
 // Returns plans with no light load, which are the same plans if they had none.
-pub fn keep(
+pub fn without_light_loads(
   season: Season,
   trips: [Trip],
   take plans: List<ItemPlan>,
@@ -33,13 +34,17 @@ pub fn keep(
   first = Draft { plans, loads, choices: List.filled(trips.size, Choice.undecided) }
   if first.first_light(season, trips) is none { return first.plans }
 
-  var drafts: List<Draft> = [first.searched(season, trips, steps), first]
-  if trips.any(trip => is_tight(season, trip.laundry)) {
-    drafts += drafts.map(draft => draft.filled(season, trips))
+  // The search may have run out of steps after some poor choices, so the plans as they came are
+  // tried too.
+  searched = first.searched(season, trips, steps)
+  var drafts: List<Draft> = [searched, first]
+  if trips.any(trip => has_narrow_limits(season, trip.laundry)) {
+    drafts.push(searched.with_full_loads(season, trips))
+    drafts.push(first.with_full_loads(season, trips))
   }
 
-  // Sweeps finish what the search had no steps for. At 100%, they top nothing up.
-  finished = drafts.flat_map(draft => [100, 60].map(percent => draft.swept(season, trips, percent)))
-  best = finished.min_by(draft => draft.rank(season)) else panic("there are at least four")
+  // Of drafts that rank the same, the earliest in the list wins.
+  finished = drafts.map(draft => draft.finished(season, trips))
+  best = finished.min_by(draft => draft.rank(season)) else panic("there are at least two")
   best.plans
 }

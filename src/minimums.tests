@@ -102,27 +102,27 @@ test "a load is sent if any mix of the pile's pieces makes it, and washing is wo
 }
 
 // Plans the first item with the laundries to itself, and then gives the search these steps.
-fn kept_within(season: Season, steps: Int) -> ItemPlan {
+fn planned_within(season: Season, steps: Int) -> ItemPlan {
   trips = timetable.trips(season)
   plan = circuit.cheapest(season, 0, trips, timetable.capacities(season, trips))
-  audit.approve(season, keep(season, trips, [plan], steps)).plans[0]
+  audit.approve(season, without_light_loads(season, trips, [plan], steps)).plans[0]
 }
 
 test "light loads still add up when the search runs out of steps" {
   season = plain_season(16, owned: 7, stays: List.filled_by(7, day => stay(day, day + 1, 1)))
-  expect sends(kept_within(with_minimums(season, slow: 3000, express: 0), steps: each(0..8)))
+  expect sends(planned_within(with_minimums(season, slow: 3000, express: 0), steps: each(0..8)))
     == [(0, 4, 3), (0, 7, 3)]
 }
 
 test "a load that's nearly enough is topped up even with no steps" {
   season = with_minimums(two_in_a_hurry(), slow: 0, express: 2500)
-  expect sends(kept_within(season, steps: 0)) == [(0, 2, 1), (1, 2, 3)]
+  expect sends(planned_within(season, steps: 0)) == [(0, 2, 1), (1, 2, 3)]
 }
 
 test "a full load is sent when the pile holds one, even with no steps" {
   var season = with_minimums(two_in_a_hurry(), slow: 0, express: 4000)
   season.laundries[1].daily_grams = 4000
-  expect sends(kept_within(season, steps: 0)) == [(1, 2, 4)]
+  expect sends(planned_within(season, steps: 0)) == [(1, 2, 4)]
 }
 
 test "the plan is approved, wherever its pieces start and whenever the search stops" (
@@ -131,5 +131,5 @@ test "the plan is approved, wherever its pieces start and whenever the search st
   grams: [Capacity; 2],
 ) {
   season = with_minimums(model.with_starts(tiny.season(1), [start]), grams[0], grams[1])
-  _ = kept_within(season, steps: each(0..5))
+  _ = planned_within(season, steps: each(0..5))
 }

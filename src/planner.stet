@@ -60,7 +60,7 @@ fn search(season: Season, trips: [Trip], edit market: Market) -> List<ItemPlan> 
     if cost.of_season(season, plans).total() < best_cost { best = plans }
   }
 
-  minimums.keep(season, trips, best, minimums.max_steps(season))
+  minimums.without_light_loads(season, trips, best, minimums.max_steps(season))
 }
 
 // The market shares out capacity as if there were no minimums, so a laundry that turns out to be of

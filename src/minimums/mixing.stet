@@ -4,7 +4,7 @@
 part of minimums
 
 // Whether one piece can take a load from under the laundry's minimum to over its capacity.
-fn is_tight(season: Season, index: Size) -> Bool {
+fn has_narrow_limits(season: Season, index: Size) -> Bool {
   laundry = season.laundries[index]
   leeway = laundry.daily_grams - laundry.min_grams
   season.items.any(
@@ -28,10 +28,10 @@ fn most_soiled(season: Season, item: Size) -> List<Int> {
 // are mixed, or are earlier and would be hard to make up again.
 fn Draft.at_hand(self, season: Season, trips: [Trip], item: Size, trip: Size) -> Int {
   soiled = most_soiled(season, item)
-  tight = List.filled_by(season.laundries.size, laundry => is_tight(season, laundry))
+  is_narrow = List.filled_by(season.laundries.size, laundry => has_narrow_limits(season, laundry))
   var taken = 0, spare = soiled[trips[trip].sent]
   for at, other in trips {
-    is_fragile = @choices[at] is :topped_up or tight[other.laundry]
+    is_fragile = @choices[at] is :topped_up or is_narrow[other.laundry]
     if @choices[at] is :mixed or (at < trip and is_fragile) {
       taken += @loads[item][at] / season.items[item].grams
     }
@@ -43,11 +43,11 @@ fn Draft.at_hand(self, season: Season, trips: [Trip], item: Size, trip: Size) ->
   max(spare, 0)
 }
 
-// Gives a load for a tight laundry a mix of items that it accepts, or returns false. The items then
-// have to be planned again.
+// Gives a load a mix of items that's within its laundry's narrow limits, or returns false. The
+// items then have to be planned again.
 fn Draft.mix(edit self, season: Season, trips: [Trip], trip: Size) -> Bool {
   index = trips[trip].laundry
-  if not is_tight(season, index) { return false }
+  if not has_narrow_limits(season, index) { return false }
 
   items = season.heaviest_first().filter(item => season.items[item].wash_prices[index] is not none)
   load = items.map(item => {
@@ -63,11 +63,12 @@ fn Draft.mix(edit self, season: Season, trips: [Trip], trip: Size) -> Bool {
   true
 }
 
-// Sends each tight laundry a load whenever the pile holds one, unless that's already decided.
-fn Draft.filled(self, season: Season, trips: [Trip]) -> Draft {
+// Sends each laundry that has narrow limits a load whenever the pile holds one, unless that's
+// already decided.
+fn Draft.with_full_loads(self, season: Season, trips: [Trip]) -> Draft {
   var draft = copy self
   for at, trip in trips {
-    if @choices[at] is :held | :mixed or not is_tight(season, trip.laundry) { continue }
+    if @choices[at] is :held | :mixed or not has_narrow_limits(season, trip.laundry) { continue }
     if draft.mix(season, trips, at) { continue }
     draft.choices[at] = :held
     for edit load in draft.loads { load[at] = 0 }

@@ -2,6 +2,13 @@
 // finishes any draft in a few sweeps.
 part of minimums
 
+// A light load that has this share of its minimum may be worth topping up. That's a guess, which
+// affects how cheap the plan is, but not whether it's valid.
+const nearly_enough_percent = 60
+
+// No light load has this share of its minimum, so sweeps that ask for it top nothing up.
+const whole_minimum_percent = 100
+
 // Makes a choice for every light load at once, and guesses that held pieces will go with their
 // laundry's next load. A load that has this percentage of its minimum is topped up, and mixed in
 // the next sweep if that wasn't enough.
@@ -32,4 +39,12 @@ fn Draft.swept(self, season: Season, trips: [Trip], percent: Int) -> Draft {
   var draft = copy self
   while draft.first_light(season, trips) is not none { draft.sweep(season, trips, percent) }
   draft
+}
+
+// Returns a draft with no light load. It's the better of holding them all back, and of topping up
+// those that are nearly enough.
+fn Draft.finished(self, season: Season, trips: [Trip]) -> Draft {
+  held = @swept(season, trips, whole_minimum_percent)
+  topped_up = @swept(season, trips, nearly_enough_percent)
+  if topped_up.rank(season) < held.rank(season) { topped_up } else { held }
 }
