@@ -34,7 +34,7 @@ test "what starts dirty or in use is still to be washed, but loads away and rent
     clean: 1,
     dirty: 2,
     away: [Away { laundry: 0, back: 2, pieces: 4 }],
-    in_use: [InUse { villa: "Azul", depart: 1, own: 8, rented: 16 }],
+    in_use: [InUse { depart: 1, own: 8, rented: 16 }],
   }
 
   expect of_item(sheet, ItemPlan { bought: 0, fittings: [], washes: [] })

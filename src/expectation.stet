@@ -41,12 +41,9 @@ fn loads_away(approved: Approved, day: Day) -> Map<(Day, Size), List<Tally>> {
 
 // Returns the villas that have a stay under way. None has more than one.
 fn occupied_villas(season: Season, day: Day) -> List<Text> {
-  var villas = season.stays.filter(stay => is_under_way(stay, day)).map(stay => stay.villa)
-  if season.origin is :stocktake(earlier) {
-    villas += earlier.filter(stay => day <= stay.depart).map(stay => stay.villa)
-  }
-
-  villas
+  arrived = season.stays.filter(stay => is_under_way(stay, day)).map(stay => stay.villa)
+  still_there = season.origin.stays_under_way().filter(stay => day <= stay.depart)
+  arrived + still_there.map(stay => stay.villa)
 }
 
 // Returns the rented pieces on each occupied villa's beds. One that rents nothing is listed too, so
@@ -54,9 +51,10 @@ fn occupied_villas(season: Season, day: Day) -> List<Text> {
 fn rented_in_villas(approved: Approved, day: Day) -> Map<Text, List<Tally>> {
   var villas = Map.of(occupied_villas(approved.season, day), villa => (villa, List<Tally>()))
   for item, plan in approved.plans {
-    for stay in approved.season.items[item].start.in_use {
-      if stay.rented == 0 or stay.depart < day { continue }
-      villas[stay.villa].push(Tally { item, pieces: stay.rented })
+    for at, stay in approved.season.origin.stays_under_way() {
+      pieces = approved.season.items[item].start.in_use[at].rented
+      if pieces == 0 or stay.depart < day { continue }
+      villas[stay.villa].push(Tally { item, pieces })
     }
 
     for at, stay in approved.season.stays {

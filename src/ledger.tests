@@ -43,7 +43,7 @@ fn mid_season() -> Start {
     clean: 1,
     dirty: 2,
     away: [Away { laundry: 0, back: 2, pieces: 4 }],
-    in_use: [InUse { villa: "Azul", depart: 1, own: 8, rented: 16 }],
+    in_use: [InUse { depart: 1, own: 8, rented: 16 }],
   }
 }
 

@@ -1,7 +1,7 @@
 // Tiny seasons, and their lowest cost as found by trying everything. This is written from the rules
 // in NOTES.md, and calls none of the program's code.
 import time
-import ./season { Away, InUse, Item, Laundry, Season, Start, Stay }
+import ./season { Away, InUse, Item, Laundry, Season, Start, Stay, UnderWay }
 
 type Few = Int where 0 <= it <= 2
 type Short = Int where 1 <= it <= 2
@@ -71,17 +71,28 @@ pub fn with_closing_prices(take season: Season, prices: [Cheap]) -> Season {
 // Up to one piece that's dirty, one that's away until a day, and one that's in use until a day.
 pub data TinyStart { is_dirty: Bool, back: TinyDay?, depart: TinyDay?, rented: Few }
 
-pub fn with_starts(take season: Season, starts: [TinyStart]) -> Season {
-  for at, edit item in season.items {
-    drawn = starts[at]
-    if drawn.is_dirty { item.start.dirty = 1 }
-    if drawn.back is some(back) { item.start.away.push(Away { laundry: 0, back, pieces: 1 }) }
-    if drawn.depart is some(depart) {
-      item.start.in_use.push(InUse { villa: "Brisa", depart, own: 1, rented: drawn.rented })
+// Each item that has a piece in use has it in a stay of its own, which holds no other item.
+pub fn with_starts(season: Season, starts: [TinyStart]) -> Season {
+  var items = copy season.items, under_way = List<UnderWay>()
+  for at, drawn in starts[..items.size] {
+    edit start = items[at].start
+    if drawn.is_dirty { start.dirty = 1 }
+    if drawn.back is some(back) { start.away.push(Away { laundry: 0, back, pieces: 1 }) }
+
+    depart = drawn.depart else continue
+    under_way.push(UnderWay { villa: "villa {at}", depart })
+    for other, edit item in items {
+      item.start.in_use.push(
+        if other == at {
+          InUse { depart, own: 1, rented: drawn.rented }
+        } else {
+          InUse { depart, own: 0, rented: 0 }
+        }
+      )
     }
   }
 
-  season
+  Season { ..season, items, origin: :stocktake(under_way) }
 }
 
 // Returns the season with its last two stays, and at most two pieces in each. A closing price above

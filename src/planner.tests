@@ -1,6 +1,6 @@
 import ./model { Capacity, Cheap, Extension, Tiny, TinyStart }
 import ./samples { plain_season, stay, with_item, with_minimums }
-import ./season { Away, InUse, Item, Laundry, PriceCents, Start, max_pieces }
+import ./season { Away, InUse, Item, Laundry, PriceCents, Start, UnderWay, max_pieces }
 
 test "every season gets an approved plan, and no plan is under the floor" (tiny: Tiny) {
   season = tiny.season(2)
@@ -177,21 +177,22 @@ test "the largest counts, prices and weights don't overflow" {
 }
 
 test "a billion pieces that aren't there in time, and a billion more to buy, don't overflow" {
-  var season = plain_season(3, owned: 0, stays: [stay(0, 1, max_pieces)])
-  in_use = InUse { villa: "Brisa", depart: 0, own: max_pieces, rented: 0 }
-  season.items[0] = Item {
+  season = plain_season(3, owned: 0, stays: [stay(0, 1, max_pieces)])
+  start = each(
+    Start { clean: 0, dirty: max_pieces },
+    Start { clean: 0, away: [Away { laundry: 0, back: 1, pieces: max_pieces }] },
+    Start { clean: 0, in_use: [InUse { depart: 0, own: max_pieces, rented: 0 }] },
+  )
+  sheet = Item {
     ..season.items[0],
-    start: each(
-      Start { clean: 0, dirty: max_pieces },
-      Start { clean: 0, away: [Away { laundry: 0, back: 1, pieces: max_pieces }] },
-      Start { clean: 0, in_use: [in_use] },
-    ),
+    start,
     buy_price: 1_000_000,
     weekly_rent: none,
     closing_price: 1_000_000,
   }
 
-  outcome = plan_season(season)
+  under_way = start.in_use.map(beds => UnderWay { villa: "Brisa", depart: beds.depart })
+  outcome = plan_season(Season { ..season, items: [sheet], origin: :stocktake(under_way) })
   expect outcome.approved.plans[0].bought == max_pieces and outcome.is_cheapest()
 }
 

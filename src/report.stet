@@ -37,7 +37,7 @@ fn columns(headings: List<Text>, left: Size, rows: List<List<Text>>) -> Text {
 
 fn heading(season: Season) -> Text {
   span = "{date(season, 0)} to {date(season, season.day_count - 1)}"
-  under_way = if season.origin is :stocktake(stays) { stays.size } else { 0 }
+  under_way = season.origin.stays_under_way().size
   "Linen plan for {(under_way + season.stays.size).with_noun("stay")}, {span}\n"
 }
 

@@ -16,10 +16,11 @@ pub type Grams = Int where 0 <= it <= 1_000_000_000
 // Pieces that were sent to a laundry before the first day.
 pub data Away { laundry: Size, back: Day, pieces: Pieces }
 
-// The pieces on the beds of a stay that arrived before the first day.
-pub data InUse { villa: Text, depart: Day, own: Pieces, rented: Pieces }
+// One item's pieces on the beds of a stay that's under way, which come off on the day `depart`.
+pub data InUse { depart: Day, own: Pieces, rented: Pieces }
 
 // Where an item's pieces are on the first morning, before the van comes or anything is bought.
+// `in_use` has an entry for each of the season's stays under way, in the same order.
 pub data Start { clean: Pieces, dirty: Pieces = 0, away: List<Away> = [], in_use: List<InUse> = [] }
 
 // How many of the pieces are ours.
@@ -62,13 +63,26 @@ pub data Stay {
   needs: List<Pieces>,  // There's one for each item.
 } where arrive < depart
 
-// A stay that arrived before the first day.
+// A stay that arrived before the first day. Its linen is in each item's start, but the stay itself
+// is kept apart, since it has to be counted and listed even if the agency has no items.
 pub data UnderWay { villa: Text, depart: Day }
 
 // After a stocktake, a season is just what's left of the agency's, and opens on the stocktake's
 // day. The stays that are under way then aren't among its `stays`, since their beds are already
 // made.
 pub type Origin = opening_day | stocktake(stays_under_way: List<UnderWay>)
+
+pub fn Origin.stays_under_way(self) -> [UnderWay] {
+  match self {
+    :opening_day => []
+    :stocktake(stays) => stays
+  }
+}
+
+// Whether the start has an entry for each of these stays, whose pieces come off when it departs.
+fn Start.has_beds_for(self, stays: [UnderWay]) -> Bool {
+  @in_use.size == stays.size and every at, stay in stays { @in_use[at].depart == stay.depart }
+}
 
 pub data Season {
   opens: time.Date,
@@ -85,6 +99,7 @@ pub data Season {
     items.all(item => item.wash_prices.size == laundries.size and item.grams <= bag_grams),
     items.all(item => item.start.away.all(load => load.back < day_count)),
     items.all(item => item.start.in_use.all(stay => stay.depart < day_count)),
+    items.all(item => item.start.has_beds_for(origin.stays_under_way())),
     stays.all(stay => stay.needs.size == items.size and stay.depart < day_count)
 
 pub fn Season.date(self, day: Day) -> time.Date {

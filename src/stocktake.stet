@@ -44,7 +44,6 @@ fn Stocktake.start(self, stays: [Stay], item: Size) -> Start {
       pieces: load.pieces[item],
     }),
     in_use: stays.filter(stay => is_under_way(stay, @day)).map(stay => InUse {
-      villa: stay.villa,
       depart: stay.depart - @day,
       own: stay.needs[item] - @rented_in(stay, item),
       rented: @rented_in(stay, item),

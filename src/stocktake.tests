@@ -24,10 +24,7 @@ test "stays that ended are left out, those under way are in use, and the rest ar
     clean: 16,
     dirty: 32,
     away: [Away { laundry: 1, back: 3, pieces: 64 }],
-    in_use: [
-      InUse { villa: "Azul", depart: 0, own: 2, rented: 0 },
-      InUse { villa: "Brisa", depart: 5, own: 1, rented: 3 },
-    ],
+    in_use: [InUse { depart: 0, own: 2, rented: 0 }, InUse { depart: 5, own: 1, rented: 3 }],
   }
 }
 

@@ -1,7 +1,7 @@
 import ./agency
 import ./bookings
 import ./samples { small_agency }
-import ./season { Away, InUse, Start }
+import ./season { Away, InUse, Start, UnderWay }
 
 // On the 12th, Azul's guests leave and others come, and Brisa's have been there for two nights.
 const stays = """
@@ -38,24 +38,20 @@ fn refusal_of(text: Str) -> Text {
 fn refusal(from: Str, to: Str) -> Text { refusal_of(sample.replace(from, to)) }
 
 test "each item starts with what the file says, whatever is owned" {
+  expect rest(sample).origin
+    == :stocktake([UnderWay { villa: "Azul", depart: 0 }, UnderWay { villa: "Brisa", depart: 2 }])
   expect rest(sample).items.map(item => item.start) == [
     Start {
       clean: 1,
       dirty: 3,
       away: [Away { laundry: 0, back: 2, pieces: 0 }],
-      in_use: [
-        InUse { villa: "Azul", depart: 0, own: 4, rented: 0 },
-        InUse { villa: "Brisa", depart: 2, own: 1, rented: 5 },
-      ],
+      in_use: [InUse { depart: 0, own: 4, rented: 0 }, InUse { depart: 2, own: 1, rented: 5 }],
     },
     Start {
       clean: 2,
       dirty: 0,
       away: [Away { laundry: 0, back: 2, pieces: 7 }],
-      in_use: [
-        InUse { villa: "Azul", depart: 0, own: 6, rented: 0 },
-        InUse { villa: "Brisa", depart: 2, own: 0, rented: 0 },
-      ],
+      in_use: [InUse { depart: 0, own: 6, rented: 0 }, InUse { depart: 2, own: 0, rented: 0 }],
     },
   ]
 }
