@@ -31,8 +31,10 @@ fn loads_away(approved: Approved, day: Day) -> Map<(Day, Size), List<Tally>> {
       }
     }
 
-    for load, pieces in away {
-      if pieces > 0 { loads.get_or_insert(load, []).push(Tally { item, pieces }) }
+    for back_from, pieces in away {
+      if pieces > 0 {
+        loads.get_or_insert(back_from, []).push(Tally { item, pieces })
+      }
     }
   }
 

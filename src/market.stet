@@ -2,7 +2,7 @@
 //
 // In each round, every item is planned as if it had the laundries to itself, but paid a toll by
 // weight on each trip. Tolls then rise on the trips that were overloaded, and fall on the others
-// (this is Lagrangian relaxation). The items' average loads approach the best way to share each
+// (this is Lagrangian relaxation). The items' average grams approach the best way to share each
 // trip, and each round also gives a cost that no plan can beat.
 //
 // The factors that set the steps and the averages were found by trial. They affect how cheap the
@@ -20,7 +20,7 @@ pub type Market {
   usual_rate: F64,    // What a kilogram of clean linen costs without tolls, in ticks.
   latest: Round,
   rounds: Int = 1,
-  average_loads: List<List<F64>>,
+  average_grams: List<List<F64>>,
   highest_floor: i128,
   best_rates: List<Size>,  // The tolls of the round that gave `highest_floor`.
 }
@@ -29,8 +29,8 @@ pub type Market {
 // grams, and of its square.
 data Toll { rate: F64 = 0.0, mean: F64 = 0.0, mean_square: F64 = 0.0 }
 
-// `loads` has each item's grams on each trip, and `floor` is in thousandths of a tick.
-data Round { loads: List<List<Int>>, floor: i128 }
+// `item_grams` has each item's grams on each trip, and `floor` is in thousandths of a tick.
+data Round { item_grams: List<List<Int>>, floor: i128 }
 
 // At this toll, no item is worth washing, even at one gram and the highest prices.
 const max_rate = 2.0e12
@@ -46,16 +46,16 @@ fn play_round(season: Season, trips: [Trip], tolls: [Size]) -> Round {
     item = season.items[index]
     piece_tolls = tolls_for(item, tolls)
     plan = circuit.cheapest_with_tolls(season, index, trips, capacities, piece_tolls)
-    load = plan.load(trips, item.grams)
+    by_trip = plan.grams_by_trip(trips, item.grams)
     var ticks = i128(cost.of_item(item, plan).total()) * ticks_per_cent
-    for at, grams in load { ticks += i128(piece_tolls[at]) * (grams / item.grams) }
-    (load, ticks)
+    for at, grams in by_trip { ticks += i128(piece_tolls[at]) * (grams / item.grams) }
+    (by_trip, ticks)
   })
 
   var units: i128 = 0
   for (_, ticks) in answers { units += ticks * units_per_tick }
   for at, toll in tolls { units -= i128(toll) * capacities[at] }
-  Round { loads: answers.map(answer => answer.0), floor: units }
+  Round { item_grams: answers.map(answer => answer.0), floor: units }
 }
 
 // The weight of all that the stays need, and of what's still to be washed at the start.
@@ -76,7 +76,7 @@ pub fn Market.open(season: Season, trips: [Trip]) -> Market {
     tolls: List.filled(trips.size, Toll {}),
     // It's at least a cent, or the tolls would never start to move where washing is free.
     usual_rate: max(F64(first.floor) / F64(max(grams_handled(season), 1)), F64(ticks_per_cent)),
-    average_loads: first.loads.map(load => load.map(grams => F64(grams))),
+    average_grams: first.item_grams.map(by_trip => by_trip.map(grams => F64(grams))),
     highest_floor: first.floor,
     best_rates: no_tolls,
     latest: first,
@@ -115,7 +115,7 @@ fn Toll.adjust(edit self, overload: F64, usual_rate: F64, rounds: Int) {
 // Plays one more round.
 pub fn Market.trade(edit self, season: Season, trips: [Trip]) {
   for at, capacity in timetable.capacities(season, trips) {
-    overload = @latest.loads.sum(load => load[at]) - capacity
+    overload = @latest.item_grams.sum(by_trip => by_trip[at]) - capacity
     @tolls[at].adjust(F64(overload), @usual_rate, @rounds)
   }
 
@@ -129,9 +129,9 @@ pub fn Market.trade(edit self, season: Season, trips: [Trip]) {
   }
 
   weight = 3.0 / F64(@rounds + 2)  // Later rounds count for more.
-  for item, load in @latest.loads {
-    edit average = @average_loads[item]
-    for at, grams in load { average[at] += weight * (F64(grams) - average[at]) }
+  for item, by_trip in @latest.item_grams {
+    edit average = @average_grams[item]
+    for at, grams in by_trip { average[at] += weight * (F64(grams) - average[at]) }
   }
 }
 
@@ -157,12 +157,14 @@ expect apportion(100, wanted: [4, 100], piece_grams: [10, 10]) == [0, 100]
 expect apportion(100, wanted: [90, 60], piece_grams: [20, 10]) == [60, 40]
 expect apportion(100, wanted: [25, 0], piece_grams: [10, 10]) == [30, 0]
 
-// Returns each item's grams on each trip, which follow its average load but fit the capacity.
+// Returns each item's grams on each trip, which follow its averages but fit the capacity.
 pub fn Market.shares(self, season: Season, trips: [Trip]) -> List<List<Int>> {
   piece_grams = season.items.map(item => Int(item.grams))
   var shares = List.filled(season.items.size, List<Int>())
   for at, capacity in timetable.capacities(season, trips) {
-    wanted = @average_loads.map(load => load[at].to_int() else panic("a load is within capacity"))
+    wanted = @average_grams.map(
+      by_trip => by_trip[at].to_int() else panic("an average is within capacity")
+    )
     for item, grams in apportion(capacity, wanted, piece_grams) { shares[item].push(grams) }
   }
 

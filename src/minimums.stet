@@ -30,8 +30,9 @@ pub fn without_light_loads(
   // With no minimums, nothing changes.
   claim if season.laundries.all(laundry => laundry.min_grams == 0) { result == old plans }
 
-  loads = List.filled_by(plans.size, item => plans[item].load(trips, season.items[item].grams))
-  first = Draft { plans, loads, choices: List.filled(trips.size, Choice.undecided) }
+  item_grams =
+    List.filled_by(plans.size, item => plans[item].grams_by_trip(trips, season.items[item].grams))
+  first = Draft { plans, item_grams, choices: List.filled(trips.size, Choice.undecided) }
   if first.first_light(season, trips) is none { return first.plans }
 
   // The search may have run out of steps after some poor choices, so the plans as they came are

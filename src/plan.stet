@@ -23,6 +23,6 @@ pub fn ItemPlan.pieces_sent(self, laundry: Size, day: Day) -> Int {
 }
 
 // The grams that the plan sends on each of these trips.
-pub fn ItemPlan.load(self, trips: [Trip], piece_grams: Int) -> List<Int> {
+pub fn ItemPlan.grams_by_trip(self, trips: [Trip], piece_grams: Int) -> List<Int> {
   trips.map(trip => piece_grams * @pieces_sent(trip.laundry, trip.sent))
 }

@@ -40,7 +40,7 @@ fn plan_by_shares(season: Season, trips: [Trip], market: Market) -> List<ItemPla
     for item in season.heaviest_first() {
       for at, grams in held[item] { free[at] += grams }
       plans[item] = circuit.cheapest(season, item, trips, free)
-      held[item] = plans[item].load(trips, season.items[item].grams)
+      held[item] = plans[item].grams_by_trip(trips, season.items[item].grams)
       for at, grams in held[item] { free[at] -= grams }
     }
   }

@@ -6,7 +6,7 @@ import ./season { Grams, PieceGrams }
 pub fn can_weigh(weights: [PieceGrams], least: Grams, most: Grams) -> Bool {
   step = weights.min() else return false
 
-  // Lightest pieces can be added to any load. So it's enough to know the lightest load that leaves
+  // Lightest pieces can be added to any mix. So it's enough to know the lightest mix that leaves
   // each remainder when it's divided by their weight.
   var lightest = List<Int>.filled(step, most + 1)
   lightest[0] = 0
@@ -25,53 +25,53 @@ pub fn can_weigh(weights: [PieceGrams], least: Grams, most: Grams) -> Bool {
   lightest.any(grams => grams + max(max(least, 1) - grams, 0).round_up(step) <= most)
 }
 
-// A load has so many `pieces` of one weight, and could have up to `at_hand`.
+// So many `pieces` of one weight, which could be up to `at_hand`. A mix has a heap for each item.
 pub data Heap { grams: PieceGrams, pieces: Int, at_hand: Int } where 0 <= pieces <= at_hand
 
 // Adds pieces to the heap at this position, or takes them off if `pieces` is negative.
 data Change { heap: Size, pieces: Int }
 
 // This is every weight that's too light for a minimum of 1,000 kg. It bounds the time and memory
-// that a heavier load can take.
+// that a heavier mix can take.
 const max_weights_tried = 1_000_000
 
 type TooManyWeights {}
 
-fn weight(load: [Heap]) -> Int { load.sum(heap => heap.pieces * heap.grams) }
+fn weight(heaps: [Heap]) -> Int { heaps.sum(heap => heap.pieces * heap.grams) }
 
 // Makes the changes that lead to this weight. `last_changes` has the last one for each weight.
-fn changed_to(grams: Int, load: [Heap], last_changes: Map<Int, Change?>) -> List<Heap> {
-  var pieces = load.map(heap => heap.pieces), left = grams
+fn changed_to(grams: Int, heaps: [Heap], last_changes: Map<Int, Change?>) -> List<Heap> {
+  var pieces = heaps.map(heap => heap.pieces), left = grams
   while last_changes[left] is some(last) {
     pieces[last.heap] += last.pieces
-    left -= last.pieces * load[last.heap].grams
+    left -= last.pieces * heaps[last.heap].grams
   }
 
-  List.filled_by(load.size, at => Heap { ..load[at], pieces: pieces[at] })
+  List.filled_by(heaps.size, at => Heap { ..heaps[at], pieces: pieces[at] })
 }
 
-// Tries each weight that a light load can be given, by changing no heap by over `reach` pieces.
-fn mix_within(reach: Int, load: [Heap], least: Grams, most: Grams) -> List<Heap>? {
+// Tries each weight that a light mix can be given, by changing no heap by over `reach` pieces.
+fn mix_within(reach: Int, heaps: [Heap], least: Grams, most: Grams) -> List<Heap>? {
   // Pieces come off first, so that a weight above `most` is never on the way to an answer.
-  widest = List.filled_by(load.size, at => Change { heap: at, pieces: -load[at].pieces })
-    + List.filled_by(load.size, at => Change {
+  widest = List.filled_by(heaps.size, at => Change { heap: at, pieces: -heaps[at].pieces })
+    + List.filled_by(heaps.size, at => Change {
       heap: at,
-      pieces: load[at].at_hand - load[at].pieces,
+      pieces: heaps[at].at_hand - heaps[at].pieces,
     })
 
   var last_changes = Map<Int, Change?>()
-  last_changes[weight(load)] = none
+  last_changes[weight(heaps)] = none
   for change in widest {
     for from in last_changes.keys() {
       for count in 1..=min(change.pieces.abs(), reach) {
         pieces = count * change.pieces.sign()
-        grams = from + pieces * load[change.heap].grams
+        grams = from + pieces * heaps[change.heap].grams
 
         // A weight that's already known has its own turn as `from`, and gets further.
         if grams > most or last_changes.has(grams) { break }
         if last_changes.size > max_weights_tried { fail TooManyWeights {} }
         last_changes[grams] = Change { ..change, pieces }
-        if grams >= least { return changed_to(grams, load, last_changes) }
+        if grams >= least { return changed_to(grams, heaps, last_changes) }
       }
     }
   }
@@ -79,28 +79,28 @@ fn mix_within(reach: Int, load: [Heap], least: Grams, most: Grams) -> List<Heap>
   none
 }
 
-// Returns a load that's much like this one, but weighs from `least` to `most`. If `least` is at
+// Returns a mix that's much like this one, but weighs from `least` to `most`. If `least` is at
 // most 1,000 kg, it only returns none where no mix of the pieces at hand would do.
-pub fn mix(take load: List<Heap>, least: Grams, most: Grams) -> List<Heap>? {
-  require weight(load) <= most, least > 0
+pub fn mix(take heaps: List<Heap>, least: Grams, most: Grams) -> List<Heap>? {
+  require weight(heaps) <= most, least > 0
 
-  lacking = least - weight(load)
-  if lacking <= 0 { return load }
-  spare = load.sum(heap => (heap.at_hand - heap.pieces) * heap.grams)
-  weights = load.filter(heap => heap.at_hand > 0).map(heap => heap.grams)
+  lacking = least - weight(heaps)
+  if lacking <= 0 { return heaps }
+  spare = heaps.sum(heap => (heap.at_hand - heap.pieces) * heap.grams)
+  weights = heaps.filter(heap => heap.at_hand > 0).map(heap => heap.grams)
   if spare < lacking or not can_weigh(weights, least, most) { return none }
 
   // Each heap gives the same share of its spare pieces, rounded down.
-  for edit heap in load {
+  for edit heap in heaps {
     heap.pieces += (heap.at_hand - heap.pieces) * lacking / spare
   }
 
-  if weight(load) >= least { return load }
+  if weight(heaps) >= least { return heaps }
 
   var reach = 1
   loop {
-    found = mix_within(reach, load, least, most) catch _ { return none }
-    has_tried_all = load.all(heap => min(heap.at_hand, most / heap.grams) <= reach)
+    found = mix_within(reach, heaps, least, most) catch _ { return none }
+    has_tried_all = heaps.all(heap => min(heap.at_hand, most / heap.grams) <= reach)
     if found is not none or has_tried_all { return found }
     reach *= 2
   }

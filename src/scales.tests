@@ -29,14 +29,14 @@ test "a load is mixed from the pieces at hand, unless no mix of them would do" (
   room: Limit,
   leeway: Few,
 ) {
-  load = drawn.map(heap => Heap {
+  heaps = drawn.map(heap => Heap {
     grams: heap.grams,
     pieces: heap.pieces,
     at_hand: heap.pieces + heap.spare,
   })
 
   var totals = Set.of([0])
-  for heap in load {
+  for heap in heaps {
     for total in totals.keys() {
       for pieces in 1..=heap.at_hand { totals.add(total + pieces * heap.grams) }
     }
@@ -44,19 +44,19 @@ test "a load is mixed from the pieces at hand, unless no mix of them would do" (
 
   most = drawn.sum(heap => heap.pieces * heap.grams) + room
   least = max(most - each(0, leeway), 1)
-  found = mix(load, least, most)
+  found = mix(heaps, least, most)
   expect (found is not none) == totals.any(total => least <= total <= most)
 
   mixed = found else return
   expect least <= mixed.sum(heap => heap.pieces * heap.grams) <= most
   expect mixed.map(heap => (heap.grams, heap.at_hand))
-    == load.map(heap => (heap.grams, heap.at_hand))
+    == heaps.map(heap => (heap.grams, heap.at_hand))
 }
 
 // Returns the pieces in a load of just these grams, which starts with those given.
 fn exact_mix(grams: Grams, heaps: [(PieceGrams, Int)], at_hand: Int) -> List<Int>? {
-  load = heaps.map(heap => Heap { grams: heap.0, pieces: heap.1, at_hand })
-  mix(load, grams, grams).map(mixed => mixed.map(heap => heap.pieces))
+  start = heaps.map(heap => Heap { grams: heap.0, pieces: heap.1, at_hand })
+  mix(start, grams, grams).map(mixed => mixed.map(heap => heap.pieces))
 }
 
 test "a load changes little if it can, and as much as it has to" {

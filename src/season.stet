@@ -13,7 +13,7 @@ pub type PriceCents = Int where 0 <= it <= 1_000_000
 pub type PieceGrams = Int where 1 <= it <= 100_000
 pub type Grams = Int where 0 <= it <= 1_000_000_000
 
-// Pieces that were sent to a laundry before the first day.
+// One item's pieces in a load that was sent to a laundry before the first day.
 pub data Away { laundry: Size, back: Day, pieces: Pieces }
 
 // One item's pieces on the beds of a stay that's under way, which come off on the day `depart`.

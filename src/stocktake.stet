@@ -2,8 +2,8 @@
 import ./rules
 import ./season { Away, Day, InUse, Item, Laundry, Pieces, Season, Start, Stay, UnderWay, max_days }
 
-// A load that's at a laundry. `pieces` has an entry for each item.
-pub data Load { laundry: Size, back: Day, pieces: List<Pieces> }
+// A load that's still at its laundry. `pieces` has an entry for each item.
+pub data LoadAway { laundry: Size, back: Day, pieces: List<Pieces> }
 
 // Its days count from the day that the season opens. Each list of pieces has an entry for each
 // item.
@@ -11,7 +11,7 @@ pub data Stocktake {
   day: Day,
   clean: List<Pieces>,
   dirty: List<Pieces>,
-  away: List<Load>,
+  away: List<LoadAway>,
   rented: Map<Text, List<Pieces>>,  // A villa that's left out rents nothing.
 }
 

@@ -11,7 +11,7 @@ test "stays that ended are left out, those under way are in use, and the rest ar
     plain_season(10, owned: 99, stays: [stay(0, 3, 1), stay(3, 4, 2), long_stay, stay(4, 6, 8)])
   stocktake = Stocktake {
     ..counted(day: 4, clean: 16, dirty: 32),
-    away: [Load { laundry: 1, back: 7, pieces: [64] }],
+    away: [LoadAway { laundry: 1, back: 7, pieces: [64] }],
     rented: Map.of_pairs([("Brisa", [3])]),
   }
 

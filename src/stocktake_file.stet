@@ -6,7 +6,7 @@ import time
 import ./agency { Agency }
 import ./input { Mistake, check_items_exist, checked_name, json_mistake, with_tidy_names }
 import ./season { Day, Pieces, Season, max_pieces }
-import ./stocktake { Load, Stocktake, is_under_way }
+import ./stocktake { LoadAway, Stocktake, is_under_way }
 
 type PiecesByName = Map<Text, Pieces>
 
@@ -14,11 +14,11 @@ data StocktakeFile {
   date: time.Date,
   clean: PiecesByName,
   dirty: PiecesByName,
-  away: List<LoadEntry> = [],
+  away: List<AwayEntry> = [],
   rented: Map<Text, PiecesByName> = Map(),
 }
 
-data LoadEntry { laundry: Text, back: time.Date, pieces: PiecesByName }
+data AwayEntry { laundry: Text, back: time.Date, pieces: PiecesByName }
 
 StocktakeFile is Json
 
@@ -44,27 +44,30 @@ fn read_count(season: Season, typed: PiecesByName, field: Str) -> List<Pieces> {
   pieces
 }
 
-fn read_load(season: Season, day: Day, entry: LoadEntry) -> Load {
+fn read_load_away(season: Season, day: Day, entry: AwayEntry) -> LoadAway {
   name = checked_name(entry.laundry, "laundry")
   laundry = season.laundries.find_where(known => known.name == name)
     else fail mistake(`"away"`, "lists \"{name}\", which isn't one of the laundries")
 
-  load = "the load that's back from \"{name}\" on {entry.back}"
-  if entry.back < season.date(day) { fail mistake(load, "is before the stocktake's \"date\"") }
-  back = season.day_of(entry.back) else fail mistake(load, "is after the close")
-  if not season.van_runs[back] { fail mistake(load, "is on a day when the van doesn't run") }
+  subject = "the load that's back from \"{name}\" on {entry.back}"
+  if entry.back < season.date(day) { fail mistake(subject, "is before the stocktake's \"date\"") }
+  back = season.day_of(entry.back) else fail mistake(subject, "is after the close")
+  if not season.van_runs[back] {
+    fail mistake(subject, "is on a day when the van doesn't run")
+  }
+
   if not season.laundries[laundry].is_open[back] {
-    fail mistake(load, "is on a day when that laundry is shut")
+    fail mistake(subject, "is on a day when that laundry is shut")
   }
 
   pieces: List<Pieces> = by_item(season, entry.pieces, "pieces").map(count => count else 0)
   for at, item in season.items {
     if pieces[at] > 0 and item.wash_prices[laundry] is none {
-      fail mistake(load, "holds \"{item.name}\", which that laundry has no price for")
+      fail mistake(subject, "holds \"{item.name}\", which that laundry has no price for")
     }
   }
 
-  Load { laundry, back, pieces }
+  LoadAway { laundry, back, pieces }
 }
 
 fn read_rental(season: Season, villa: Str, needs: [Pieces], typed: PiecesByName) -> List<Pieces> {
@@ -116,7 +119,7 @@ pub fn read(agency: Agency, season: Season, text: Str) -> Season {
     day,
     clean: read_count(season, file.clean, "clean"),
     dirty: read_count(season, file.dirty, "dirty"),
-    away: file.away.map(entry => read_load(season, day, entry)),
+    away: file.away.map(entry => read_load_away(season, day, entry)),
     rented: read_rentals(agency, season, day, file.rented),
   }.rest_of(season)
 

@@ -4,10 +4,10 @@ part of minimums
 // A load that's `mixed` keeps just the pieces that it has of each item.
 type Choice = undecided | held | topped_up | mixed
 
-// `loads` has each item's grams on each trip, and there's a choice for each trip.
-data Draft { plans: List<ItemPlan>, loads: List<List<Int>>, choices: List<Choice> }
+// `item_grams` has each item's grams on each trip, and there's a choice for each trip.
+data Draft { plans: List<ItemPlan>, item_grams: List<List<Int>>, choices: List<Choice> }
 
-fn Draft.grams(self, trip: Size) -> Int { @loads.sum(load => load[trip]) }
+fn Draft.grams(self, trip: Size) -> Int { @item_grams.sum(by_trip => by_trip[trip]) }
 
 fn Draft.cents(self, season: Season) -> Int { cost.of_season(season, @plans).total() }
 
@@ -33,12 +33,12 @@ fn Draft.replan(edit self, season: Season, trips: [Trip], item: Size) {
   var room = List<Int>(), wanted = List<Int>()
   for at, trip in trips {
     laundry = season.laundries[trip.laundry]
-    others = @grams(at) - @loads[item][at]
+    others = @grams(at) - @item_grams[item][at]
     (least, most) = match @choices[at] {
       :undecided => (0, laundry.daily_grams - others)
       :held => (0, 0)
       :topped_up => (max(laundry.min_grams - others, 0), laundry.daily_grams - others)
-      :mixed => (@loads[item][at], @loads[item][at])
+      :mixed => (@item_grams[item][at], @item_grams[item][at])
     }
 
     wanted.push(least)
@@ -46,7 +46,7 @@ fn Draft.replan(edit self, season: Season, trips: [Trip], item: Size) {
   }
 
   @plans[item] = circuit.cheapest_with_top_ups(season, item, trips, room, wanted)
-  @loads[item] = @plans[item].load(trips, season.items[item].grams)
+  @item_grams[item] = @plans[item].grams_by_trip(trips, season.items[item].grams)
 }
 
 fn Draft.replan_all(edit self, season: Season, trips: [Trip]) {

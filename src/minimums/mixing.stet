@@ -33,7 +33,7 @@ fn Draft.at_hand(self, season: Season, trips: [Trip], item: Size, trip: Size) ->
   for at, other in trips {
     is_fragile = @choices[at] is :topped_up or is_narrow[other.laundry]
     if @choices[at] is :mixed or (at < trip and is_fragile) {
-      taken += @loads[item][at] / season.items[item].grams
+      taken += @item_grams[item][at] / season.items[item].grams
     }
 
     if at >= trip { spare = min(spare, soiled[other.sent] - taken) }
@@ -50,15 +50,15 @@ fn Draft.mix(edit self, season: Season, trips: [Trip], trip: Size) -> Bool {
   if not has_narrow_limits(season, index) { return false }
 
   items = season.heaviest_first().filter(item => season.items[item].wash_prices[index] is not none)
-  load = items.map(item => {
+  heaps = items.map(item => {
     grams = season.items[item].grams
     at_hand = @at_hand(season, trips, item, trip)
-    Heap { grams, pieces: min(@loads[item][trip] / grams, at_hand), at_hand }
+    Heap { grams, pieces: min(@item_grams[item][trip] / grams, at_hand), at_hand }
   })
 
   laundry = season.laundries[index]
-  mixed = scales.mix(load, laundry.min_grams, laundry.daily_grams) else return false
-  for at, heap in mixed { @loads[items[at]][trip] = heap.pieces * heap.grams }
+  mixed = scales.mix(heaps, laundry.min_grams, laundry.daily_grams) else return false
+  for at, heap in mixed { @item_grams[items[at]][trip] = heap.pieces * heap.grams }
   @choices[trip] = :mixed
   true
 }
@@ -71,7 +71,7 @@ fn Draft.with_full_loads(self, season: Season, trips: [Trip]) -> Draft {
     if @choices[at] is :held | :mixed or not has_narrow_limits(season, trip.laundry) { continue }
     if draft.mix(season, trips, at) { continue }
     draft.choices[at] = :held
-    for edit load in draft.loads { load[at] = 0 }
+    for edit by_trip in draft.item_grams { by_trip[at] = 0 }
   }
 
   draft.replan_all(season, trips)

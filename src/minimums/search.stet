@@ -7,7 +7,7 @@ fn Draft.holding(self, season: Season, trips: [Trip], trip: Size) -> Draft {
   var draft = copy self
   draft.choices[trip] = :held
   for item in season.heaviest_first() {
-    if draft.loads[item][trip] > 0 { draft.replan(season, trips, item) }
+    if draft.item_grams[item][trip] > 0 { draft.replan(season, trips, item) }
   }
 
   draft

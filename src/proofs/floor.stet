@@ -243,8 +243,9 @@ proof fn item_pays(season: Season, index: Int, plan: ItemPlan, worth: Worth, tri
     <= plan.bought * season.items[index].buy_price * units_per_cent
 }
 
-// One item's load gains at most its toll, and what a full load of it would gain beyond that.
-proof fn load_is_limited(gain: Int, pieces: Int, grams: Int, capacity: Int, toll: Int) {
+// One item's part of a load gains at most its toll, and what a full load of it would gain beyond
+// that.
+proof fn item_gain_is_limited(gain: Int, pieces: Int, grams: Int, capacity: Int, toll: Int) {
   require grams > 0, 0 <= pieces, grams * pieces <= capacity
   claim gain * pieces <= toll * (grams * pieces) + beyond_toll(gain, grams, capacity, toll)
 
@@ -255,7 +256,7 @@ proof fn load_is_limited(gain: Int, pieces: Int, grams: Int, capacity: Int, toll
   prove pieces * max(gain - toll * grams, 0) <= (capacity / grams) * max(gain - toll * grams, 0)
 }
 
-// The items' loads fit the laundry's capacity together, which limits what they gain on a trip.
+// The items' pieces fit the laundry's capacity together, which limits what they gain on a trip.
 proof fn trip_is_limited(
   season: Season,
   plans: [ItemPlan],
@@ -292,7 +293,7 @@ proof fn trip_is_limited(
         )
   } by {
     // Without this, the search is a long one.
-    load_is_limited(
+    item_gain_is_limited(
       exact_wash_gain(season.items[at], worths[at], trip),
       rules.pieces_sent(plans[at].washes, trip.laundry, trip.sent),
       season.items[at].grams,
