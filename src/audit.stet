@@ -118,18 +118,6 @@ pub proof fn guests_have_linen(approved: Approved, item: Size, day: Day) {
 
   fittings = approved.plans[item].fittings
   prove rules.needed_on(approved.season.stays, item, day)
-    == fittings.sum(stay => if stay.arrive <= day < stay.depart {
-      stay.own + stay.rented
-    } else {
-      0
-    })
-
-  prove rules.needed_on(approved.season.stays, item, day)
     == fittings.sum(stay => if stay.arrive <= day < stay.depart { stay.own } else { 0 })
       + fittings.sum(stay => if stay.arrive <= day < stay.depart { stay.rented } else { 0 })
-
-  start = approved.season.items[item].start
-  prove rules.still_in_use(start, day)
-    == start.in_use.sum(stay => if day < stay.depart { stay.own } else { 0 })
-      + start.in_use.sum(stay => if day < stay.depart { stay.rented } else { 0 })
 }

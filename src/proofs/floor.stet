@@ -219,6 +219,7 @@ proof fn gains_by_trip(item: Item, worth: Worth, washes: [Wash], trips: [Trip]) 
         == gained(item, worth, before, trip) + gained(item, worth, [last], trip)
     }
 
+    // No other trip takes away from what the last wash gains on its own.
     prove every trip in trips { gained(item, worth, [last], trip) >= 0 }
     prove gained(item, worth, [last], last.trip)
       == last.pieces * exact_wash_gain(item, worth, last.trip)
@@ -374,6 +375,8 @@ proof fn no_plan_is_cheaper(
   prove items.sum(at => exact_item_price(season, at, worths[at]))
     <= rules.total_cost(season, plans) * units_per_cent
       + items.sum(at => runs.sum(run => gain_table(season, plans, worths, trips, at, run)))
+
+  // Added up by trips, those same gains are within what the trips can hold.
   prove runs.sum(run => items.sum(at => gain_table(season, plans, worths, trips, at, run)))
     <= runs.sum(run => exact_trip_gain(season, worths, trips[run], tolls[run]))
 }
